@@ -1,0 +1,48 @@
+// The player's money, in baht, and where it has gone.
+
+pub const starting_cash = 1000
+
+pub type Expense = stock | rent | offering
+
+pub type Purse {
+  pub readonly cash: Size = starting_cash,
+  pub readonly takings: Size = 0,
+  pub readonly stock: Size = 0,
+  pub readonly rent: Size = 0,
+  pub readonly offerings: Size = 0,
+}
+  claim @cash == starting_cash + @takings - @stock - @rent - @offerings
+
+pub fn Purse.new() -> Purse { Purse {} }
+
+pub fn Purse.earn(edit self, amount: Size) {
+  claim @cash == old @cash + amount
+
+  @cash += amount
+  @takings += amount
+}
+
+// Returns false if there isn't enough. Nobody at this market gives credit.
+pub fn Purse.pay(edit self, expense: Expense, amount: Size) -> Bool {
+  claim result == (amount <= old @cash)
+  claim if result { @cash == old @cash - amount } else { self == old self }
+
+  if amount > @cash { return false }
+  @cash -= amount
+  match expense {
+    :stock => @stock += amount
+    :rent => @rent += amount
+    :offering => @offerings += amount
+  }
+
+  true
+}
+
+test "each payment goes under its own heading, down to the last baht" {
+  var purse = Purse()
+  purse.earn(50)
+  expect purse.pay(:stock, 700) and purse.pay(:rent, 300)
+  expect not purse.pay(:offering, 51)
+  expect purse.pay(:offering, 50)
+  expect purse == Purse { cash: 0, takings: 50, stock: 700, rent: 300, offerings: 50 }
+}
