@@ -1,0 +1,31 @@
+test "the books follow a mango from the wholesaler to its end" {
+  var market = Market()
+  market.buy(:mango, 30, 7)
+  market.lay(0, :mango, :pile, 20)
+  market.sell(0, 6, 15)
+  market.spoil_on_stall(0, 2)
+  market.spoil_in_store(:mango, 1)
+  expect market.account(:mango) == Account { bought: 30, sold: 6, spoiled: 3, stored: 9 }
+  expect market.in_stock(:mango) == 21
+  expect market.purse.cash == 1000 - 210 + 90
+
+  market.clear(0)
+  expect market.account(:mango).stored == 21
+}
+
+test "an awning is in stock whether it's up or furled" {
+  var market = Market()
+  market.buy(:awning, 1, 40)
+  market.raise_awning(2)
+  market.clear(2)
+  expect market.stalls[2].has_awning and market.in_stock(:awning) == 1
+
+  market.furl_awning(2)
+  expect market.account(:awning) == Account { bought: 1, stored: 1 }
+}
+
+test "an order that's too dear is refused, however large" {
+  var market = Market()
+  expect market.buy(:durian, each(42, 1 << 56), 24) fails CantAfford { cash: 1000 }
+  expect market == Market()
+}

@@ -1,0 +1,37 @@
+// A stall, and the parts of it that stand in a train's way.
+import ./goods { Good }
+
+pub const stall_count = 5
+
+// Stalls stand in a row, and the player numbers them from 1.
+pub type StallIndex = Int where 0 <= it < stall_count
+
+// `appeal` is the percentage of its shoppers that a stall of this shape catches.
+pub table Shape | capacity: Size | appeal: Size {
+  basket        | 12             | 70
+  pile          | 36             | 130
+}
+
+// `laid` is how many the player asked for, and `count` is how many of them are left.
+pub data Stall {
+  good: Good = :mango,
+  shape: Shape = :basket,
+  laid: Size = 0,
+  count: Size = 0,
+  has_awning: Bool = false,
+}
+
+pub type Part = pile | awning
+
+// A pile is on a trestle, so it's too tall for the train until the last item has gone.
+pub fn Stall.has(self, part: Part) -> Bool {
+  match part {
+    :pile => @shape == :pile and @count > 0
+    :awning => @has_awning
+  }
+}
+
+// Counts the items of one kind that are at this stall, including the awning over it.
+pub fn Stall.holding(self, good: Good) -> Int {
+  (if @good == good { @count } else { 0 }) + (if good == :awning and @has_awning { 1 } else { 0 })
+}
