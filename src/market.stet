@@ -2,7 +2,8 @@
 // that every item is proved to be accounted for.
 import ./goods { Good, kinds_of_goods }
 import ./purse { Expense, Purse }
-import ./stalls { Shape, Stall, StallIndex, stall_count }
+import ./railway { Spill, Train }
+import ./stalls { Job, Shape, Stall, StallIndex, after_train, stall_count }
 
 // The books' page for one kind of goods.
 pub data Account {
@@ -18,9 +19,16 @@ pub type Market {
   pub readonly purse: Purse,
   pub readonly stalls: [Stall; stall_count],
   pub readonly accounts: [Account; kinds_of_goods],
+  pub readonly spills: List<Spill> = [],
 }
   // Every item that was bought is in exactly one place.
   claim every good: Good { is_balanced(@accounts[Int(good)], on_stalls(@stalls, good)) }
+  // What the books call delivered is exactly what the map shows.
+  claim every good: Good { @accounts[Int(good)].delivered == spilled(@spills, good) }
+
+spec fn spilled(spills: [Spill], good: Good) -> Int {
+  spills.sum(spill => if spill.good == good { spill.count } else { 0 })
+}
 
 spec fn is_balanced(page: Account, laid_out: Int) -> Bool {
   page.bought == page.sold + page.spoiled + page.squashed + page.delivered + page.stored + laid_out
@@ -40,7 +48,11 @@ pub fn Market.account(self, good: Good) -> Account { @accounts[Int(good)] }
 pub fn Market.in_stock(self, good: Good) -> Int {
   claim result == @account(good).stored + on_stalls(@stalls, good)
 
-  @account(good).stored + @stalls.sum(stall => stall.holding(good))
+  @account(good).stored + count_on(@stalls, good)
+}
+
+fn count_on(stalls: [Stall; stall_count], good: Good) -> Int {
+  stalls.sum(stall => stall.holding(good))
 }
 
 pub fn Market.pay(edit self, expense: Expense, amount: Size) {
@@ -115,4 +127,67 @@ pub fn Market.spoil_in_store(edit self, good: Good, count: Size) {
   edit account = @accounts[Int(good)]
   account.stored -= count
   account.spoiled += count
+}
+
+// Lets the day's train through, after the helpers have done the jobs in `folded`.
+pub fn Market.pass_train(edit self, train: Train, day: Int, folded: [Job]) {
+  // Baskets and folded piles keep all that they hold, and any other pile is swept bare.
+  claim every at: StallIndex {
+    @stalls[at].good == (old @stalls)[at].good
+      and @stalls[at].count
+        == if (old @stalls)[at].shape == :basket or folded.has(Job { at, part: :pile }) {
+          (old @stalls)[at].count
+        } else {
+          0
+        }
+  }
+
+  claim every at: StallIndex {
+    @stalls[at].has_awning
+      == ((old @stalls)[at].has_awning and folded.has(Job { at, part: :awning }))
+  }
+
+  // The train doesn't reach the store or the cash, and what it takes is squashed or delivered.
+  claim @purse == old @purse
+  claim every good: Good {
+    only_train_losses_differ((old self).account(good), @account(good))
+  }
+
+  // Earlier spills keep their numbers, and new ones are at this train's stops.
+  claim @spills.size >= (old @spills).size and @spills[..(old @spills).size] == old @spills
+  claim every spill in @spills[(old @spills).size..] { is_dropped_by(spill, train, day) }
+
+  left = after_train(@stalls, folded)
+  var accounts = @accounts, dropped = List<Spill>()
+  for index, good in Good.all {
+    invariant every kind: Good {
+      only_train_losses_differ(@accounts[Int(kind)], accounts[Int(kind)])
+        and is_balanced(
+          accounts[Int(kind)],
+          on_stalls(if Int(kind) < index { left } else { @stalls }, kind),
+        )
+        and accounts[Int(kind)].delivered == spilled(@spills, kind) + spilled(dropped, kind)
+    }
+
+    invariant every spill in dropped { is_dropped_by(spill, train, day) }
+
+    swept = count_on(@stalls, good) - count_on(left, good)
+    squashed = train.squashes(good, swept)
+    accounts[index].squashed += squashed
+    accounts[index].delivered += swept - squashed
+    dropped.append(train.scatter(good, swept - squashed, day))
+  }
+
+  dropped.sort_by(spill => Int(spill.town))
+  @stalls = left
+  @accounts = accounts
+  @spills.append(dropped)
+}
+
+spec fn only_train_losses_differ(before: Account, after: Account) -> Bool {
+  after == Account { ..before, squashed: after.squashed, delivered: after.delivered }
+}
+
+spec fn is_dropped_by(spill: Spill, train: Train, day: Int) -> Bool {
+  spill.train == train and spill.day == day and spill.count > 0 and train.stops().has(spill.town)
 }

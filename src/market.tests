@@ -29,3 +29,32 @@ test "an order that's too dear is refused, however large" {
   expect market.buy(:durian, each(42, 1 << 56), 24) fails CantAfford { cash: 1000 }
   expect market == Market()
 }
+
+// Has two piles of mangoes, a basket of eggs and a pile of squid, under two awnings.
+fn dressed_market() -> Market {
+  var market = Market()
+  market.buy(:mango, 40, 1)
+  market.buy(:egg, 12, 1)
+  market.buy(:squid, 9, 1)
+  market.buy(:awning, 2, 1)
+  market.lay(0, :mango, :pile, 30)
+  market.lay(1, :mango, :pile, 10)
+  market.lay(2, :egg, :basket, 12)
+  market.lay(3, :squid, :pile, 9)
+  market.raise_awning(2)
+  market.raise_awning(3)
+  market
+}
+
+test "the train takes the piles and awnings that weren't folded" {
+  var market = dressed_market()
+  market.pass_train(:express, 4, [Job { at: 3, part: :pile }, Job { at: 3, part: :awning }])
+  expect market.stalls.map(stall => stall.count) == [0, 0, 12, 9, 0]
+  expect market.stalls.map(stall => stall.has_awning) == [false, false, false, true, false]
+  expect market.account(:mango) == Account { bought: 40, squashed: 10, delivered: 30 }
+  expect market.spills == [
+    Spill { day: 4, train: :express, town: :port, good: :mango, count: 15 },
+    Spill { day: 4, train: :express, town: :terminus, good: :mango, count: 15 },
+    Spill { day: 4, train: :express, town: :terminus, good: :awning, count: 1 },
+  ]
+}

@@ -35,3 +35,17 @@ pub fn Stall.has(self, part: Part) -> Bool {
 pub fn Stall.holding(self, good: Good) -> Int {
   (if @good == good { @count } else { 0 }) + (if good == :awning and @has_awning { 1 } else { 0 })
 }
+
+// One thing for a helper to fold.
+pub data Job { at: StallIndex, part: Part }
+
+// Returns the stalls as a train leaves them.
+pub fn after_train(stalls: [Stall; stall_count], folded: [Job]) -> [Stall; stall_count] {
+  var left = stalls
+  for at in 0..stall_count {
+    if stalls[at].has(:pile) and not folded.has(Job { at, part: :pile }) { left[at].count = 0 }
+    if not folded.has(Job { at, part: :awning }) { left[at].has_awning = false }
+  }
+
+  left
+}

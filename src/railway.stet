@@ -1,0 +1,75 @@
+// The towns down the line, the trains that call at them, and what falls off where.
+import ./goods { Good }
+
+// The line forks after the junction.
+pub type Branch = trunk | hill | coast
+
+// Towns are in the order in which a train would reach them. `size` scales their crazes.
+pub table Town | title: Str          | branch: Branch | size: Size {
+  napping      | "Little Napping"    | :trunk         | 2
+  junction     | "Tamarind Junction" | :trunk         | 3
+  temple       | "Temple Steps"      | :hill          | 3
+  drizzle      | "Upper Drizzle"     | :hill          | 2
+  spa          | "Royal Spa"         | :hill          | 7
+  saltpan      | "Saltpan"           | :coast         | 2
+  port         | "Port Pardon"       | :coast         | 4
+  terminus     | "Grand Terminus"    | :coast         | 9
+}
+
+// `warning` is the horn's count in seconds when the train is on time. `crush` adds to the
+// percentage of a pile that's squashed.
+pub table Train | title: Str         | warning: Size | crush: Size {
+  hill_local    | "hill local"       | 21            | 10
+  coast_local   | "coast local"      | 21            | 10
+  freight       | "cement freight"   | 23            | 40
+  express       | "express"          | 14            | 0
+  special       | "festival special" | 17            | 5
+}
+
+pub fn Train.stops(self) -> List<Town> {
+  claim result.size >= 1
+
+  match self {
+    :hill_local => [:junction, :temple, :drizzle]
+    :coast_local => [:napping, :saltpan, :port]
+    :freight => [:napping, :junction]
+    :express => [:port, :terminus]
+    :special => [:junction, :temple, :spa]
+  }
+}
+
+// An accidental delivery of one kind of goods to one town.
+pub data Spill { day: Int, train: Train, town: Town, good: Good, count: Size }
+
+// Returns how many of the items that a train hits go under its wheels. Awnings only flap.
+pub fn Train.squashes(self, good: Good, count: Size) -> Size {
+  // Something always survives the trip.
+  claim if count > 0 { result < count } else { result == 0 }
+
+  if good == :awning { 0 } else { count * (good.softness + @crush) / 100 }
+}
+
+// Shares a load among the train's stops. What doesn't divide evenly clings on to the later ones.
+pub fn Train.scatter(self, good: Good, count: Size, day: Int) -> List<Spill> {
+  claim result.sum(spill => spill.count) == count
+  claim every spill in result {
+    spill.good == good
+      and spill.day == day
+      and spill.train == self
+      and spill.count > 0
+      and @stops().has(spill.town)
+  }
+
+  stops = @stops()
+  var spills = List<Spill>(), aboard = count
+  for at, town in stops {
+    dropped = aboard / (stops.size - at)
+    if dropped > 0 {
+      spills.push(Spill { day, train: self, town, good, count: dropped })
+    }
+
+    aboard -= dropped
+  }
+
+  spills
+}
