@@ -1,0 +1,73 @@
+import ./calendar { DayNumber, Weather }
+import ./stalls { Shape }
+
+// The helpers are all at the last stall, out of the way.
+const idle: Posts = [4, 4, 4]
+
+fn plain_day(weather: Weather = :mild, number: DayNumber = 1, seconds_short: Int = 0) -> Day {
+  Day { ..Day(0, number), weather, seconds_short, footfall: [100; 8] }
+}
+
+// Fills the stalls from the first, and gives each an awning.
+fn market_of(layout: [(Good, Shape, Size)]) -> Market {
+  var market = Market()
+  for at, (good, shape, count) in layout {
+    market.buy(good, count, 0)
+    market.lay(at, good, shape, count)
+    market.buy(:awning, 1, 0)
+    market.raise_awning(at)
+  }
+
+  market
+}
+
+test "piles, awnings, helpers and festivals all draw shoppers" {
+  var market = market_of([(:mango, :pile, 30), (:egg, :basket, 12)])
+  expect shoppers(plain_day(), market.stalls, idle, 0) == 18
+  expect shoppers(plain_day(), market.stalls, idle, 1) == 13
+  expect shoppers(plain_day(), market.stalls, idle, 2) == 0
+  expect shoppers(plain_day(), market.stalls, [0, 4, each(0, 4)], 0) == 27
+  expect shoppers(plain_day(number: 24), market.stalls, idle, 0) == 55
+
+  market.furl_awning(0)
+  expect shoppers(plain_day(:scorching), market.stalls, idle, 0) == 9
+}
+
+test "two stalls of the same goods share their shoppers" {
+  market = market_of([(:mango, :pile, 30), (:mango, :pile, 30)])
+  expect shoppers(plain_day(), market.stalls, idle, each(0, 1)) == 12
+}
+
+test "an early train moves trade to the afternoon" {
+  (seconds_short, morning) = each((0, 9), (6, 3))
+  day = plain_day(seconds_short: seconds_short)
+  var market = market_of([(:mango, :pile, 30)])
+  expect serve_locals(edit market, day, idle, :before_train).get(:mango) == morning
+  expect serve_locals(edit market, day, idle, :after_train).get(:mango) == 18 - morning
+  expect market.purse.takings == 18 * 15
+}
+
+test "fans pay double for what's on the stalls, until it runs out" {
+  var market = market_of([(:durian, :basket, 4), (:egg, :basket, 9), (:durian, :basket, 3)])
+  market.buy(:durian, 20, 0)
+  craze = Craze { spill: 0, town: :port, good: :durian, fans: 5 }
+  visits = serve_fans(edit market, [craze, Craze { ..craze, spill: 1 }])
+  expect visits.map(visit => visit.served) == [5, 2]
+  expect market.purse.takings == 7 * 84 and visits.sum(visit => visit.takings()) == 7 * 84
+}
+
+test "squid rots faster in the open, and umbrellas keep" (seed: Int) {
+  var market = market_of([(:squid, :pile, 30), (:squid, :pile, 30), (:umbrella, :pile, 30)])
+  var rng = random.new(seed)
+  market.furl_awning(1)
+  market.furl_awning(2)
+  spoiled = rot_overnight(edit market, plain_day(:scorching), edit rng)
+  expect 14 <= market.stalls[0].count <= 15 and 8 <= market.stalls[1].count <= 9
+  expect spoiled == Map.of_pairs([(Good.squid, 60 - market.in_stock(:squid))])
+}
+
+test "no weather rots more than there is" {
+  var market = market_of([(each(Good.all), :pile, 36)]), rng = random.new(1)
+  market.furl_awning(0)
+  expect rot_overnight(edit market, plain_day(each(Weather.all)), edit rng) succeeds
+}
