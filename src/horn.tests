@@ -1,7 +1,7 @@
 // Every stall has a pile of 24 under an awning. Noi is at the first, Lek in the middle and Chai at
 // the last.
 fn full_market(warning: Warning) -> Scramble {
-  stall = Stall { shape: :pile, laid: 24, count: 24, has_awning: true }
+  stall = Stall { shape: :pile, count: 24, has_awning: true }
   Scramble(warning, [stall; stall_count], [0, 2, 4])
 }
 
@@ -27,7 +27,7 @@ test "nothing is folded twice" {
 }
 
 test "a basket needs no folding" {
-  scramble = Scramble(20, [Stall { shape: :basket, laid: 9, count: 9 }; stall_count], [0, 2, 4])
+  scramble = Scramble(20, [Stall { shape: :basket, count: 9 }; stall_count], [0, 2, 4])
   expect scramble.standing() == []
 }
 

@@ -87,7 +87,7 @@ pub fn Market.lay(edit self, at: StallIndex, good: Good, shape: Shape, count: Si
   require @stalls[at].count == 0, count <= @account(good).stored, count <= shape.capacity
 
   @accounts[Int(good)].stored -= count
-  @stalls[at] = Stall { good, shape, laid: count, count, has_awning: @stalls[at].has_awning }
+  @stalls[at] = Stall { good, shape, count, has_awning: @stalls[at].has_awning }
 }
 
 pub fn Market.raise_awning(edit self, at: StallIndex) {

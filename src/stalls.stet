@@ -12,11 +12,10 @@ pub table Shape | capacity: Size | appeal: Size {
   pile          | 36             | 130
 }
 
-// `laid` is how many the player asked for, and `count` is how many of them are left.
+// A stall whose count is 0 is bare, and its `good` and `shape` mean nothing.
 pub data Stall {
   good: Good = :mango,
   shape: Shape = :basket,
-  laid: Size = 0,
   count: Size = 0,
   has_awning: Bool = false,
 }

@@ -1,0 +1,237 @@
+// A year at the market, as a value that moves change. Nothing here reads or prints.
+import random
+import ./calendar { Day, days_in_year }
+import ./crazes { Craze, crazes_on }
+import ./goods { Good }
+import ./helpers { Helper, Posts }
+import ./horn { CantFold, Scramble }
+import ./market { CantAfford, Market }
+import ./railway { Train }
+import ./stalls { Job, Part, Shape, Stall, StallIndex, stall_count }
+import ./trade { Tally, Visit }
+
+pub const offering = 60
+
+pub type Ending = year_done | evicted
+pub type Phase = morning | horn(Train, Scramble) | over(Ending)
+
+pub type Game {
+  pub readonly seed: Int,
+  pub readonly day: Day,
+  pub readonly market: Market,
+  pub readonly phase: Phase = :morning,
+  pub readonly posts: Posts = [0, 2, 4],
+  pub readonly has_prayed: Bool = false,
+  // How the player last arranged each stall, which is what restocking goes back to.
+  pub readonly plan: [Stall; stall_count] = [Stall {}; stall_count],
+  // Every group of fans that has come so far.
+  pub readonly visits: List<Visit> = [],
+}
+
+pub type MorningMove =
+  | buy(Good, Size)
+  | lay(StallIndex, Shape, Good, Size?)  // With no count, it lays out what's in the store.
+  | clear(StallIndex)
+  | raise(StallIndex)
+  | furl(StallIndex)
+  | restock
+  | place(Helper, StallIndex)
+  | pray
+  | open
+
+pub type HornMove = fold(Helper?, StallIndex, Part?) | undo | wait
+pub type Move = morning(MorningMove) | horn(HornMove)
+
+pub type Refusal =
+  | cant_afford(Size)  // This holds the cash that there is.
+  | too_many(Shape)
+  | none_in_store(Good)
+  | already_prayed
+  | prayer_is_useless(Train)
+  | cant_fold(CantFold)
+  | nothing_to_fold(StallIndex)
+  | not_until_horn
+  | not_after_horn
+  | year_is_over
+
+// What happened between the train's arrival and the night. `before` is the market at the horn.
+pub data DayReport {
+  day: Day,
+  train: Train,
+  before: Market,
+  lost: List<Job>,
+  visits: List<Visit>,
+  sold: Tally,
+  spoiled: Tally,
+}
+
+pub type Outcome =
+  | arranged(Tally)  // This holds what had to be bought.
+  | prayed
+  | opened(Tally)  // This holds what was sold before the horn.
+  | folded(Helper, Job)
+  | undone
+  | day_ended(DayReport)
+
+pub fn Game.new(seed: Int) -> Game { Game { seed, day: Day(seed, 1), market: Market() } }
+
+pub fn Game.crazes(self) -> List<Craze> { crazes_on(@market.spills, @day.number) }
+
+pub fn Game.play(edit self, move: Move) -> Outcome fails Refusal {
+  // A move that's refused costs nothing.
+  claim if fails { identical(self, old self) }
+
+  // A move can be refused halfway, as when the cash runs out at the third stall.
+  var draft = self
+  outcome = draft.apply(move) catch e {
+    match e {
+      Refusal(refusal) => fail refusal
+      CantAfford(short) => fail Refusal.cant_afford(short.cash)
+      CantFold(reason) => fail Refusal.cant_fold(reason)
+    }
+  }
+
+  self = draft
+  outcome
+}
+
+fn Game.apply(edit self, move: Move) -> Outcome {
+  match (@phase, move) {
+    (:morning, :morning(choice)) => @apply_in_morning(choice)
+    (:morning, :horn(_)) => fail Refusal.not_until_horn
+    (:horn(train, scramble), :horn(order)) => @apply_at_horn(train, scramble, order)
+    (:horn(_, _), :morning(_)) => fail Refusal.not_after_horn
+    (:over(_), _) => fail Refusal.year_is_over
+  }
+}
+
+fn Game.apply_in_morning(edit self, move: MorningMove) -> Outcome {
+  var bought = Tally()
+  match move {
+    :buy(good, count) => @buy(good, count, edit bought)
+    :lay(at, shape, good, asked) => {
+      @market.clear(at)
+      stored = @market.account(good).stored
+      if asked is none and stored == 0 { fail Refusal.none_in_store(good) }
+      count = asked else min(stored, shape.capacity)
+      if count > shape.capacity { fail Refusal.too_many(shape) }
+      @plan[at] = Stall { ..@plan[at], good, shape, count }
+      @fill(at, edit bought)
+    }
+    :clear(at) => {
+      @plan[at].count = 0
+      @market.clear(at)
+    }
+    :raise(at) => {
+      @plan[at].has_awning = true
+      @shelter(at, edit bought)
+    }
+    :furl(at) => {
+      @plan[at].has_awning = false
+      if @market.stalls[at].has_awning { @market.furl_awning(at) }
+    }
+    :restock => for at in 0..stall_count {
+      @fill(at, edit bought)
+      if @plan[at].has_awning { @shelter(at, edit bought) }
+    }
+    :place(helper, at) => @posts[Int(helper)] = at
+    :pray => return @pray()
+    :open => return @open()
+  }
+
+  :arranged(bought)
+}
+
+fn Game.buy(edit self, good: Good, count: Size, edit bought: Tally) {
+  @market.buy(good, count, @day.cost(good))
+  bought.get_or_insert(good, 0) += count
+}
+
+fn Game.buy_up_to(edit self, good: Good, needed: Size, edit bought: Tally) {
+  shortfall = needed - @market.account(good).stored
+  if shortfall > 0 { @buy(good, shortfall, edit bought) }
+}
+
+fn Game.fill(edit self, at: StallIndex, edit bought: Tally) {
+  planned = @plan[at]
+  @market.clear(at)
+  @buy_up_to(planned.good, planned.count, edit bought)
+  @market.lay(at, planned.good, planned.shape, planned.count)
+}
+
+fn Game.shelter(edit self, at: StallIndex, edit bought: Tally) {
+  if @market.stalls[at].has_awning { return }
+  @buy_up_to(:awning, 1, edit bought)
+  @market.raise_awning(at)
+}
+
+fn Game.pray(edit self) -> Outcome {
+  if @has_prayed { fail Refusal.already_prayed }
+  if @day.express_chance(true) == @day.express_chance(false) {
+    fail Refusal.prayer_is_useless(@day.timetabled)
+  }
+
+  @market.pay(:offering, offering)
+  @has_prayed = true
+  :prayed
+}
+
+fn Game.open(edit self) -> Outcome {
+  sold = trade.serve_locals(edit @market, @day, @posts, :before_train)
+  train = @day.train(@has_prayed)
+  @phase = :horn(train, Scramble(@day.warning(train), @market.stalls, @posts))
+  :opened(sold)
+}
+
+fn Game.apply_at_horn(edit self, train: Train, take scramble: Scramble, move: HornMove) -> Outcome {
+  match move {
+    :fold(named, at, part) => {
+      job = if part is some(chosen) {
+        Job { at, part: chosen }
+      } else {
+        scramble.standing().first_where(job => job.at == at) else fail Refusal.nothing_to_fold(at)
+      }
+
+      helper = named else scramble.readiest(job)
+      scramble.fold(helper, job)
+      @phase = :horn(train, scramble)
+      :folded(helper, job)
+    }
+    :undo => {
+      @phase = :horn(train, Scramble(scramble.warning, scramble.stalls, @posts))
+      :undone
+    }
+    :wait => :day_ended(@finish_day(train, scramble))
+  }
+}
+
+fn Game.finish_day(edit self, train: Train, scramble: Scramble) -> DayReport {
+  day = @day
+  before = @market
+  @market.pass_train(train, day.number, scramble.folded)
+  visits = trade.serve_fans(edit @market, @crazes())
+  @visits.extend(visits)
+  sold = trade.serve_locals(edit @market, day, @posts, :after_train)
+
+  // The calendar uses the streams up to `days_in_year`.
+  var rng = random.stream(@seed, days_in_year + day.number)
+  spoiled = trade.rot_overnight(edit @market, day, edit rng)
+  @pay_rent_and_sleep()
+  DayReport { day, train, before, lost: scramble.standing(), visits, sold, spoiled }
+}
+
+fn Game.pay_rent_and_sleep(edit self) {
+  @market.pay(:rent, @day.season().rent) catch _ {
+    @phase = :over(:evicted)
+    return
+  }
+
+  if @day.number == days_in_year {
+    @phase = :over(:year_done)
+    return
+  }
+
+  @day = Day(@seed, @day.number + 1)
+  @has_prayed = false
+  @phase = :morning
+}
