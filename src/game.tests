@@ -76,3 +76,90 @@ test "the shrine takes one offering a day" {
   game.arrange([:open])
   expect game.phase is :horn(:express, _)
 }
+
+type Load = Int where 0 <= it <= 36
+
+// One day's orders. Generated moves are mostly refused, so the stalls are laid out on purpose.
+data Orders {
+  layout: [(Shape, Good, Load, Bool); stall_count],
+  morning: List<MorningMove>,
+  horn: List<HornMove>,
+}
+
+fn Game.attempt(edit self, move: Move) -> Outcome? {
+  before = self
+  outcome = @play(move) catch _ {
+    expect self == before
+    return none
+  }
+
+  for good in Good.all {
+    page = @market.account(good)
+    expect page.bought
+      == page.sold + page.spoiled + page.squashed + page.delivered + @market.in_stock(good)
+  }
+
+  outcome
+}
+
+// Watches the day from outside, and compares what it's told with what happens.
+fn Game.check_day(edit self, orders: Orders) {
+  for at, (shape, good, count, has_awning) in orders.layout {
+    _ = @attempt(:morning(:lay(at, shape, good, count)))
+    if has_awning { _ = @attempt(:morning(:raise(at))) }
+  }
+
+  for move in orders.morning + [:open] { _ = @attempt(:morning(move)) }
+  at_horn = @market
+  var saved = List<Job>()
+  for move in orders.horn + [:wait] {
+    match @attempt(:horn(move)) {
+      some(:folded(_, job)) => saved.push(job)
+      some(:undone) => saved.clear()
+      some(:day_ended(report)) => return @check_report(at_horn, saved, report)
+      else => {}
+    }
+  }
+
+  panic("waiting always ends the day")
+}
+
+fn Game.check_report(self, at_horn: Market, saved: [Job], report: DayReport) {
+  var taken = List<Good>()
+  for at, stall in at_horn.stalls {
+    if stall.shape == :pile and not saved.has(Job { at, part: :pile }) {
+      taken.grow_by(stall.count, stall.good)
+    }
+
+    if stall.has_awning and not saved.has(Job { at, part: :awning }) { taken.push(:awning) }
+  }
+
+  var takings = 0
+  for good in Good.all {
+    was = at_horn.account(good)
+    now = @market.account(good)
+    expect now.squashed + now.delivered - was.squashed - was.delivered
+      == taken.count(g => g == good)
+    expect taken.has(good) == @market.spills[at_horn.spills.size..].any(spill => spill.good == good)
+    expect now.spoiled - was.spoiled == (report.spoiled.get(good) else 0)
+
+    to_locals = report.sold.get(good) else 0
+    to_fans = report.visits.filter(visit => visit.craze.good == good).sum(visit => visit.served)
+    expect now.sold - was.sold == to_locals + to_fans
+    takings += (to_locals + 2 * to_fans) * good.price
+  }
+
+  rent = if @phase == :over(:evicted) { 0 } else { report.day.season().rent }
+  expect @market.purse.cash == at_horn.purse.cash + takings - rent
+  for visit in report.visits {
+    spill = at_horn.spills[visit.craze.spill]
+    expect spill.town == visit.craze.town and spill.good == visit.craze.good
+  }
+}
+
+test "however it's played, each day's report is what happened" (seed: Int, days: List<Orders>) {
+  var game = Game(seed)
+  for orders in days {
+    if game.phase == :morning { game.check_day(orders) }
+  }
+}
