@@ -104,6 +104,9 @@ pub fn Day.festival(self) -> Festival? { festival_on(@number) }
 pub fn Day.cost(self, good: Good) -> Size { @costs[Int(good)] }
 pub fn Day.minutes_early(self) -> Int { @seconds_short * 10 }
 
+// Returns the percentage that spoils tonight, in the store or under an awning.
+pub fn Day.rot(self, good: Good) -> Int { good.rot * @weather.rot / 100 }
+
 // Returns the percentage chance that today's train is the express. Nothing bumps a special.
 pub fn Day.express_chance(self, has_prayed: Bool) -> Int {
   match @timetabled {

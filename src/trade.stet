@@ -79,7 +79,7 @@ pub fn serve_fans(edit market: Market, crazes: [Craze]) -> List<Visit> {
 pub fn rot_overnight(edit market: Market, day: Day, edit rng: random.Rng) -> Tally {
   var spoiled = Tally()
   for good in Good.all {
-    sheltered = good.rot * day.weather.rot / 100
+    sheltered = day.rot(good)
     var total = share_of(market.account(good).stored, sheltered, edit rng)
     market.spoil_in_store(good, total)
     for at in 0..stall_count {

@@ -1,0 +1,12 @@
+expect Ink.red.paint("a b") == "\u{1b}[91ma\u{1b}[0m \u{1b}[91mb\u{1b}[0m"
+expect without_ink(some_of(:mango, 2) + " from Mum") == "2 mangoes from Mum"
+expect listed([]) == "" and listed(["a"]) == "a" and listed(["a", "b", "c"]) == "a, b and c"
+
+expect wrapped(Ink.red.paint("one two three"), 7).map(row => without_ink(row))
+  == ["one two", "three"]
+
+test "color doesn't move a column" {
+  var page = Page()
+  page.columns([["", "cost"], [name_of(:mango), baht(7)], [name_of(:egg), baht(1200)]])
+  expect page.text(false) == "             cost\n  mangoes      ฿7\n  eggs     ฿1,200"
+}
