@@ -1,0 +1,172 @@
+// The pages that look back: the day's events, the books and the end of the year.
+import ./calendar { days_in_year }
+import ./game { DayReport, Ending, Game }
+import ./goods { Good }
+import ./indignities { fashion }
+import ./market { Market }
+import ./page { Ink, Page, baht, listed, name_of, some_of }
+import ./purse { starting_cash }
+import ./trade { Tally, Visit }
+import ./transit_map { show_damage }
+
+pub fn itemized(tally: Tally) -> Text { listed(tally.map((good, count) => some_of(good, count))) }
+
+pub fn show_sales(edit page: Page, buyers: Str, sold: Tally) {
+  if sold.is_empty() { return page.say("{buyers} buy nothing.") }
+  takings = sold.map((good, count) => good.price * count).sum()
+  page.say("{buyers} buy {itemized(sold)}, for {baht(takings)}.")
+}
+
+// `market` is the market after that day's rent.
+pub fn show_day(edit page: Page, report: DayReport, market: Market) {
+  page.heading("The {report.train.title} comes through")
+  show_train(edit page, report, market)
+  page.heading("Afternoon and night")
+  for good in Good.all {
+    show_fans(edit page, good, report.visits.filter(visit => visit.craze.good == good))
+  }
+
+  show_sales(edit page, "Locals", report.sold)
+  if not report.spoiled.is_empty() { page.say("Spoiled overnight: {itemized(report.spoiled)}.") }
+  rent = market.purse.rent - report.before.purse.rent
+  if rent > 0 {
+    page.say("You pay {baht(rent)} in rent, and have {baht(market.purse.cash)}.")
+  }
+}
+
+fn show_train(edit page: Page, report: DayReport, market: Market) {
+  if report.lost.is_empty() {
+    return page.say(
+      "It clears the baskets by a finger's width. Nothing is lost, and nobody down the line hears of you."
+    )
+  }
+
+  var taken = Tally(), squashed = Tally()
+  for good in Good.all {
+    count = market.account(good).squashed - report.before.account(good).squashed
+    delivered = market.account(good).delivered - report.before.account(good).delivered
+    if count > 0 { squashed[good] = count }
+    if count + delivered > 0 { taken[good] = count + delivered }
+  }
+
+  var at_market: List<Text> = ["It takes {itemized(taken)}."]
+  if not squashed.is_empty() {
+    at_market.push("Squashed on the spot: {itemized(squashed)}.")
+  }
+
+  show_damage(edit page, market.spills, report.day.number, report.train, at_market)
+
+  // The news is of the biggest town that each kind of goods hit.
+  page.gap()
+  fresh = market.spills[report.before.spills.size..]
+  news = Good.all.filter_map(good => {
+    fresh
+      .filter(spill => spill.good == good)
+      .max_by(spill => spill.town.size)
+      .map(spill => fashion(spill))
+  })
+
+  page.say(news.join(" "))
+}
+
+fn show_fans(edit page: Page, good: Good, visits: [Visit]) {
+  if visits.is_empty() { return }
+  fans = visits.sum(visit => visit.craze.fans)
+  served = visits.sum(visit => visit.served)
+  origins = listed(visits.map(visit => "{visit.craze.town.title} (#{visit.craze.spill + 1})"))
+  takings = Ink.bold.paint(baht(visits.sum(visit => visit.takings())))
+  result = if served == 0 {
+    "You have none out."
+  } else if served < fans {
+    "You sell {served} for {takings}, and run out."
+  } else {
+    "You sell {served} for {takings}."
+  }
+
+  page.say(
+    "The train brought {fans.with_noun("fan", "fans")} of {name_of(good)} from {origins}. {result}"
+  )
+}
+
+pub fn show_books(edit page: Page, game: Game) {
+  page.heading("The books")
+  var rows: List<List<Text>> = [
+    ["", "bought", "= sold", "+ spoiled", "+ squashed", "+ delivered", "+ in stock"],
+  ]
+  for good in Good.all {
+    account = game.market.account(good)
+    counts: List<Int> = [
+      account.bought,
+      account.sold,
+      account.spoiled,
+      account.squashed,
+      account.delivered,
+      game.market.in_stock(good),
+    ]
+    rows.push([name_of(good)] + counts.map(count => count.with_commas()))
+  }
+
+  page.columns(rows)
+  page.gap()
+  purse = game.market.purse
+  from_fans = game.visits.sum(visit => visit.takings())
+  page.columns([
+    ["", "in", "out"],
+    ["Savings", baht(starting_cash)],
+    ["Sales to locals", baht(purse.takings - from_fans)],
+    ["Sales to fans", baht(from_fans)],
+    ["Stock and awnings", "", baht(purse.stock)],
+    ["Rent", "", baht(purse.rent)],
+    ["The shrine", "", baht(purse.offerings)],
+    [Ink.bold.paint("Cash"), Ink.bold.paint(baht(purse.cash))],
+  ])
+}
+
+table reputation(cash: Int) -> Str {
+  0..1000        => "a Cautionary Tale"
+  1000..4000     => "an Honest Stallholder"
+  4000..8000     => "a Local Nuisance"
+  8000..14_000   => "a Hazard to Navigation"
+  14_000..22_000 => "the Terror of the Timetable"
+  else           => "the Mango Mogul, by Royal Appointment and in spite of it"
+}
+
+pub fn show_ending(edit page: Page, game: Game, ending: Ending) {
+  show_books(edit page, game)
+  cash = game.market.purse.cash
+  match ending {
+    :evicted => {
+      page.heading("Evicted", :alarm)
+      page.say("""
+        The rent is {baht(game.day.season().rent)} and you have {baht(cash)}. On day
+        {game.day.number} of {days_in_year}, the railway folds your stalls for you. It takes them
+        no time at all.
+        """)
+    }
+    :year_done => {
+      page.heading("The year is over")
+      page.say(
+        "You end it with {baht(cash)}, known up and down the line as {Ink.bold.paint(reputation(cash))}."
+      )
+    }
+  }
+
+  show_best_spill(edit page, game)
+  page.say("To play this year again, start with --seed {game.seed}")
+}
+
+fn show_best_spill(edit page: Page, game: Game) {
+  var earnings = Map<Size, Int>()
+  for visit in game.visits {
+    if visit.served > 0 {
+      earnings.get_or_insert(visit.craze.spill, 0) += visit.takings()
+    }
+  }
+
+  best = earnings.entry_list().max_by(entry => entry.value) else return
+  spill = game.market.spills[best.key]
+  page.say("""
+    Your best advertisement was #{best.key + 1}, {some_of(spill.good, spill.count)} on
+    {spill.town.title}, which brought in {baht(best.value)}.
+    """)
+}
