@@ -7,6 +7,7 @@ import ./railway { Train }
 
 // There are two market days a month.
 pub const days_in_year = 24
+pub const days_in_season = 8
 
 pub type DayNumber = Int where 1 <= it <= days_in_year
 
@@ -54,7 +55,8 @@ pub data Day {
   footfall: [Size; kinds_of_goods],
 } where 0 <= seconds_short <= 6
 
-pub fn season_of(number: DayNumber) -> Season { Season.all[(number - 1) / 8] }
+pub fn season_of(number: DayNumber) -> Season { Season.all[(number - 1) / days_in_season] }
+pub fn Season.first_day(self) -> Int { Int(self) * days_in_season + 1 }
 
 pub fn date_of(number: DayNumber) -> Text {
   "{if number % 2 == 1 { "early" } else { "late" }} {months[(number - 1) / 2]}"

@@ -43,7 +43,7 @@ pub type HornMove = fold(Helper?, StallIndex, Part?) | undo | wait
 pub type Move = morning(MorningMove) | horn(HornMove)
 
 pub type Refusal =
-  | cant_afford(Size)  // This holds the cash that there is.
+  | cant_afford
   | too_many(Shape)
   | none_in_store(Good)
   | already_prayed
@@ -86,7 +86,7 @@ pub fn Game.play(edit self, move: Move) -> Outcome fails Refusal {
   outcome = draft.apply(move) catch e {
     match e {
       Refusal(refusal) => fail refusal
-      CantAfford(short) => fail Refusal.cant_afford(short.cash)
+      CantAfford(_) => fail Refusal.cant_afford
       CantFold(reason) => fail Refusal.cant_fold(reason)
     }
   }

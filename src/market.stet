@@ -36,7 +36,7 @@ spec fn is_balanced(page: Account, laid_out: Int) -> Bool {
 
 spec fn on_stalls(stalls: [Stall], good: Good) -> Int { stalls.sum(stall => stall.holding(good)) }
 
-pub type CantAfford { pub readonly cash: Size }
+pub type CantAfford {}
 
 pub fn Market.new() -> Market {
   Market { purse: Purse(), stalls: [Stall {}; stall_count], accounts: [Account {}; kinds_of_goods] }
@@ -56,7 +56,7 @@ fn count_on(stalls: [Stall; stall_count], good: Good) -> Int {
 }
 
 pub fn Market.pay(edit self, expense: Expense, amount: Size) {
-  if not @purse.pay(expense, amount) { fail CantAfford { cash: @purse.cash } }
+  if not @purse.pay(expense, amount) { fail CantAfford {} }
 }
 
 // Buys into the store. The count can be anything that the player typed.
@@ -68,7 +68,7 @@ pub fn Market.buy(edit self, good: Good, count: Size, unit_cost: Size) {
       and @account(good).bought == (old self).account(good).bought + count
   }
 
-  bill = Size.of(i128(count) * unit_cost) else fail CantAfford { cash: @purse.cash }
+  bill = Size.of(i128(count) * unit_cost) else fail CantAfford {}
   @pay(:stock, bill)
   edit account = @accounts[Int(good)]
   account.bought += count

@@ -26,7 +26,7 @@ test "an awning is in stock whether it's up or furled" {
 
 test "an order that's too dear is refused, however large" {
   var market = Market()
-  expect market.buy(:durian, each(42, 1 << 56), 24) fails CantAfford { cash: 1000 }
+  expect market.buy(:durian, each(42, 1 << 56), 24) fails CantAfford {}
   expect market == Market()
 }
 

@@ -1,0 +1,78 @@
+// The pages that explain the game.
+import ./calendar { Festival, Season, date_of, days_in_season, days_in_year }
+import ./commands { Verb }
+import ./crazes { craze_days }
+import ./helpers { Helper }
+import ./market_view { stops_of }
+import ./page { Ink, Page, baht, name_of, padded }
+import ./railway { Train }
+
+pub fn show_welcome(edit page: Page) {
+  page.heading("MIND THE MANGOES", :yellow)
+  page.say("""
+    You have five stalls on a working railway, three helpers, and {days_in_year} market days to make
+    your fortune. Piles outsell baskets, and awnings keep off the weather. But only baskets fit under
+    the train, and whatever you don't fold at the horn goes down the line.
+    """)
+  page.gap()
+  page.say("Type {Ink.bold.paint("help")} for the commands, or try this for a first day:")
+  page.line("  pile 1 mango 26; pile 2 egg 24; basket 3 squid 6; pile 4 durian 6")
+  page.line("  pile 5 chili 20; awning 1 3; open")
+}
+
+table section_before(verb: Verb) -> Str? {
+  :pile => "In the morning"
+  :fold => "At the horn"
+  :look => "At any time"
+  _     => none
+}
+
+pub fn show_help(edit page: Page) {
+  for verb in Verb.all {
+    if section_before(verb) is some(title) { page.heading(title) }
+    page.line("  {padded(Ink.bold.paint(verb.usage), 18)}{verb.purpose}")
+  }
+
+  page.heading("Worth knowing")
+  for helper in Helper.all {
+    page.say("{helper.title} (+{helper.patter}% shoppers) {helper.knack}.")
+  }
+
+  page.gap()
+  page.say("""
+    Each helper has the horn's whole count to spend, starting from where you placed them. Unless you
+    name one, a job goes to whoever would finish first. The clock doesn't run while you think.
+    """)
+  page.gap()
+  page.say("""
+    A town develops a taste for whatever hits it. For the next {craze_days} market days its people
+    ride in on the train, and pay double if it's on a stall. Big towns and smelly goods make the most
+    fans, and the same joke twice makes fewer.
+    """)
+  page.gap()
+  page.say("Goods can go by their first letter, and ; joins commands: pile 1 m 24; open")
+}
+
+pub fn show_year(edit page: Page) {
+  page.heading("The year")
+  for season in Season.all {
+    page.say(
+      "Days {season.first_day()} to {season.first_day() + days_in_season - 1} are {season.title}, at {baht(season.rent)} a day in rent."
+    )
+  }
+
+  page.gap()
+  for festival in Festival.all {
+    page.line(
+      "  Day {padded("{festival.day}", 4)}{padded(date_of(festival.day), 17)}{festival.title}: {name_of(festival.favorite)}"
+    )
+  }
+
+  page.heading("The trains")
+  for train in Train.all {
+    page.line("  {padded(train.title, 18)}{train.warning} s  {stops_of(train)}")
+  }
+
+  page.gap()
+  page.say("An early train gives less warning than this. The horn always says how much.")
+}

@@ -1,0 +1,172 @@
+// Turns a line from the player into a page for the player.
+import printf
+import ./commands { Command, Misread, parse }
+import ./game { Game, Outcome, Refusal }
+import ./goods { Good }
+import ./guide
+import ./helpers { Helper }
+import ./market_view { describe }
+import ./page { Ink, Page, baht, listed }
+import ./reports { itemized }
+import ./stalls { stall_count }
+import ./transit_map
+
+pub type Session { game: Game, pub readonly has_quit: Bool = false }
+
+pub fn Session.new(seed: Int) -> Session { Session { game: Game(seed) } }
+
+pub fn Session.welcome(self) -> Page {
+  var page = Page()
+  guide.show_welcome(edit page)
+  @show_scene(edit page)
+  @prompt(edit page)
+  page
+}
+
+// A refusal drops the rest of its line, so that a slip in "fold 9; wait" doesn't let the train in.
+pub fn Session.respond(edit self, line: Str) -> Page {
+  var page = Page(), needs_redraw = false
+  commands = parse(line) catch misread {
+    page.say(Ink.red.paint(explain_misread(misread)))
+    List<Command>()
+  }
+
+  for index, command in commands {
+    @obey(command, edit page, edit needs_redraw) catch refusal {
+      page.say(Ink.red.paint(explain_refusal(refusal)))
+      if index + 1 < commands.size { page.say("The rest of that line was skipped.") }
+      break
+    }
+
+    if @has_quit { return page }
+  }
+
+  if needs_redraw { @show_stalls(edit page) }
+  @prompt(edit page)
+  page
+}
+
+// The stalls are drawn once, at the end of a line, however many of its commands change them.
+fn Session.obey(edit self, command: Command, edit page: Page, edit needs_redraw: Bool) {
+  match command {
+    :play(move) => {
+      cash_before = @game.market.purse.cash
+      outcome = @game.play(move)
+      @narrate(outcome, cash_before - @game.market.purse.cash, edit page)
+      needs_redraw = outcome is not :day_ended(_)
+    }
+    :look => {
+      @show_scene(edit page)
+      needs_redraw = false
+    }
+    :map => transit_map.show_crazes(edit page, @game)
+    :trace(number) if 1 <= number <= @game.market.spills.size => {
+      transit_map.show_trace(edit page, @game, number - 1)
+    }
+    :trace(number) => page.say("There's no spill #{number}. The map has all that there are.")
+    :books => reports.show_books(edit page, @game)
+    :year => guide.show_year(edit page)
+    :help => guide.show_help(edit page)
+    :quit => {
+      @has_quit = true
+      page.say("You leave with {baht(@game.market.purse.cash)}. Mind the gap.")
+    }
+  }
+}
+
+fn Session.narrate(self, outcome: Outcome, spent: Int, edit page: Page) {
+  match outcome {
+    :arranged(bought) => if not bought.is_empty() {
+      page.say("You buy {itemized(bought)} for {baht(spent)}.")
+    }
+    :prayed => page.say("""
+      You leave {baht(spent)} at the shrine of Our Lady of the Points. The chance of the express is
+      now {@game.day.express_chance(true)}%.
+      """)
+    :opened(sold) => {
+      :horn(train, scramble) = @game.phase else panic("opening ends at the horn")
+      reports.show_sales(edit page, "The morning's shoppers", sold)
+      market_view.announce_horn(edit page, @game, train, scramble)
+    }
+    :folded(helper, job) => {
+      page.say(
+        "{helper.title} folds away {describe(job, @game.market.stalls)} at stall {job.at + 1}."
+      )
+    }
+    :undone => page.say("Everyone goes back to where they were, muttering.")
+    :day_ended(report) => {
+      reports.show_day(edit page, report, @game.market)
+      @show_scene(edit page)
+    }
+  }
+}
+
+fn Session.show_scene(self, edit page: Page) {
+  match @game.phase {
+    :morning => market_view.show_morning(edit page, @game)
+    :horn(train, scramble) => {
+      market_view.announce_horn(edit page, @game, train, scramble)
+      market_view.show_scramble(edit page, scramble)
+    }
+    :over(ending) => reports.show_ending(edit page, @game, ending)
+  }
+}
+
+fn Session.show_stalls(self, edit page: Page) {
+  if @game.phase is :horn(_, scramble) {
+    market_view.show_scramble(edit page, scramble)
+  } else {
+    market_view.show_stalls(edit page, @game)
+  }
+}
+
+fn Session.prompt(self, edit page: Page) {
+  (status, hints) = match @game.phase {
+    :morning => (
+      "Day {@game.day.number}, {baht(@game.market.purse.cash)}",
+      "pile basket awning restock place pray open map books help",
+    )
+    :horn(_, scramble) => ("Horn, {scramble.warning} seconds", "fold undo wait help")
+    :over(_) => ("Closed", "books map trace quit")
+  }
+
+  page.gap()
+  page.line("{Ink.bold.paint("[{status}]")} {Ink.faint.paint(hints)}")
+}
+
+// Makes a word of the player's safe to print.
+fn quoted(word: Str) -> Text { "\"{printf.replace_control_chars(word)}\"" }
+
+fn explain_misread(misread: Misread) -> Text {
+  match misread {
+    :unknown_verb(word) => "Nobody here knows how to {quoted(word)}. Try help."
+    :unknown_good(word) => {
+      "Nobody deals in {quoted(word)}. There are {listed(Good.all.map(good => "{good.many}"))}."
+    }
+    :unknown_helper(word) => {
+      "{quoted(word)} doesn't work here. {listed(Helper.all.map(helper => "{helper.title}"))} do."
+    }
+    :unknown_stall(word) => "There's no stall {quoted(word)}. They go from 1 to {stall_count}."
+    :bad_number(word) => "{quoted(word)} isn't a number that you could count to."
+    :bad_form(verb) => "Say it like \"{verb.usage}\", to {verb.purpose}."
+  }
+}
+
+fn explain_refusal(refusal: Refusal) -> Text {
+  match refusal {
+    :cant_afford => "You can't afford that, and nobody gives credit to a stall on a railway."
+    :too_many(shape) => "A {shape.name} holds {shape.capacity} at most."
+    :none_in_store(good) => "The store has no {good.many}. Add how many, and they'll be bought."
+    :already_prayed => "The shrine heard you the first time."
+    :prayer_is_useless(:express) => "Save your money. The express is due anyway."
+    :prayer_is_useless(train) => "Not even the shrine can cancel the {train.title}."
+    :cant_fold(:not_standing(job)) => "There's no {job.part.name} standing at stall {job.at + 1}."
+    :cant_fold(:no_time(helper, job)) => {
+      "{helper.title} hasn't time for the {job.part.name} at stall {job.at + 1}."
+    }
+    :nothing_to_fold(at) => "Nothing at stall {at + 1} is in the train's way."
+    :not_until_horn => "There's no train yet. When the stalls are ready, open."
+    :not_after_horn => "Not now, there's a train coming! You can fold, undo or wait."
+    :year_is_over => "The market is closed for good. You can still see the books and the map."
+  }
+}

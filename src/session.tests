@@ -1,0 +1,56 @@
+import ./commands { Verb }
+import ./page { page_width, width_of }
+
+fn Session.reply(edit self, line: Str) -> Text { @respond(line).text(false) }
+
+test "the first day that the welcome suggests can be played in any year" (seed: Int) {
+  var session = Session(seed)
+  welcome = session.welcome().text(false)
+  for line in welcome.lines().filter(line => line.starts_with("  pile ")) {
+    _ = session.reply(line)
+  }
+
+  expect session.game.phase is :horn(_, _)
+}
+
+test "a refusal stops its line before the train is let through" {
+  var session = Session(1)
+  reply = session.reply("pile 1 mango 30; open; fold 2; wait")
+  expect reply.contains(
+    "Nothing at stall 2 is in the train's way.\nThe rest of that line was skipped."
+  )
+  expect session.game.phase is :horn(_, _)
+}
+
+test "a line with a typing mistake does nothing" {
+  var session = Session(1)
+  expect session.reply("pile 1 mango 30; opne").starts_with("Nobody here knows how to \"opne\".")
+  expect session.game == Game(1)
+}
+
+// Chai needs 8 seconds for an awning, and 2 to walk to the next.
+test "the count that's printed is the time that there is" {
+  for seed in 0..200 {
+    var session = Session(seed)
+    reply = session.reply("awning all; place chai 1; open")
+    after = reply.cut_text("HOOOOOOORN! ").1 else panic("the horn is announced")
+    count = after.cut(' ').0.to_int() else panic("the horn gives a count")
+    _ = session.reply("fold chai 1 2 3 4 5")
+    _ = session.reply("wait")
+    expect session.game.market.in_stock(:awning) == (count + 2) / 10
+  }
+}
+
+test "only spills that happened can be traced" {
+  var session = Session(1)
+  _ = session.reply("awning 1; open; wait")
+  expect session.reply("trace 1").contains("you left awnings in the way")
+  expect session.reply("trace 2").starts_with("There's no spill #2.")
+}
+
+test "every command fits the page, whenever it's typed" (seed: Int, verbs: List<Verb>) {
+  var session = Session(seed)
+  for verb in verbs {
+    for line in session.reply(verb.usage).lines() { expect width_of(line) <= page_width }
+  }
+}
