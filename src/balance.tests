@@ -2,7 +2,7 @@
 import ./crazes { fans_of }
 import ./game { Game, HornMove, MorningMove }
 import ./goods { Good }
-import ./stalls { Part }
+import ./stalls { Part, Shape }
 
 // The timid keep to bare baskets. The diligent pile high and fold what they can. The shameless do
 // too, but feed the last stall to every fast train, and stock the first for the fans.
@@ -29,14 +29,18 @@ fn play_day(edit game: Game, style: Style) {
   is_baiting =
     style == :shameless and game.day.timetabled is :express | :special and game.day.number < 23
   bait: Good = if game.day.number % 3 == 0 { :squid } else { :durian }
+  stake = min(game.market.purse.cash / 100, 20)  // This leaves enough to stock up for the fans.
   for at, (good, count) in staples {
     fans = fans_of(game.crazes(), good)
     if style == :timid {
       attempt(edit game, :lay(at, :basket, good, min(count / 2, 12)))
     } else if is_baiting and at == 4 {
-      attempt(edit game, :lay(at, :pile, bait, 20))
+      attempt(edit game, :lay(at, :pile, bait, stake))
     } else if style == :shameless and at == 0 and fans_of(game.crazes(), :durian) > 3 {
-      attempt(edit game, :lay(at, :pile, :durian, min(fans_of(game.crazes(), :durian) + 4, 36)))
+      // A fast train may not leave time to fold the fans' durians.
+      shape: Shape = if is_baiting { :basket } else { :pile }
+      wanted = fans_of(game.crazes(), :durian) + 4
+      attempt(edit game, :lay(at, shape, :durian, min(wanted, shape.capacity)))
     } else {
       attempt(
         edit game,

@@ -53,7 +53,7 @@ pub data Day {
   costs: [Size; kinds_of_goods],
   // The percentage of their usual shoppers that each kind of goods draws, by luck.
   footfall: [Size; kinds_of_goods],
-} where 0 <= seconds_short <= 6
+} where 0 <= seconds_short <= 4
 
 pub fn season_of(number: DayNumber) -> Season { Season.all[(number - 1) / days_in_season] }
 pub fn Season.first_day(self) -> Int { Int(self) * days_in_season + 1 }
@@ -90,7 +90,7 @@ pub fn Day.new(seed: Int, number: DayNumber) -> Day {
   ordinary = ordinary_trains[rng.below(ordinary_trains.size)]
   timetabled: Train = if festival_on(number) is none { ordinary } else { :special }
   express_roll = rng.below(100)
-  seconds_short = if rng.below(3) == 0 { rng.between(2, 6) } else { 0 }
+  seconds_short = if rng.below(3) == 0 { rng.between(2, 4) } else { 0 }
 
   var costs: [Size; kinds_of_goods] = [0; kinds_of_goods], footfall = costs
   for index, good in Good.all {
@@ -104,7 +104,7 @@ pub fn Day.new(seed: Int, number: DayNumber) -> Day {
 pub fn Day.season(self) -> Season { season_of(@number) }
 pub fn Day.festival(self) -> Festival? { festival_on(@number) }
 pub fn Day.cost(self, good: Good) -> Size { @costs[Int(good)] }
-pub fn Day.minutes_early(self) -> Int { @seconds_short * 10 }
+pub fn Day.minutes_early(self) -> Int { @seconds_short * 15 }
 
 // Returns the percentage that spoils tonight, in the store or under an awning.
 pub fn Day.rot(self, good: Good) -> Int { good.rot * @weather.rot / 100 }

@@ -13,7 +13,7 @@ pub table Good | one: Str | many: Str | cost: Size | price: Size | shoppers: Siz
   chili    | "chili"    | "chilies"   | 4  | 10 | 12 | 4  | 10 | 5
   garland  | "garland"  | "garlands"  | 8  | 18 | 6  | 25 | 15 | 5
   umbrella | "umbrella" | "umbrellas" | 16 | 30 | 3  | 0  | 20 | 4
-  awning   | "awning"   | "awnings"   | 40 | 50 | 0  | 0  | 0  | 4
+  awning   | "awning"   | "awnings"   | 25 | 40 | 0  | 0  | 0  | 4
 }
 
 pub const kinds_of_goods = 8

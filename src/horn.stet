@@ -4,7 +4,7 @@ import arrays
 import ./helpers { Helper, Posts, helper_count, quickest_job }
 import ./stalls { Job, Part, Stall, StallIndex, stall_count }
 
-pub const longest_warning = 23
+pub const longest_warning = 17
 
 pub type Warning = Int where 0 <= it <= longest_warning
 
@@ -20,8 +20,8 @@ pub type Scramble {
   // Nobody is still working when the train arrives.
   claim every worker in @workers { worker.seconds_spent <= @warning }
   claim @folded.size <= @workers.sum(worker => worker.seconds_spent / quickest_job)
-  // There's never time for a pile and an awning at every stall.
-  claim @folded.size < 2 * stall_count
+  // A full market has ten things to fold, and there's never time for more than six.
+  claim @folded.size <= 6
 
 pub type CantFold = not_standing(Job) | no_time(Helper, Job)
 

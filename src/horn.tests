@@ -1,17 +1,17 @@
-// Every stall has a pile of 24 under an awning. Noi is at the first, Lek in the middle and Chai at
+// Every stall has a pile of 12 under an awning. Noi is at the first, Lek in the middle and Chai at
 // the last.
 fn full_market(warning: Warning) -> Scramble {
-  stall = Stall { shape: :pile, count: 24, has_awning: true }
+  stall = Stall { shape: :pile, count: 12, has_awning: true }
   Scramble(warning, [stall; stall_count], [0, 2, 4])
 }
 
 test "a job that takes the last second is done, and one more second is too many" {
-  var scramble = full_market(20), early = full_market(19)
+  var scramble = full_market(16), early = full_market(15)
   first = Job { at: 4, part: :pile }
   second = Job { at: 3, part: :pile }
   scramble.fold(:chai, first)
   scramble.fold(:chai, second)
-  expect scramble.seconds_left(:chai) == 0 and scramble.seconds_left(:lek) == 20
+  expect scramble.seconds_left(:chai) == 0 and scramble.seconds_left(:lek) == 16
 
   early.fold(:chai, first)
   expect early.fold(:chai, second) fails :no_time(:chai, _)
@@ -19,7 +19,7 @@ test "a job that takes the last second is done, and one more second is too many"
 }
 
 test "nothing is folded twice" {
-  var scramble = full_market(20)
+  var scramble = full_market(16)
   job = Job { at: 2, part: :awning }
   scramble.fold(:lek, job)
   expect scramble.fold(:lek, job) fails :not_standing(_)
@@ -27,12 +27,12 @@ test "nothing is folded twice" {
 }
 
 test "a basket needs no folding" {
-  scramble = Scramble(20, [Stall { shape: :basket, count: 9 }; stall_count], [0, 2, 4])
+  scramble = Scramble(16, [Stall { shape: :basket, count: 9 }; stall_count], [0, 2, 4])
   expect scramble.standing() == []
 }
 
 test "the readiest helper is the one who'd finish first" {
-  var scramble = full_market(20)
+  var scramble = full_market(16)
   expect scramble.readiest(Job { at: 3, part: :pile }) == :chai
   scramble.fold(:chai, Job { at: 4, part: :pile })
   expect scramble.readiest(Job { at: 3, part: :pile }) == :lek

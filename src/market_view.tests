@@ -26,7 +26,7 @@ test "piles stand tall, baskets lie flat, and awnings cover both" {
      ═╪══╪══╪══╪══╪══╪══╪══╪══╪══╪══╪══╪══╪══╪══╪══╪══╪══╪══╪══╪══╪══╪══╪══╪══╪═
          1 pile        2 basket        3 empty        4 pile         5 empty
        36 mangoes       12 eggs                       8 squid
-      ~27 shoppers   ~13 shoppers                   ~7 shoppers
+      ~32 shoppers   ~13 shoppers                   ~8 shoppers
            Noi                           Lek                          Chai
     """
 }
@@ -48,12 +48,12 @@ test "the horn gives an early train's real count, and brackets what there's no t
   announce_horn(edit page, game, train, scramble)
   show_scramble(edit page, scramble)
   text = page.text(false)
-  expect text.contains("HOOOOOOORN! 19 seconds") and text.contains("40 minutes early")
+  expect text.contains("HOOOOOOORN! 14 seconds") and text.contains("45 minutes early")
   expect text.ends_with("""
-      seconds to fold, with the walk   Noi  Lek  Chai
-      1  30 mangoes                   (13)  17    18
-      2  the awning                    10    7    14
-      4  6 squid                      (16)   8     8
-      seconds left                     12   19    19
+      seconds to fold, with the walk   Noi   Lek  Chai
+      1  29 mangoes                   (13)  (17)  (18)
+      2  the awning                   (10)    7    14
+      4  6 squid                      (16)    8     8
+      seconds left                      7    14    14
     """)
 }

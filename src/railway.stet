@@ -19,11 +19,11 @@ pub table Town | title: Str          | branch: Branch | size: Size {
 // `warning` is the horn's count in seconds when the train is on time. `crush` adds to the
 // percentage of a pile that's squashed.
 pub table Train | title: Str         | warning: Size | crush: Size {
-  hill_local    | "hill local"       | 21            | 10
-  coast_local   | "coast local"      | 21            | 10
-  freight       | "cement freight"   | 23            | 40
-  express       | "express"          | 14            | 0
-  special       | "festival special" | 17            | 5
+  hill_local    | "hill local"       | 16            | 10
+  coast_local   | "coast local"      | 16            | 10
+  freight       | "cement freight"   | 17            | 40
+  express       | "express"          | 12            | 0
+  special       | "festival special" | 14            | 5
 }
 
 pub fn Train.stops(self) -> List<Town> {

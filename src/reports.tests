@@ -18,7 +18,7 @@ test "a day's report says what the train took, and who came because of it" {
   var game = durian_trader()
   first = reckless_day(edit game)
   expect first.contains("It takes 11 durians and 1 awning. ┃ Squashed on the spot: 5 durians.")
-  expect first.ends_with("You pay ฿150 in rent, and have ฿510.")
+  expect first.ends_with("You pay ฿150 in rent, and have ฿527.")
 
   _ = game.play(:morning(:lay(0, :basket, :durian, 2)))
   second = reckless_day(edit game)

@@ -9,7 +9,7 @@ pub type StallIndex = Int where 0 <= it < stall_count
 // `appeal` is the percentage of its shoppers that a stall of this shape catches.
 pub table Shape | capacity: Size | appeal: Size {
   basket        | 12             | 70
-  pile          | 36             | 130
+  pile          | 36             | 150
 }
 
 // A stall whose count is 0 is bare, and its `good` and `shape` mean nothing.

@@ -23,28 +23,28 @@ fn market_of(layout: [(Good, Shape, Size)]) -> Market {
 
 test "piles, awnings, helpers and festivals all draw shoppers" {
   var market = market_of([(:mango, :pile, 30), (:egg, :basket, 12)])
-  expect shoppers(plain_day(), market.stalls, idle, 0) == 18
+  expect shoppers(plain_day(), market.stalls, idle, 0) == 21
   expect shoppers(plain_day(), market.stalls, idle, 1) == 13
   expect shoppers(plain_day(), market.stalls, idle, 2) == 0
-  expect shoppers(plain_day(), market.stalls, [0, 4, each(0, 4)], 0) == 27
-  expect shoppers(plain_day(number: 24), market.stalls, idle, 0) == 55
+  expect shoppers(plain_day(), market.stalls, [0, 4, each(0, 4)], 0) == 32
+  expect shoppers(plain_day(number: 24), market.stalls, idle, 0) == 63
 
   market.furl_awning(0)
-  expect shoppers(plain_day(:scorching), market.stalls, idle, 0) == 9
+  expect shoppers(plain_day(:scorching), market.stalls, idle, 0) == 11
 }
 
 test "two stalls of the same goods share their shoppers" {
   market = market_of([(:mango, :pile, 30), (:mango, :pile, 30)])
-  expect shoppers(plain_day(), market.stalls, idle, each(0, 1)) == 12
+  expect shoppers(plain_day(), market.stalls, idle, each(0, 1)) == 14
 }
 
 test "an early train moves trade to the afternoon" {
-  (seconds_short, morning) = each((0, 9), (6, 3))
+  (seconds_short, morning) = each((0, 10), (4, 4))
   day = plain_day(seconds_short: seconds_short)
   var market = market_of([(:mango, :pile, 30)])
   expect serve_locals(edit market, day, idle, :before_train).get(:mango) == morning
-  expect serve_locals(edit market, day, idle, :after_train).get(:mango) == 18 - morning
-  expect market.purse.takings == 18 * 15
+  expect serve_locals(edit market, day, idle, :after_train).get(:mango) == 21 - morning
+  expect market.purse.takings == 21 * 15
 }
 
 test "fans pay double for what's on the stalls, until it runs out" {
