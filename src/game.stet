@@ -59,7 +59,6 @@ pub data DayReport {
   day: Day,
   train: Train,
   before: Market,
-  lost: List<Job>,
   visits: List<Visit>,
   sold: Tally,
   spoiled: Tally,
@@ -217,7 +216,7 @@ fn Game.finish_day(edit self, train: Train, scramble: Scramble) -> DayReport {
   var rng = random.stream(@seed, days_in_year + day.number)
   spoiled = trade.rot_overnight(edit @market, day, edit rng)
   @pay_rent_and_sleep()
-  DayReport { day, train, before, lost: scramble.standing(), visits, sold, spoiled }
+  DayReport { day, train, before, visits, sold, spoiled }
 }
 
 fn Game.pay_rent_and_sleep(edit self) {

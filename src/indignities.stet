@@ -97,14 +97,20 @@ table fashions(good: Good) -> [Str; 3] {
   :awning   => ["thinks that roofs are old-fashioned", "is having its suits made in stripes", "has discovered shade"]
 }
 
-pub fn landing(spill: Spill) -> Text {
-  turn = spill.day + Int(spill.good)
-  landings(spill.good)[(spill.day + Int(spill.town)) % 5]
+// Counting by stop keeps one train from telling the same joke twice.
+fn turn_of(spill: Spill) -> Int {
+  spill.day + (spill.train.stops().find(spill.town) else panic("trains only spill at their stops"))
+}
+
+// `index` is the spill's place in the market's list. A town's spills are next to each other there,
+// so they find different victims.
+pub fn landing(spill: Spill, index: Size) -> Text {
+  landings(spill.good)[turn_of(spill) % 5]
     .replace("WHAT", some_of(spill.good, spill.count))
-    .replace("WHO", victims(spill.town)[turn % 3])
-    .replace("WHERE", scenes(spill.town)[turn % 3])
+    .replace("WHO", victims(spill.town)[index % 3])
+    .replace("WHERE", scenes(spill.town)[index % 3])
 }
 
 pub fn fashion(spill: Spill) -> Text {
-  "{spill.town.title} {fashions(spill.good)[(spill.day + Int(spill.town)) % 3]}."
+  "{spill.town.title} {fashions(spill.good)[turn_of(spill) % 3]}."
 }

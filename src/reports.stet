@@ -35,18 +35,19 @@ pub fn show_day(edit page: Page, report: DayReport, market: Market) {
 }
 
 fn show_train(edit page: Page, report: DayReport, market: Market) {
-  if report.lost.is_empty() {
-    return page.say(
-      "It clears the baskets by a finger's width. Nothing is lost, and nobody down the line hears of you."
-    )
-  }
-
   var taken = Tally(), squashed = Tally()
   for good in Good.all {
     count = market.account(good).squashed - report.before.account(good).squashed
     delivered = market.account(good).delivered - report.before.account(good).delivered
     if count > 0 { squashed[good] = count }
     if count + delivered > 0 { taken[good] = count + delivered }
+  }
+
+  if taken.is_empty() {
+    return page.say("""
+      It clears the baskets by a finger's width. Nothing is lost, and nobody down the line hears of
+      you.
+      """)
   }
 
   var at_market: List<Text> = ["It takes {itemized(taken)}."]
@@ -56,13 +57,13 @@ fn show_train(edit page: Page, report: DayReport, market: Market) {
 
   show_damage(edit page, market.spills, report.day.number, report.train, at_market)
 
-  // The news is of the biggest town that each kind of goods hit.
+  // Each town's news is of whatever hit it hardest.
   page.gap()
   fresh = market.spills[report.before.spills.size..]
-  news = Good.all.filter_map(good => {
+  news = report.train.stops().filter_map(town => {
     fresh
-      .filter(spill => spill.good == good)
-      .max_by(spill => spill.town.size)
+      .filter(spill => spill.town == town)
+      .max_by(spill => spill.count * spill.good.impact)
       .map(spill => fashion(spill))
   })
 

@@ -91,7 +91,7 @@ fn spills_where(spills: [Spill], wanted: fn(Spill) -> Bool) -> List<Size> {
 fn damage_note(spills: [Spill], indexes: [Size]) -> Note {
   Note {
     badge: indexes.map(index => glyphs(spills[index].good, min(spills[index].count, 7))).join(" "),
-    lines: indexes.map(index => "{tag(index)} {landing(spills[index])}"),
+    lines: indexes.map(index => "{tag(index)} {landing(spills[index], index)}"),
   }
 }
 
@@ -104,7 +104,7 @@ pub fn show_damage(edit page: Page, spills: [Spill], day: Int, train: Train, at_
 
 pub fn show_crazes(edit page: Page, game: Game) {
   spills = game.market.spills
-  today = game.day.number
+  today = next_train_day(game)
   page.heading("The line")
   draw_map(edit page, none, Note {}, town => {
     live = spills_where(spills, spill => spill.town == town and today <= spill.day + craze_days)
@@ -130,24 +130,30 @@ pub fn show_crazes(edit page: Page, game: Game) {
   )
 }
 
+fn next_train_day(game: Game) -> Int {
+  if game.phase is :over(_) { game.day.number + 1 } else { game.day.number }
+}
+
 // Says how many fans are still to come, from today on.
 fn outlook(spills: [Spill], index: Size, today: Int) -> Text {
   first = max(today, spills[index].day + 1)
   last = min(spills[index].day + craze_days, days_in_year)
-  if first > last { return "the year ends before its fans can come" }
-  counts = List.filled_by(last - first + 1, offset => "{fans(spills, index, first + offset)}")
-  if first == last {
-    return "{fans(spills, index, first).with_noun("fan", "fans")} on day {first}"
+  if first > last { return "it will outlive your market" }
+  days = if first == last { "day {first}" } else { "days {first} to {last}" }
+  counts = List.filled_by(last - first + 1, offset => fans(spills, index, first + offset))
+  if counts.any(count => count != counts[0]) {
+    return "{listed(counts.map(count => "{count}"))} fans on {days}"
   }
 
-  "{listed(counts)} fans on days {first} to {last}"
+  "{counts[0].with_noun("fan", "fans")} {if first == last { "on" } else { "a day on" }} {days}"
 }
 
 pub fn show_trace(edit page: Page, game: Game, index: Size) {
   spills = game.market.spills
   spill = spills[index]
   page.heading("Spill #{index + 1}")
-  origin = "On day {spill.day}, in {date_of(spill.day)}, you left {name_of(spill.good)} in the way of the {spill.train.title}."
+  origin = "On day {spill.day}, in {date_of(spill.day)}, you left {name_of(spill.good)} in the "
+    + "way of the {spill.train.title}."
   draw_map(edit page, spill.train, Note { lines: [origin] }, town => {
     damage_note(spills, if town == spill.town { [index] } else { [] })
   })
@@ -162,7 +168,7 @@ pub fn show_trace(edit page: Page, game: Game, index: Size) {
       """)
   }
 
-  if game.day.number > spill.day + craze_days {
+  if next_train_day(game) > spill.day + craze_days {
     page.say("That craze is over.")
   } else if game.phase is not :over(_) {
     page.say("Still to come: {outlook(spills, index, game.day.number)}.")

@@ -15,21 +15,21 @@ test "the map follows the damage stop by stop" {
   var page = Page()
   spills = [
     Spill { day: 2, train: :freight, town: :napping, good: :egg, count: 1 },
-    Spill { day: 4, train: :special, town: :junction, good: :squid, count: 1 },
-    Spill { day: 4, train: :special, town: :temple, good: :mango, count: 4 },
+    Spill { day: 5, train: :special, town: :junction, good: :squid, count: 1 },
+    Spill { day: 5, train: :special, town: :temple, good: :mango, count: 4 },
   ]
-  show_damage(edit page, spills, 4, :special, ["Oh dear."])
+  show_damage(edit page, spills, 5, :special, ["Oh dear."])
   expect page.text(false) == """
       ◆     Your market
       ┃       Oh dear.
       ○     Little Napping
       ●     Tamarind Junction  s
-      ┃       #2 1 squid landed on the stationmaster, who carried on as if
-      ┃         nothing had happened.
+      ┃       #2 1 squid landed on a man who had changed trains by mistake, who
+      ┃         carried on as if nothing had happened.
       ┣━━┓
       ┃  ●  Temple Steps  mmmm
-      ┃  ┃    #3 4 mangoes caught a novice under a vow of silence in the middle
-      ┃  ┃      of a yawn.
+      ┃  ┃    #3 4 mangoes caught the chief temple monkey in the middle of a
+      ┃  ┃      yawn.
       ┃  ○  Upper Drizzle
       ┃  ○  Royal Spa
       ┃
