@@ -80,7 +80,7 @@ fn Session.narrate(self, outcome: Outcome, spent: Int, edit page: Page) {
       page.say("You buy {itemized(bought)} for {baht(spent)}.")
     }
     :prayed => page.say("""
-      You leave {baht(spent)} at the shrine of Our Lady of the Points. The chance of the express is
+      You leave {baht(spent)} at the shrine of the Spirit of the Points. The chance of the express is
       now {@game.day.express_chance(true)}%.
       """)
     :opened(sold) => {
@@ -126,7 +126,10 @@ fn Session.prompt(self, edit page: Page) {
       "Day {@game.day.number}, {baht(@game.market.purse.cash)}",
       "pile basket awning restock place pray open map books help",
     )
-    :horn(_, scramble) => ("Horn, {scramble.warning} seconds", "fold undo wait help")
+    :horn(_, scramble) => (
+      Helper.all.map(helper => "{helper.title} {scramble.seconds_left(helper)}s").join(", "),
+      "fold undo wait help",
+    )
     :over(_) => ("Closed", "books map trace quit")
   }
 

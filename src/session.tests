@@ -54,3 +54,10 @@ test "every command fits the page, whenever it's typed" (seed: Int, verbs: List<
     for line in session.reply(verb.usage).lines() { expect width_of(line) <= page_width }
   }
 }
+
+test "the prompt counts down each helper's seconds" {
+  var session = Session(1)
+  expect session.reply("awning 3; open")
+    .ends_with("[Noi 14s, Lek 14s, Chai 14s] fold undo wait help")
+  expect session.reply("fold 3").ends_with("[Noi 14s, Lek 8s, Chai 14s] fold undo wait help")
+}
