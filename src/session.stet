@@ -9,9 +9,20 @@ import ./market_view { describe }
 import ./page { Ink, Page, baht, listed }
 import ./reports { itemized }
 import ./stalls { stall_count }
+import ./trade { Tally }
 import ./transit_map
 
 pub type Session { game: Game, pub readonly has_quit: Bool = false }
+
+// What's left to show at the end of a line. Purchases are added up, and the stalls drawn once,
+// however many of the line's commands change them.
+data Pending { bought: Tally = Tally(), spent: Int = 0, needs_redraw: Bool = false }
+
+fn Pending.show_purchases(edit self, edit page: Page) {
+  if not @bought.is_empty() { page.say("You buy {itemized(@bought)} for {baht(@spent)}.") }
+  @bought = Tally()
+  @spent = 0
+}
 
 pub fn Session.new(seed: Int) -> Session { Session { game: Game(seed) } }
 
@@ -25,14 +36,15 @@ pub fn Session.welcome(self) -> Page {
 
 // A refusal drops the rest of its line, so that a slip in "fold 9; wait" doesn't let the train in.
 pub fn Session.respond(edit self, line: Str) -> Page {
-  var page = Page(), needs_redraw = false
+  var page = Page(), pending = Pending {}
   commands = parse(line) catch misread {
     page.say(Ink.red.paint(explain_misread(misread)))
     List<Command>()
   }
 
   for index, command in commands {
-    @obey(command, edit page, edit needs_redraw) catch refusal {
+    @obey(command, edit page, edit pending) catch refusal {
+      pending.show_purchases(edit page)
       page.say(Ink.red.paint(explain_refusal(refusal)))
       if index + 1 < commands.size { page.say("The rest of that line was skipped.") }
       break
@@ -41,23 +53,24 @@ pub fn Session.respond(edit self, line: Str) -> Page {
     if @has_quit { return page }
   }
 
-  if needs_redraw { @show_stalls(edit page) }
+  pending.show_purchases(edit page)
+  if pending.needs_redraw { @show_stalls(edit page) }
   @prompt(edit page)
   page
 }
 
-// The stalls are drawn once, at the end of a line, however many of its commands change them.
-fn Session.obey(edit self, command: Command, edit page: Page, edit needs_redraw: Bool) {
+fn Session.obey(edit self, command: Command, edit page: Page, edit pending: Pending) {
+  if command is not :play(_) { pending.show_purchases(edit page) }
   match command {
     :play(move) => {
       cash_before = @game.market.purse.cash
       outcome = @game.play(move)
-      @narrate(outcome, cash_before - @game.market.purse.cash, edit page)
-      needs_redraw = outcome is not :day_ended(_)
+      @narrate(outcome, cash_before - @game.market.purse.cash, edit page, edit pending)
+      pending.needs_redraw = outcome is not :day_ended(_)
     }
     :look => {
       @show_scene(edit page)
-      needs_redraw = false
+      pending.needs_redraw = false
     }
     :map => transit_map.show_crazes(edit page, @game)
     :trace(number) if 1 <= number <= @game.market.spills.size => {
@@ -74,14 +87,16 @@ fn Session.obey(edit self, command: Command, edit page: Page, edit needs_redraw:
   }
 }
 
-fn Session.narrate(self, outcome: Outcome, spent: Int, edit page: Page) {
+fn Session.narrate(self, outcome: Outcome, spent: Int, edit page: Page, edit pending: Pending) {
+  if outcome is not :arranged(_) { pending.show_purchases(edit page) }
   match outcome {
-    :arranged(bought) => if not bought.is_empty() {
-      page.say("You buy {itemized(bought)} for {baht(spent)}.")
+    :arranged(bought) => {
+      for good, count in bought { pending.bought.get_or_insert(good, 0) += count }
+      pending.spent += spent
     }
     :prayed => page.say("""
-      You leave {baht(spent)} at the shrine of the Spirit of the Points. The chance of the express is
-      now {@game.day.express_chance(true)}%.
+      You leave {baht(spent)} at the shrine of the Spirit of the Points. The chance of the express
+      is now {@game.day.express_chance(true)}%.
       """)
     :opened(sold) => {
       :horn(train, scramble) = @game.phase else panic("opening ends at the horn")

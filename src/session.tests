@@ -61,3 +61,9 @@ test "the prompt counts down each helper's seconds" {
     .ends_with("[Noi 14s, Lek 14s, Chai 14s] fold undo wait help")
   expect session.reply("fold 3").ends_with("[Noi 14s, Lek 8s, Chai 14s] fold undo wait help")
 }
+
+test "a line's purchases are reported together, even if it ends in a refusal" {
+  var session = Session(1)
+  expect session.reply("awning all; pile 1 egg 10; pile 2 durian 36")
+    .starts_with("You buy 5 awnings and 10 eggs for ฿175.\nYou can't afford that")
+}
