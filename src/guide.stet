@@ -11,8 +11,8 @@ pub fn show_welcome(edit page: Page) {
   page.heading("MIND THE MANGOES", :yellow)
   page.say("""
     You have five stalls on a working railway, three helpers, and {days_in_year} market days to make
-    your fortune. Piles outsell baskets, and awnings keep off the weather. But only baskets fit under
-    the train, and whatever you don't fold at the horn goes down the line.
+    your fortune. Piles outsell baskets, and awnings keep off the weather. But only baskets fit
+    under the train, and whatever you don't fold at the horn goes down the line.
     """)
   page.gap()
   page.say("Type {Ink.bold.paint("help")} for the commands, or try this for a first day:")
@@ -46,8 +46,8 @@ pub fn show_help(edit page: Page) {
   page.gap()
   page.say("""
     A town develops a taste for whatever hits it. For the next {craze_days} market days its people
-    ride in on the train, and pay double if it's on a stall. Big towns and smelly goods make the most
-    fans, and the same joke twice makes fewer.
+    ride in on the train, and pay double if it's on a stall. Big towns and smelly goods make the
+    most fans, and the same joke twice makes fewer.
     """)
   page.gap()
   page.say("Goods can go by their first letter, and ; joins commands: pile 1 m 24; open")
@@ -56,16 +56,15 @@ pub fn show_help(edit page: Page) {
 pub fn show_year(edit page: Page) {
   page.heading("The year")
   for season in Season.all {
-    page.say(
-      "Days {season.first_day()} to {season.first_day() + days_in_season - 1} are {season.title}, at {baht(season.rent)} a day in rent."
-    )
+    first = season.first_day()
+    last = first + days_in_season - 1
+    page.say("Days {first} to {last} are {season.title}, at {baht(season.rent)} a day in rent.")
   }
 
   page.gap()
   for festival in Festival.all {
-    page.line(
-      "  Day {padded("{festival.day}", 4)}{padded(date_of(festival.day), 17)}{festival.title}: {name_of(festival.favorite)}"
-    )
+    date = padded("Day {festival.day}", 8) + padded(date_of(festival.day), 17)
+    page.line("  {date}{festival.title}: {name_of(festival.favorite)}")
   }
 
   page.heading("The trains")

@@ -1,6 +1,5 @@
 // The seconds between the horn and the train. The helpers work at the same time, so each has the
 // whole count to spend.
-import arrays
 import ./helpers { Helper, Posts, helper_count, quickest_job }
 import ./stalls { Job, Part, Stall, StallIndex, stall_count }
 
@@ -29,7 +28,8 @@ pub fn Scramble.new(warning: Warning, stalls: [Stall; stall_count], posts: Posts
   claim result.warning == warning and result.folded.is_empty()
   claim every helper: Helper { result.seconds_left(helper) == warning }
 
-  Scramble { warning, stalls, workers: arrays.map(posts, at => Worker { at }) }
+  workers = [Worker { at: posts[0] }, Worker { at: posts[1] }, Worker { at: posts[2] }]
+  Scramble { warning, stalls, workers }
 }
 
 pub fn Scramble.is_standing(self, job: Job) -> Bool {

@@ -87,14 +87,46 @@ table landings(good: Good) -> [Str; 5] {
 }
 
 table fashions(good: Good) -> [Str; 3] {
-  :mango    => ["has put a mango on its coat of arms", "now greets visitors with a thrown mango", "is sticky, and wants more"]
-  :durian   => ["can no longer smell anything else, and doesn't wish to", "has elected a durian to the council", "is wearing durian behind the ears"]
-  :squid    => ["is wearing squid this season", "has renamed its football team the Tentacles", "has founded a Squid Appreciation Society"]
-  :egg      => ["swears by egg for the complexion", "has taken up competitive omelette", "now tells fortunes by splatter"]
-  :chili    => ["finds all other food a bit quiet", "is settling its lawsuits by chili", "has never felt so awake"]
-  :garland  => ["now garlands anything that stands still", "is holding weddings just for the flowers", "has made marigolds compulsory"]
-  :umbrella => ["has taken up umbrella fencing", "now carries umbrellas indoors, just in case", "is trying to fly"]
-  :awning   => ["thinks that roofs are old-fashioned", "is having its suits made in stripes", "has discovered shade"]
+  :mango    => [
+    "has put a mango on its coat of arms",
+    "now greets visitors with a thrown mango",
+    "is sticky, and wants more",
+  ]
+  :durian   => [
+    "can no longer smell anything else, and doesn't wish to",
+    "has elected a durian to the council",
+    "is wearing durian behind the ears",
+  ]
+  :squid    => [
+    "is wearing squid this season",
+    "has renamed its football team the Tentacles",
+    "has founded a Squid Appreciation Society",
+  ]
+  :egg      => [
+    "swears by egg for the complexion",
+    "has taken up competitive omelette",
+    "now tells fortunes by splatter",
+  ]
+  :chili    => [
+    "finds all other food a bit quiet",
+    "is settling its lawsuits by chili",
+    "has never felt so awake",
+  ]
+  :garland  => [
+    "now garlands anything that stands still",
+    "is holding weddings just for the flowers",
+    "has made marigolds compulsory",
+  ]
+  :umbrella => [
+    "has taken up umbrella fencing",
+    "now carries umbrellas indoors, just in case",
+    "is trying to fly",
+  ]
+  :awning   => [
+    "thinks that roofs are old-fashioned",
+    "is having its suits made in stripes",
+    "has discovered shade",
+  ]
 }
 
 // Counting by stop keeps one train from telling the same joke twice.

@@ -1,10 +1,9 @@
 // Shows the market: in the morning, and between the horn and the train.
-import arrays
 import ./calendar { date_of, days_in_year }
 import ./crazes { fan_price, fans_of }
 import ./game { Game }
 import ./goods { Good }
-import ./helpers { Helper, Posts }
+import ./helpers { Helper }
 import ./horn { Scramble }
 import ./page { Ink, Page, baht, centered, glyphs, listed, name_of, some_of }
 import ./railway { Train }
@@ -79,7 +78,7 @@ pub fn show_stalls(edit page: Page, game: Game) {
   draw_row(edit page, at => helpers_at(game.posts, at))
 }
 
-fn helpers_at(posts: Posts, at: StallIndex) -> Text {
+fn helpers_at(posts: [StallIndex], at: StallIndex) -> Text {
   Helper.all.filter(helper => posts[Int(helper)] == at).map(helper => "{helper.title}").join(" ")
 }
 
@@ -152,7 +151,7 @@ pub fn announce_horn(edit page: Page, game: Game, train: Train, scramble: Scramb
 pub fn show_scramble(edit page: Page, scramble: Scramble) {
   page.gap()
   draw_stalls(edit page, scramble.stalls, scramble.folded)
-  draw_row(edit page, at => helpers_at(arrays.map(scramble.workers, worker => worker.at), at))
+  draw_row(edit page, at => helpers_at(scramble.workers.map(worker => worker.at), at))
   page.gap()
   standing = scramble.standing()
   if standing.is_empty() { return page.say("Nothing is in the train's way.") }

@@ -146,9 +146,8 @@ pub fn show_ending(edit page: Page, game: Game, ending: Ending) {
     }
     :year_done => {
       page.heading("The year is over")
-      page.say(
-        "You end it with {baht(cash)}, known up and down the line as {Ink.bold.paint(reputation(cash))}."
-      )
+      title = Ink.bold.paint(reputation(cash))
+      page.say("You end it with {baht(cash)}, known up and down the line as {title}.")
     }
   }
 
