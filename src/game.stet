@@ -27,6 +27,8 @@ pub type Game {
   // Every group of fans that has come so far.
   pub readonly visits: List<Visit> = [],
 }
+  // The helpers are folding the stalls that the train will really meet.
+  claim if @phase is :horn(_, scramble) { scramble.stalls == @market.stalls }
 
 pub type MorningMove =
   | buy(Good, Size)
@@ -80,6 +82,14 @@ pub fn Game.play(edit self, move: Move) -> Outcome fails Refusal {
   // A move that's refused costs nothing.
   claim if fails { identical(self, old self) }
 
+  // Once the horn has sounded, the train and its count are fixed, and it waits for the player.
+  claim if old @phase is :horn(train, scramble) and move != :horn(:wait) {
+    @phase is :horn(same_train, now) and same_train == train and now.warning == scramble.warning
+  }
+
+  // Nothing but the train spills anything, or starts a craze.
+  claim if move != :horn(:wait) { @market.spills == old @market.spills }
+
   // A move can be refused halfway, as when the cash runs out at the third stall.
   var draft = self
   outcome = draft.apply(move) catch e {
@@ -105,6 +115,8 @@ fn Game.apply(edit self, move: Move) -> Outcome {
 }
 
 fn Game.apply_in_morning(edit self, move: MorningMove) -> Outcome {
+  proved require @phase == :morning
+
   var bought = Tally()
   match move {
     :buy(good, count) => @buy(good, count, edit bought)
@@ -152,6 +164,8 @@ fn Game.buy_up_to(edit self, good: Good, needed: Size, edit bought: Tally) {
 }
 
 fn Game.fill(edit self, at: StallIndex, edit bought: Tally) {
+  proved require @phase == :morning
+
   planned = @plan[at]
   @market.clear(at)
   @buy_up_to(planned.good, planned.count, edit bought)
@@ -159,6 +173,8 @@ fn Game.fill(edit self, at: StallIndex, edit bought: Tally) {
 }
 
 fn Game.shelter(edit self, at: StallIndex, edit bought: Tally) {
+  proved require @phase == :morning
+
   if @market.stalls[at].has_awning { return }
   @buy_up_to(:awning, 1, edit bought)
   @market.raise_awning(at)
@@ -183,6 +199,8 @@ fn Game.open(edit self) -> Outcome {
 }
 
 fn Game.apply_at_horn(edit self, train: Train, take scramble: Scramble, move: HornMove) -> Outcome {
+  proved require @phase == :horn(train, scramble)
+
   match move {
     :fold(named, at, part) => {
       job = if part is some(chosen) {
@@ -207,6 +225,7 @@ fn Game.apply_at_horn(edit self, train: Train, take scramble: Scramble, move: Ho
 fn Game.finish_day(edit self, train: Train, scramble: Scramble) -> DayReport {
   day = @day
   before = @market
+  @phase = :morning  // The scramble is over, and the night decides whether there's another day.
   @market.pass_train(train, day.number, scramble.folded)
   visits = trade.serve_fans(edit @market, @crazes())
   @visits.extend(visits)
@@ -232,5 +251,4 @@ fn Game.pay_rent_and_sleep(edit self) {
 
   @day = Day(@seed, @day.number + 1)
   @has_prayed = false
-  @phase = :morning
 }
