@@ -16,3 +16,24 @@
 4. The train never touches a flat basket or anything I folded, and takes every other pile and awning.
 5. There's never time to fold a whole market of piles and awnings.
 6. My cash adds up, and a command that's refused costs me nothing.
+
+## Other rules
+The game's own `help` and `year` give the commands, helpers, rents, festivals and trains.
+- The year starts with ฿1,000. There's no credit, and a night when the rent can't be paid ends it.
+- Goods stay on their stalls overnight. Folded things go back up after the train, and helpers go
+  back to where they were placed.
+- A pile is too tall until its last item has gone. It's folded whole or not at all.
+- Laying out, raising an awning and restocking buy whatever the store lacks. A restock that can't
+  all be afforded is refused whole.
+- Half of a day's locals come before the train, and fewer if it's early. Fans come after it, buy one
+  item each before the locals do, and only from stalls. Older crazes are served first.
+- Only the best seller among a stall's helpers counts. Stalls with the same goods share shoppers.
+- A third of trains are 30 to 60 minutes early, and give 2 to 4 seconds less warning.
+- The express replaces a local or the freight 15% of the time, or 50% after a ฿60 offering. It never
+  replaces a festival special.
+- Part of what a train takes is squashed, but never all. The rest is shared among its stops.
+- A craze grows with the square root of the spill. It's divided by one more than the number of times
+  that those goods hit that town in the previous eight market days, and always has at least one fan.
+- Spoilage is a nightly percentage, and higher on a stall with no awning. Items have no ages.
+- Stock that's left at the end of the year doesn't count toward the final title.
+- A line with a typing mistake does nothing. A refused move skips the rest of its line.
