@@ -23,8 +23,8 @@ The game's own `help` and `year` give the commands, helpers, rents, festivals an
 - Goods stay on their stalls overnight. Folded things go back up after the train, and helpers go
   back to where they were placed.
 - A pile is too tall until its last item has gone. It's folded whole or not at all.
-- Laying out, raising an awning and restocking buy whatever the store lacks. A restock that can't
-  all be afforded is refused whole.
+- Laying out, raising an awning and restocking buy whatever the store lacks. A restock or a row of
+  awnings that can't all be afforded is refused whole.
 - Half of a day's locals come before the train, and fewer if it's early. Fans come after it, buy one
   item each before the locals do, and only from stalls. Older crazes are served first.
 - Only the best seller among a stall's helpers counts. Stalls with the same goods share shoppers.
@@ -36,4 +36,5 @@ The game's own `help` and `year` give the commands, helpers, rents, festivals an
   that those goods hit that town in the previous eight market days, and always has at least one fan.
 - Spoilage is a nightly percentage, and higher on a stall with no awning. Items have no ages.
 - Stock that's left at the end of the year doesn't count toward the final title.
-- A line with a typing mistake does nothing. A refused move skips the rest of its line.
+- A line with a typing mistake does nothing. A refused move skips the rest of its line. A `fold`
+  of several stalls keeps the jobs that were done before the one that's refused.

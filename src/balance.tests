@@ -49,7 +49,7 @@ fn play_day(edit game: Game, style: Style) {
     }
 
     needs_awning = style != :timid and game.day.weather != :mild and at >= 2
-    attempt(edit game, if needs_awning { :raise(at) } else { :furl(at) })
+    attempt(edit game, if needs_awning { :raise([at]) } else { :furl(at) })
   }
 
   attempt(edit game, :open)

@@ -56,7 +56,7 @@ fn parse_sentence(verb: Verb, words: [Str]) -> List<Command> {
   match (verb, words) {
     (:pile, _) => [parse_layout(verb, :pile, words)]
     (:basket, _) => [parse_layout(verb, :basket, words)]
-    (:awning, [_, ..]) => parse_stalls(words).map(at => Command.play(:morning(:raise(at))))
+    (:awning, [_, ..]) => [:play(:morning(:raise(parse_stalls(words))))]
     (:furl, [_, ..]) => parse_stalls(words).map(at => Command.play(:morning(:furl(at))))
     (:clear, [_, ..]) => parse_stalls(words).map(at => Command.play(:morning(:clear(at))))
     (:restock, []) => [:play(:morning(:restock))]

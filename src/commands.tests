@@ -14,8 +14,7 @@ expect parse(each("pile 1 mango 24", " PILE 1  24 Mangoes", "pile 1 m 24"))
 expect parse("basket 5 chillies") == morning([:lay(4, :basket, :chili, none)])
 expect parse(each("buy 3 squid", "buy squids 3")) == morning([:buy(:squid, 3)])
 
-expect parse("awning 2 4; place lek 1; open")
-  == morning([:raise(1), :raise(3), :place(:lek, 0), :open])
+expect parse("awning 2 4; place lek 1; open") == morning([:raise([1, 3]), :place(:lek, 0), :open])
 
 expect parse("furl all") == parse("furl 1 2 3 4 5")
 expect parse("fold 1 3; wait") == horn([:fold(none, 0, none), :fold(none, 2, none), :wait])

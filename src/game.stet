@@ -34,7 +34,7 @@ pub type MorningMove =
   | buy(Good, Size)
   | lay(StallIndex, Shape, Good, Size?)  // With no count, it lays out what's in the store.
   | clear(StallIndex)
-  | raise(StallIndex)
+  | raise(List<StallIndex>)  // This is one move, so that it's paid for whole or not at all.
   | furl(StallIndex)
   | restock
   | place(Helper, StallIndex)
@@ -133,7 +133,7 @@ fn Game.apply_in_morning(edit self, move: MorningMove) -> Outcome {
       @plan[at].count = 0
       @market.clear(at)
     }
-    :raise(at) => {
+    :raise(places) => for at in places {
       @plan[at].has_awning = true
       @shelter(at, edit bought)
     }

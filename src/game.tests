@@ -24,7 +24,7 @@ test "laying out uses the store first, and buys the rest" {
 
 test "restocking replaces what was sold and what the train took" {
   var game = Game(1)
-  game.arrange([:lay(0, :pile, :egg, 30), :lay(1, :basket, :chili, 10), :raise(1)])
+  game.arrange([:lay(0, :pile, :egg, 30), :lay(1, :basket, :chili, 10), :raise([1])])
   stalls = game.market.stalls
   game.idle_day()
   expect game.market.stalls != stalls
@@ -34,7 +34,7 @@ test "restocking replaces what was sold and what the train took" {
 
 test "undo gives back the whole count, and no more" {
   var game = Game(1)
-  game.arrange([:lay(0, :pile, :egg, 30), :raise(0), :open])
+  game.arrange([:lay(0, :pile, :egg, 30), :raise([0]), :open])
   at_horn = game.phase
   game.order([:fold(none, 0, none), :undo])
   expect game.phase == at_horn
@@ -106,7 +106,7 @@ fn Game.attempt(edit self, move: Move) -> Outcome? {
 fn Game.check_day(edit self, orders: Orders) {
   for at, (shape, good, count, has_awning) in orders.layout {
     _ = @attempt(:morning(:lay(at, shape, good, count)))
-    if has_awning { _ = @attempt(:morning(:raise(at))) }
+    if has_awning { _ = @attempt(:morning(:raise([at]))) }
   }
 
   for move in orders.morning + [:open] { _ = @attempt(:morning(move)) }

@@ -6,8 +6,8 @@ fn dressed_game() -> Game {
     :lay(0, :pile, :mango, 36),
     :lay(1, :basket, :egg, 12),
     :lay(3, :pile, :squid, 8),
-    :raise(0),
-    :raise(1),
+    :raise([0]),
+    :raise([1]),
   ]
   for move in moves { _ = game.play(:morning(move)) }
   game

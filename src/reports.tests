@@ -10,7 +10,7 @@ fn reckless_day(edit game: Game) -> Text {
 fn durian_trader() -> Game {
   var game = Game(1)
   _ = game.play(:morning(:lay(0, :pile, :durian, 12)))
-  _ = game.play(:morning(:raise(0)))
+  _ = game.play(:morning(:raise([0])))
   game
 }
 

@@ -67,3 +67,12 @@ test "a line's purchases are reported together, even if it ends in a refusal" {
   expect session.reply("awning all; pile 1 egg 10; pile 2 durian 36")
     .starts_with("You buy 5 awnings and 10 eggs for ฿175.\nYou can't afford that")
 }
+
+test "awnings that can't all be afforded cost nothing" {
+  var session = Session(1)
+  _ = session.reply("buy 300 eggs")
+  before = session.game
+  expect session.reply(each("awning all", "awning 1 2 3 4")).starts_with("You can't afford that")
+  expect session.game == before
+  expect session.reply("awning 1 2 3").starts_with("You buy 3 awnings for ฿87.")
+}
