@@ -1,3 +1,5 @@
+import ./player { Turn, between, flattened, number_in, play_year }
+
 // Lets the train through with nothing folded, and returns the day's report in one line.
 fn reckless_day(edit game: Game) -> Text {
   _ = game.play(:morning(:open))
@@ -46,4 +48,112 @@ test "an eviction says what was owed" {
   while game.phase == :morning { _ = reckless_day(edit game) }
   show_ending(edit page, game, :evicted)
   expect page.text(false).contains("The rent is ฿150 and you have ฿100. On day 7 of 24")
+}
+
+// The books that a player could keep from the game's sentences alone.
+data Diary {
+  bought: Map<Good, Int> = Map(),
+  sold: Map<Good, Int> = Map(),
+  spoiled: Map<Good, Int> = Map(),
+  squashed: Map<Good, Int> = Map(),
+  taken: Map<Good, Int> = Map(),
+  money: Map<Text, Int> = Map(),
+}
+
+fn good_named(word: Str) -> Good {
+  Good.all.first_where(good => word == good.one or word == good.many) else panic("{word}?")
+}
+
+// Adds a list such as "3 mangoes, 1 egg and 2 squid" to a column.
+fn enter(edit column: Map<Good, Int>, items: Text?) {
+  list = items else return
+  words = list.replace(",", "").words().filter(word => word != "and").map(word => "{word}")
+  for pair in words.chunks(2) {
+    column.get_or_insert(good_named(pair[1]), 0) += number_in(pair[0])
+  }
+}
+
+fn Diary.enter_money(edit self, heading: Str, amount: Text?) {
+  if amount is some(written) { @money.get_or_insert(heading, 0) += number_in(written) }
+}
+
+fn Diary.read(edit self, reply: Str) {
+  text = flattened(reply)
+  if between(text, "You buy ", ".") is some(purchase) {
+    enter(edit @bought, "{purchase.cut_text(" for ").0}")
+    @enter_money("Stock and awnings", between(purchase, " for ", "."))
+  }
+
+  for buyers in ["The morning's shoppers buy ", "Locals buy "] {
+    if between(text, buyers, ".") is some(sale) and sale != "nothing" {
+      enter(edit @sold, "{sale.cut_text(" for ").0}")
+      @enter_money("Sales to locals", between(sale, " for ", "."))
+    }
+  }
+
+  for good in Good.all {
+    visit = between(text, " of {good.many} from ", "The train brought") else continue
+    sale = between(visit, "). You sell ", ".") else continue
+    @sold.get_or_insert(good, 0) += number_in(sale.cut(' ').0)
+    @enter_money("Sales to fans", between(sale, " for ", " "))
+  }
+
+  enter(edit @taken, between(text, "Your market It takes ", "."))
+  enter(edit @squashed, between(text, "Squashed on the spot: ", "."))
+  enter(edit @spoiled, between(text, "Spoiled overnight: ", "."))
+  @enter_money("Rent", between(text, "You pay ", " in rent"))
+  @enter_money("The shrine", between(text, "You leave ", " at the shrine"))
+}
+
+fn printed_row(books: Str, heading: Str) -> List<Int> {
+  row = between(books, "\n  {heading} ", "\n") else panic("the books have no {heading}")
+  row.words().map(word => number_in(word))
+}
+
+fn check_books(turn: Turn, diary: Diary) {
+  books = turn.screen("books")
+  market = turn.session.game.market
+  for good in Good.all {
+    told = [diary.bought, diary.sold, diary.spoiled, diary.squashed, diary.taken]
+    [bought, sold, spoiled, squashed, taken] =
+      told.map(column => column.get(good) else 0) else panic("there are five columns")
+    row: List<Int> = [
+      bought,
+      sold,
+      spoiled,
+      squashed,
+      taken - squashed,
+      bought - sold - spoiled - taken,
+    ]
+    expect printed_row(books, good.many) == row
+
+    kept = market.account(good)
+    expect row == [
+      kept.bought,
+      kept.sold,
+      kept.spoiled,
+      kept.squashed,
+      kept.delivered,
+      market.in_stock(good),
+    ]
+  }
+
+  var cash = 1000
+  for heading in ["Sales to locals", "Sales to fans", "Stock and awnings", "Rent", "The shrine"] {
+    amount = diary.money.get(heading) else 0
+    expect printed_row(books, heading) == [amount]
+    cash += if heading.starts_with("Sales") { amount } else { -amount }
+  }
+
+  expect printed_row(books, "Savings") == [1000]
+  expect printed_row(books, "Cash") == [cash] and market.purse.cash == cash
+}
+
+test "all year, the printed books are the sum of what the player was told" (seed: Int) {
+  set_time_limit(120s)
+  var diary = Diary {}
+  _ = play_year(seed, turn => {
+    diary.read(turn.reply)
+    if turn.before.market != turn.session.game.market { check_books(turn, diary) }
+  })
 }

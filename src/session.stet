@@ -12,7 +12,7 @@ import ./stalls { stall_count }
 import ./trade { Tally }
 import ./transit_map
 
-pub type Session { game: Game, pub readonly has_quit: Bool = false }
+pub type Session { pub readonly game: Game, pub readonly has_quit: Bool = false }
 
 // What's left to show at the end of a line. Purchases are added up, and the stalls drawn once,
 // however many of the line's commands change them.

@@ -1,0 +1,92 @@
+// A player for other tests to watch. It types whole years at random, but sensibly enough that most
+// of them last to the end, which generated moves almost never do.
+import random
+import ./crazes { fans_of }
+import ./game { Game }
+import ./goods { Good }
+import ./helpers { Helper }
+import ./session { Session }
+
+// One command and its reply. `before` is the game that it was typed into.
+pub data Turn { before: Game, typed: Text, reply: Text, session: Session }
+
+// Returns what the player would see by typing this next.
+pub fn Turn.screen(self, command: Str) -> Text {
+  var session = @session
+  session.respond(command).text(false)
+}
+
+pub fn Turn.ended_day(self) -> Bool { @before.phase is :horn(_, _) and @typed == "wait" }
+
+// Returns the game as the year ends.
+pub fn play_year(seed: Int, watch: fn(Turn)) -> Game {
+  var session = Session(seed), rng = random.new(seed)
+  while session.game.phase == :morning {
+    for typed in plan_morning(session.game, edit rng) + plan_horn(edit rng) {
+      before = session.game
+      reply = session.respond(typed).text(false)
+      watch(Turn { before, typed, reply, session })
+    }
+  }
+
+  session.game
+}
+
+fn pick<T: Copy>(edit rng: random.Rng, choices: [T]) -> T { choices[rng.below(choices.size)] }
+
+fn plan_morning(game: Game, edit rng: random.Rng) -> List<Text> {
+  staples: List<(Good, Int)> = [(:mango, 24), (:egg, 26), (:chili, 20), (:squid, 12), (:durian, 4)]
+  can_gamble = game.market.purse.cash > 1500
+  var lines = List<Text>()
+  for at, (staple, usual) in staples {
+    is_whim = can_gamble and rng.below(4) == 0
+    good = if is_whim { pick(edit rng, Good.all) } else { staple }
+    count = if is_whim { rng.between(1, 36) } else { usual + fans_of(game.crazes(), good) }
+    shape = if count > 12 or (is_whim and rng.below(2) == 0) { "pile" } else { "basket" }
+    lines.push("{shape} {at + 1} {good.one} {min(count, 36)}")
+  }
+
+  for _ in 0..rng.below(if can_gamble { 8 } else { 2 }) {
+    stall = rng.between(1, 5)
+    lines.push(match rng.below(10) {
+      0 => "buy {pick(edit rng, [1, 9, 30, 9999])} {pick(edit rng, Good.all).one}"
+      1 => pick(edit rng, ["pray", "restock", "awning all"])
+      2 => pick(edit rng, ["clear {stall}", "furl {stall}", "wait"])
+      3 | 4 => "awning {stall}"
+      else => "place {pick(edit rng, Helper.all).name} {stall}"
+    })
+  }
+
+  lines + ["open"]
+}
+
+fn plan_horn(edit rng: random.Rng) -> List<Text> {
+  var lines = List<Text>()
+  for _ in 0..rng.below(8) {
+    helper = pick(edit rng, ["", "noi", "lek", "chai"])
+    lines.push("fold {helper} {rng.between(1, 5)} {pick(edit rng, ["", "pile", "awning"])}")
+  }
+
+  if rng.below(3) > 0 { lines.push("undo") }
+  lines + ["fold 1", "fold 2", "fold 3", "fold 4", "wait"]
+}
+
+// Joins a screen's words into one line, without the map's track.
+pub fn flattened(screen: Str) -> Text { screen.words().filter(word => word != "┃").join(" ") }
+
+// Returns the text between the first `start` and the next `end`.
+pub fn between(text: Str, start: Str, end: Str) -> Text? {
+  "{(try text.cut_text(start).1).cut_text(end).0}"
+}
+
+// Reads a number such as "12", "฿1,200" or "(9)".
+pub fn number_in(word: Str) -> Int {
+  word.replace("฿", "").replace(",", "").trim_chars(ascii_set("().#")).to_int()
+    else panic("{word} isn't a number")
+}
+
+test "the player sees years out, and gets evicted too" {
+  endings = List.filled_by(12, seed => play_year(seed, _ => {}).phase)
+  expect endings.count(phase => phase == :over(:year_done)) >= 6
+  expect endings.has(:over(:evicted))
+}
