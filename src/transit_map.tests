@@ -1,3 +1,5 @@
+import ./player { Turn, between, flattened, number_in, play_year }
+
 fn idle_day(edit game: Game) {
   _ = game.play(:morning(:open))
   _ = game.play(:horn(:wait))
@@ -70,4 +72,164 @@ test "a trace goes from the stall to the takings" {
   expect text.contains("#2 3 durians")
   expect text.contains("Fans who have ridden in: 2. You served 2, for ฿168.")
   expect text.ends_with("Still to come: 3, 2 and 2 fans on days 3 to 5.")
+}
+
+// Reads a printed map, and returns the notes under each town that has its stop filled in.
+fn notes_by_town(screen: Str) -> Map<Town, Text> {
+  var notes = Map<Town, Text>(), here: Town? = none
+  for line in screen.lines() {
+    if line.contains("●") {
+      here = Town.all.first_where(town => line.contains("{town.title}  "))
+    } else if line.contains("○") or not line.starts_with("  ") {
+      here = none
+    } else if here is some(town) and not line.contains("┣") {
+      notes.get_or_insert(town, "").add(" {line}")
+    }
+  }
+
+  Map.of(notes.entry_list(), entry => (entry.key, flattened(entry.value)))
+}
+
+// One numbered note on a map.
+data Tag { town: Town, index: Int, text: Text }
+
+fn tags_on(screen: Str) -> List<Tag> {
+  var tags = List<Tag>()
+  for town, notes in notes_by_town(screen) {
+    for note in notes.cut_text("Got over").0.split('#').list()[1..] {
+      (number, text) = note.cut(' ')
+      tags.push(Tag { town, index: number_in(number) - 1, text: text else "" })
+    }
+  }
+
+  tags.sorted_by(tag => tag.index)
+}
+
+// Expects the map to show where each of these spills landed, and nothing else.
+fn check_landings(screen: Str, spills: [Spill], first: Int, count: Int) {
+  tags = tags_on(screen)
+  expect tags.map(tag => tag.index) == List.filled_by(count, offset => first + offset)
+  for tag in tags {
+    spill = spills[tag.index]
+    expect tag.town == spill.town and tag.text.starts_with("{spill.good.counted(spill.count)} ")
+  }
+}
+
+test "all year, each day's map shows that train's spills and no others" (seed: Int) {
+  set_time_limit(120s)
+  _ = play_year(seed, turn => if turn.ended_day() {
+    (earlier, spills) = (turn.before.market.spills.size, turn.session.game.market.spills)
+    check_landings(turn.reply, spills, earlier, spills.size - earlier)
+  })
+}
+
+// Reads "3, 2 and 2 fans on days 3 to 5." or "1 fan a day on days 3 to 5." as fans by day.
+fn read_outlook(text: Str) -> Map<Int, Int> {
+  var promised = Map<Int, Int>()
+  if text.starts_with("it will outlive") { return promised }
+  (fans_part, some(days_part)) = text.cut_text(" on day") else panic("{text} names no days")
+  counts = numbers_in(fans_part)
+  days = numbers_in(days_part)
+  for day in days[0]..=days[days.size - 1] {
+    promised[day] = if counts.size == 1 { counts[0] } else { counts[day - days[0]] }
+  }
+
+  promised
+}
+
+fn numbers_in(text: Str) -> List<Int> {
+  text.words().filter(word => word[0].is_digit()).map(word => number_in(word))
+}
+
+// Returns the fans that a printed map promises, by day and then by spill.
+fn read_promises(screen: Str, spills: [Spill]) -> Map<Int, Map<Int, Int>> {
+  var promises = Map<Int, Map<Int, Int>>()
+  for tag in tags_on(screen) {
+    outlook = tag.text.strip_prefix("A craze for {spills[tag.index].good.many}: ")
+      else panic("{tag.text} names the wrong goods")
+    for day, count in read_outlook(outlook) {
+      promises.get_or_insert(day, Map())[tag.index] = count
+    }
+  }
+
+  promises
+}
+
+// Every spill is on the map once, under its own town, and is a craze for four days.
+fn check_line(screen: Str, game: Game) {
+  spills = game.market.spills
+  var found = List<Int>()
+  for town, notes in notes_by_town(screen) {
+    for word in notes.words().filter(word => word.starts_with("#")) {
+      found.push(number_in(word) - 1)
+      expect spills[number_in(word) - 1].town == town
+    }
+  }
+
+  expect found.sorted() == List.filled_by(spills.size, index => index)
+  days_done = game.day.number - if game.phase is :over(_) { 0 } else { 1 }
+  expect tags_on(screen).map(tag => tag.index)
+    == found.sorted().filter(index => days_done - spills[index].day < 4)
+}
+
+test "all year, the map has every spill, and the fans that it promises turn up" (seed: Int) {
+  set_time_limit(120s)
+  var promises = List<Map<Int, Map<Int, Int>>>()
+  _ = play_year(seed, turn => if turn.ended_day() or turn.typed == "open" {
+    game = turn.session.game
+    screen = turn.screen("map")
+    check_line(screen, game)
+    if turn.ended_day() {
+      today = turn.before.day.number
+      came = Map.of(game.visits[turn.before.visits.size..], visit => {
+        (Int(visit.craze.spill), Int(visit.craze.fans))
+      })
+
+      // The latest map has them all. Older ones only knew of older spills.
+      expect promises.last()?.get(today) == came or came.is_empty()
+      for promised in promises.filter_map(by_day => by_day.get(today)) {
+        expect promised.all((index, count) => came.get(index) == count)
+      }
+    }
+
+    promises.push(read_promises(screen, game.market.spills))
+  })
+}
+
+fn check_trace(turn: Turn, index: Size) {
+  game = turn.session.game
+  spill = game.market.spills[index]
+  screen = turn.screen("trace {index + 1}")
+  text = flattened(screen)
+  expect text.contains("On day {spill.day}, in ")
+  expect text.contains("you left {spill.good.many} in the way of the {spill.train.title}.")
+  check_landings(screen, game.market.spills, index, 1)
+
+  visits = game.visits.filter(visit => visit.craze.spill == index)
+  served = visits.sum(visit => visit.served)
+  totals: List<Int> = [visits.sum(visit => visit.craze.fans), served]
+  expect between(text, "ridden in: ", ", for").map(told => numbers_in(told))
+    == if visits.is_empty() { none } else { totals }
+  expect between(text, "You served {served}, for ", ".").map(amount => number_in(amount))
+    == if visits.is_empty() { none } else { served * 2 * spill.good.price }
+
+  expect text.contains("That craze is over.") == (visits.size == 4)
+  outlook = between(text, "Still to come: ", ".")
+  expect (outlook is not none) == (visits.size < 4 and game.phase is not :over(_))
+  if outlook is some(to_come) {
+    expect flattened(turn.screen("map"))
+      .contains("#{index + 1} A craze for {spill.good.many}: {to_come}.")
+  }
+}
+
+test "all year, a trace gives its own spill's story" (seed: Int) {
+  set_time_limit(120s)
+  _ = play_year(seed, turn => if turn.ended_day() {
+    game = turn.session.game
+
+    // Each night takes every tenth spill, and the last takes them all.
+    for index in 0..game.market.spills.size {
+      if game.phase is :over(_) or index % 10 == game.day.number % 10 { check_trace(turn, index) }
+    }
+  })
 }
