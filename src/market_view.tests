@@ -1,4 +1,6 @@
 import ./game { MorningMove }
+import ./player { Turn, between, flattened, number_in, play_year }
+import ./stalls { Part }
 
 fn dressed_game() -> Game {
   var game = Game(1)
@@ -56,4 +58,136 @@ test "the horn gives an early train's real count, and brackets what there's no t
       4  6 squid                      (16)    8     8
       seconds left                      7    14    14
     """)
+}
+
+// A plain model of the horn. It gets the count from the screen, and keeps its own time, by its own
+// copy of the helpers' speeds.
+data Stopwatch { stalls: List<Stall>, places: List<Int>, left: List<Int>, standing: List<Job> }
+
+const strides = [3, 1, 2]
+const armfuls = [4, 3, 6]
+const furlings = [7, 6, 8]
+
+fn Stopwatch.new(game: Game, count: Int) -> Stopwatch {
+  var standing = List<Job>()
+  for at, stall in game.market.stalls {
+    if stall.shape == :pile and stall.count > 0 { standing.push(Job { at, part: :pile }) }
+    if stall.has_awning { standing.push(Job { at, part: :awning }) }
+  }
+
+  places = game.posts.map(at => Int(at))
+  Stopwatch { stalls: copy game.market.stalls[..], places, left: [count, count, count], standing }
+}
+
+fn Stopwatch.seconds(self, who: Int, job: Job) -> Int {
+  clearing = (@stalls[job.at].count + armfuls[who] - 1) / armfuls[who]
+  strides[who] * (job.at - @places[who]).abs()
+    + if job.part == :pile { 5 + clearing } else { furlings[who] }
+}
+
+// Expects the order to be carried out exactly when someone that it allows has the time.
+fn Stopwatch.follow(edit self, order: Str, reply: Str) {
+  words = order.words().list()
+  job = @standing.first_where(job => {
+    words.has("{job.at + 1}") and Part.all.all(part => part == job.part or not words.has(part.name))
+  }) else {
+    expect not reply.contains("folds away")
+    return
+  }
+
+  named = Helper.all.filter(helper => words.has(helper.name))
+  allowed = if named.is_empty() { copy Helper.all[..] } else { named }
+  who = Int(allowed.max_by(helper => @left[Int(helper)] - @seconds(Int(helper), job)) else :noi)
+  seconds = @seconds(who, job)
+  verdict = if seconds <= @left[who] { "folds away" } else { "hasn't time" }
+  expect reply.starts_with("{Helper.all[who].title} {verdict}")
+  if seconds > @left[who] { return }
+  @left[who] -= seconds
+  @places[who] = job.at
+  @standing.retain(other => other != job)
+}
+
+fn Stopwatch.check_screen(self, screen: Str) {
+  expect screen.contains("[Noi {@left[0]}s, Lek {@left[1]}s, Chai {@left[2]}s]")
+  if @standing.is_empty() {
+    expect screen.contains("Nothing is in the train's way.")
+    return
+  }
+
+  var rows = List<Text>(), can_fold = false
+  for job in @standing {
+    stall = @stalls[job.at]
+    rows.push("{job.at + 1}")
+    rows.push(if job.part == :pile { stall.good.counted(stall.count) } else { "the awning" })
+    for who, left in @left {
+      seconds = @seconds(who, job)
+      rows.push(if seconds <= left { "{seconds}" } else { "({seconds})" })
+      if seconds <= left { can_fold = true }
+    }
+  }
+
+  expect flattened(screen)
+    .contains("Noi Lek Chai {rows.join(" ")} seconds left {@left[0]} {@left[1]} {@left[2]} ")
+  expect screen.contains("Nobody has time for any more.") == not can_fold
+}
+
+fn Stopwatch.check_losses(self, turn: Turn) {
+  for good in Good.all {
+    (was, now) = (turn.before.market.account(good), turn.session.game.market.account(good))
+    exposed = @standing.sum(job => match job.part {
+      :pile => if @stalls[job.at].good == good { @stalls[job.at].count } else { 0 }
+      :awning => if good == :awning { 1 } else { 0 }
+    })
+
+    expect now.squashed + now.delivered == was.squashed + was.delivered + exposed
+  }
+}
+
+test "all year, what fits in the printed count is folded, and the rest is taken" (seed: Int) {
+  set_time_limit(120s)
+  var at_horn = Stopwatch(Game(seed), 0), watch = copy at_horn, announced = ""
+  _ = play_year(seed, turn => {
+    if turn.typed == "open" {
+      text = flattened(turn.reply)
+      count = between(text, "HOOOOOOORN! ", " ") else panic("the horn gives a count")
+      announced = between(text, "It's the ", ",") else panic("the horn names a train")
+      at_horn = Stopwatch(turn.session.game, number_in(count))
+      watch = copy at_horn
+    } else if turn.typed == "undo" {
+      watch = copy at_horn
+    } else if turn.typed.starts_with("fold") {
+      watch.follow(turn.typed, turn.reply)
+    } else if turn.ended_day() {
+      expect turn.reply.contains("The {announced} comes through")
+      watch.check_losses(turn)
+    }
+
+    if turn.session.game.phase is :horn(_, _) {
+      is_refused = turn.typed.starts_with("fold") and not turn.reply.contains("folds away")
+      watch.check_screen(if is_refused { turn.screen("look") } else { turn.reply })
+    }
+  })
+}
+
+test "all year, the morning's fans are the ones who come on the train" (seed: Int) {
+  set_time_limit(120s)
+  var morning = ""
+  _ = play_year(seed, turn => {
+    if turn.session.game.phase == :morning and not turn.ended_day() {
+      morning = turn.screen("look")
+    }
+
+    if turn.ended_day() {
+      for good in Good.all {
+        row = between(morning, "\n  {good.many} ", "\n") else panic("all goods have a price")
+        visits = turn.session.game.visits[turn.before.visits.size..]
+        fans = visits.filter(visit => visit.craze.good == good).sum(visit => visit.craze.fans)
+        expect row.ends_with(if fans == 0 { " -" } else { " {fans} at ฿{2 * good.price}" })
+        if fans > 0 {
+          expect flattened(turn.reply)
+            .contains("The train brought {fans.with_noun("fan", "fans")} of {good.many} from")
+        }
+      }
+    }
+  })
 }
