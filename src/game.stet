@@ -7,6 +7,7 @@ import ./helpers { Helper, Posts }
 import ./horn { CantFold, Scramble }
 import ./market { CantAfford, Market }
 import ./railway { Train }
+import ./rules
 import ./stalls { Job, Part, Shape, Stall, StallIndex, stall_count }
 import ./trade { Tally, Visit }
 
@@ -29,6 +30,10 @@ pub type Game {
 }
   // The helpers are folding the stalls that the train will really meet.
   claim if @phase is :horn(_, scramble) { scramble.stalls == @market.stalls }
+  // The horn is for the day's real train, and its count allows for how early that is.
+  claim if @phase is :horn(train, scramble) {
+    train == @day.train(@has_prayed) and scramble.warning == train.warning - @day.seconds_short
+  }
 
 pub type MorningMove =
   | buy(Good, Size)
@@ -85,6 +90,39 @@ pub fn Game.play(edit self, move: Move) -> Outcome fails Refusal {
   // Once the horn has sounded, the train and its count are fixed, and it waits for the player.
   claim if old @phase is :horn(train, scramble) and move != :horn(:wait) {
     @phase is :horn(same_train, now) and same_train == train and now.warning == scramble.warning
+  }
+
+  // Opening always sounds the horn, with the helpers where they were placed.
+  claim if old @phase == :morning and move == :morning(:open) {
+    succeeds and @phase is :horn(_, scramble) and scramble.is_fresh(@posts)
+  }
+
+  claim every helper: Helper {
+    @posts[Int(helper)]
+      == if succeeds and move is :morning(:place(placed, at)) and placed == helper {
+        at
+      } else {
+        (old @posts)[Int(helper)]
+      }
+  }
+
+  // An order is carried out exactly when a helper whom it allows has the time.
+  claim if old @phase is :horn(_, before) and move is :horn(:fold(named, at, part)) {
+    job = rules.job_meant(before, at, part)
+    succeeds == rules.can_obey(before, named, job)
+      and if succeeds {
+        @phase is :horn(_, after) and rules.obeyed(before, after, named, job, result)
+      }
+  }
+
+  // Undo always works, and gives back the whole count and no more.
+  claim if old @phase is :horn(_, _) and move == :horn(:undo) {
+    succeeds and result == :undone and @phase is :horn(_, scramble) and scramble.is_fresh(@posts)
+  }
+
+  // Until the train comes, only the helpers' work changes.
+  claim if old @phase is :horn(_, _) and move != :horn(:wait) {
+    identical(self, Game { ..old self, phase: @phase })
   }
 
   // Nothing but the train spills anything, or starts a craze.
@@ -181,6 +219,8 @@ fn Game.shelter(edit self, at: StallIndex, edit bought: Tally) {
 }
 
 fn Game.pray(edit self) -> Outcome {
+  proved require @phase == :morning
+
   if @has_prayed { fail Refusal.already_prayed }
   if @day.express_chance(true) == @day.express_chance(false) {
     fail Refusal.prayer_is_useless(@day.timetabled)
@@ -206,7 +246,7 @@ fn Game.apply_at_horn(edit self, train: Train, take scramble: Scramble, move: Ho
       job = if part is some(chosen) {
         Job { at, part: chosen }
       } else {
-        scramble.standing().first_where(job => job.at == at) else fail Refusal.nothing_to_fold(at)
+        scramble.first_standing(at) else fail Refusal.nothing_to_fold(at)
       }
 
       helper = named else scramble.readiest(job)
@@ -239,6 +279,8 @@ fn Game.finish_day(edit self, train: Train, scramble: Scramble) -> DayReport {
 }
 
 fn Game.pay_rent_and_sleep(edit self) {
+  proved require @phase == :morning
+
   @market.pay(:rent, @day.season().rent) catch _ {
     @phase = :over(:evicted)
     return

@@ -21,12 +21,43 @@ pub type Scramble {
   claim @folded.size <= @workers.sum(worker => worker.seconds_spent / quickest_job)
   // A full market has ten things to fold, and there's never time for more than six.
   claim @folded.size <= 6
+  // Only what was in the train's way gets folded, and only once.
+  claim every job in @folded { @stalls[job.at].has(job.part) and @folded.count_of(job) == 1 }
 
 pub type CantFold = not_standing(Job) | no_time(Helper, Job)
+
+// Nothing is folded, and each helper is at their post with the whole count to spend.
+pub spec fn Scramble.is_fresh(self, posts: Posts) -> Bool {
+  @folded.is_empty()
+    and every helper: Helper { @workers[Int(helper)] == Worker { at: posts[Int(helper)] } }
+}
+
+// Says when on the horn's count a helper would be done with a job, if they set off for it now.
+spec fn Scramble.finish_time(self, helper: Helper, job: Job) -> Int {
+  worker = @workers[Int(helper)]
+  worker.seconds_spent
+    + helper.seconds_to_walk(worker.at, job.at)
+    + helper.seconds_to_fold(@stalls[job.at], job.part)
+}
+
+pub spec fn Scramble.can_fold(self, helper: Helper, job: Job) -> Bool {
+  @stalls[job.at].has(job.part) and not @folded.has(job) and @finish_time(helper, job) <= @warning
+}
+
+// One more job is done. It took its helper to the stall, and nobody else moved or lost any time.
+pub spec fn Scramble.follows(self, before: Scramble, helper: Helper, job: Job) -> Bool {
+  @folded == before.folded + [job]
+    and @workers[Int(helper)].at == job.at
+    and @workers[Int(helper)].seconds_spent == before.finish_time(helper, job)
+    and every other: Helper {
+      other == helper or @workers[Int(other)] == before.workers[Int(other)]
+    }
+}
 
 pub fn Scramble.new(warning: Warning, stalls: [Stall; stall_count], posts: Posts) -> Scramble {
   claim result.warning == warning and result.folded.is_empty()
   claim every helper: Helper { result.seconds_left(helper) == warning }
+  claim result.is_fresh(posts) and result.stalls == stalls
 
   workers = [Worker { at: posts[0] }, Worker { at: posts[1] }, Worker { at: posts[2] }]
   Scramble { warning, stalls, workers }
@@ -38,6 +69,10 @@ pub fn Scramble.is_standing(self, job: Job) -> Bool {
 
 // Lists what the train would take if it came now.
 pub fn Scramble.standing(self) -> List<Job> {
+  claim every job: Job {
+    result.has(job) == (@stalls[job.at].has(job.part) and not @folded.has(job))
+  }
+
   var jobs = List<Job>()
   for at in 0..stall_count {
     for part in Part.all {
@@ -46,6 +81,12 @@ pub fn Scramble.standing(self) -> List<Job> {
   }
 
   jobs
+}
+
+// Returns what to fold at a stall when the player doesn't say.
+pub fn Scramble.first_standing(self, at: StallIndex) -> Job? {
+  (pile, awning) = (Job { at, part: :pile }, Job { at, part: :awning })
+  if @is_standing(pile) { pile } else if @is_standing(awning) { awning } else { none }
 }
 
 pub fn Scramble.seconds_left(self, helper: Helper) -> Int {
@@ -88,6 +129,10 @@ pub fn Scramble.fold(edit self, helper: Helper, job: Job) {
   }
 
   claim @warning == old @warning and @stalls == old @stalls
+
+  // The same again, without relying on the code's own sums.
+  claim succeeds == (old self).can_fold(helper, job)
+  claim if succeeds { @follows(old self, helper, job) }
 
   if not @is_standing(job) { fail CantFold.not_standing(job) }
   if not @has_time(helper, job) { fail CantFold.no_time(helper, job) }
