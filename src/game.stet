@@ -125,6 +125,16 @@ pub fn Game.play(edit self, move: Move) -> Outcome fails Refusal {
     identical(self, Game { ..old self, phase: @phase })
   }
 
+  // Waiting always lets through the train that was announced, and it spares just what was folded.
+  claim if old @phase is :horn(train, scramble) and move == :horn(:wait) {
+    succeeds
+      and result is :day_ended(report)
+      and report.train == train
+      and report.day == old @day
+      and report.before == old @market
+      and rules.train_passed(old @market, @market, train, report.day.number, scramble.folded)
+  }
+
   // Nothing but the train spills anything, or starts a craze.
   claim if move != :horn(:wait) { @market.spills == old @market.spills }
 

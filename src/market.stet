@@ -3,7 +3,7 @@
 import ./goods { Good, kinds_of_goods }
 import ./purse { Expense, Purse }
 import ./railway { Spill, Train }
-import ./stalls { Job, Shape, Stall, StallIndex, after_train, stall_count }
+import ./stalls { Job, Shape, Stall, StallIndex, after_train, exposed, stall_count }
 
 // The books' page for one kind of goods.
 pub data Account {
@@ -153,6 +153,10 @@ pub fn Market.pass_train(edit self, train: Train, day: Int, folded: [Job]) {
     only_train_losses_differ((old self).account(good), @account(good))
   }
 
+  claim every good: Good {
+    has_lost((old self).account(good), @account(good), exposed(old @stalls, folded, good))
+  }
+
   // Earlier spills keep their numbers, and new ones are at this train's stops.
   claim @spills.size >= (old @spills).size and @spills[..(old @spills).size] == old @spills
   claim every spill in @spills[(old @spills).size..] { is_dropped_by(spill, train, day) }
@@ -169,9 +173,15 @@ pub fn Market.pass_train(edit self, train: Train, day: Int, folded: [Job]) {
         and accounts[Int(kind)].delivered == spilled(@spills, kind) + spilled(dropped, kind)
     }
 
+    invariant every kind: Good {
+      lost = if Int(kind) < index { exposed(@stalls, folded, kind) } else { 0 }
+      has_lost(@accounts[Int(kind)], accounts[Int(kind)], lost)
+    }
+
     invariant every spill in dropped { is_dropped_by(spill, train, day) }
 
     swept = count_on(@stalls, good) - count_on(left, good)
+    prove swept == exposed(@stalls, folded, good)
     squashed = train.squashes(good, swept)
     accounts[index].squashed += squashed
     accounts[index].delivered += swept - squashed
@@ -188,6 +198,13 @@ spec fn only_train_losses_differ(before: Account, after: Account) -> Bool {
   after == Account { ..before, squashed: after.squashed, delivered: after.delivered }
 }
 
-spec fn is_dropped_by(spill: Spill, train: Train, day: Int) -> Bool {
+// A train took just this many, and if it took any, some of them reached a town.
+pub spec fn has_lost(before: Account, after: Account, count: Int) -> Bool {
+  after.squashed + after.delivered == before.squashed + before.delivered + count
+    and after.squashed >= before.squashed
+    and after.delivered >= before.delivered + min(count, 1)
+}
+
+pub spec fn is_dropped_by(spill: Spill, train: Train, day: Int) -> Bool {
   spill.train == train and spill.day == day and spill.count > 0 and train.stops().has(spill.town)
 }

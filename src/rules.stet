@@ -1,9 +1,12 @@
 // The terms in which `Game.play` claims what each move does. None of this is built or run, and it's
 // kept apart from the code so that one slip can't change both.
 import ./game { Outcome }
+import ./goods { Good }
 import ./helpers { Helper }
 import ./horn { Scramble }
-import ./stalls { Job, Part, StallIndex }
+import ./market { Market, has_lost, is_dropped_by }
+import ./railway { Train }
+import ./stalls { Job, Part, StallIndex, exposed }
 
 // An order that names no part means the pile, or else the awning.
 pub spec fn job_meant(scramble: Scramble, at: StallIndex, part: Part?) -> Job {
@@ -28,4 +31,24 @@ pub spec fn obeyed(
     and done == job
     and (named is none or named == helper)
     and after.follows(before, helper, job)
+}
+
+// Compares the market at the horn with the market that night.
+pub spec fn train_passed(
+  before: Market,
+  after: Market,
+  train: Train,
+  day: Int,
+  folded: [Job],
+) -> Bool {
+  every good: Good {
+    has_lost(before.account(good), after.account(good), exposed(before.stalls, folded, good))
+  }
+    and every at: StallIndex {
+      (was, now) = (before.stalls[at], after.stalls[at])
+      now.has_awning == (was.has_awning and folded.has(Job { at, part: :awning }))
+        and if was.shape == :pile and not folded.has(Job { at, part: :pile }) { now.count == 0 }
+    }
+    and before.spills.is_prefix_of(after.spills)
+    and every spill in after.spills[before.spills.size..] { is_dropped_by(spill, train, day) }
 }

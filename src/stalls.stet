@@ -38,6 +38,17 @@ pub fn Stall.holding(self, good: Good) -> Int {
 // One thing for a helper to fold.
 pub data Job { at: StallIndex, part: Part }
 
+// Counts the items of one kind that are still in the train's way after these jobs.
+pub spec fn exposed(stalls: [Stall; stall_count], folded: [Job], good: Good) -> Int {
+  range_list(0, stall_count).sum(at => {
+    stall = stalls[at]
+    is_piled = stall.shape == :pile and not folded.has(Job { at, part: :pile })
+    is_flapping = stall.has_awning and not folded.has(Job { at, part: :awning })
+    (if is_piled and stall.good == good { stall.count } else { 0 })
+      + (if is_flapping and good == :awning { 1 } else { 0 })
+  })
+}
+
 // Returns the stalls as a train leaves them.
 pub fn after_train(stalls: [Stall; stall_count], folded: [Job]) -> [Stall; stall_count] {
   var left = stalls

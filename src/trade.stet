@@ -16,6 +16,19 @@ pub fn Visit.takings(self) -> Int { @served * fan_price(@craze.good) }
 
 pub type Session = before_train | after_train
 
+// Goods have only left the stalls, and none by train.
+spec fn only_dwindled(before: Market, after: Market) -> Bool {
+  after.spills == before.spills
+    and every at: StallIndex {
+      after.stalls[at] == Stall { ..before.stalls[at], count: after.stalls[at].count }
+        and after.stalls[at].count <= before.stalls[at].count
+    }
+    and every good: Good {
+      (was, now) = (before.account(good), after.account(good))
+      now.bought == was.bought and now.squashed == was.squashed and now.delivered == was.delivered
+    }
+}
+
 // Returns how many locals a stall draws in a whole day. `luck` is a percentage.
 pub fn shoppers(day: Day, stalls: [Stall], posts: Posts, at: StallIndex, luck: Size = 100) -> Int {
   stall = stalls[at]
@@ -43,11 +56,15 @@ fn festival_trade(day: Day, good: Good) -> Int {
 }
 
 pub fn serve_locals(edit market: Market, day: Day, posts: Posts, session: Session) -> Tally {
+  claim only_dwindled(old market, market)
+
   // An early train cuts the morning short, which leaves more on the piles for it to hit.
   morning_share = 50 - day.minutes_early() / 2
   stalls = market.stalls
   var sold = Tally()
   for at, stall in stalls {
+    invariant only_dwindled(old market, market)
+
     all_day = shoppers(day, stalls, posts, at, day.footfall[Int(stall.good)])
     morning = all_day * morning_share / 100
     count = min(stall.count, if session == :before_train { morning } else { all_day - morning })
@@ -60,10 +77,16 @@ pub fn serve_locals(edit market: Market, day: Day, posts: Posts, session: Sessio
 
 // Fans buy one each, from any stall that has it. They can't see into the store.
 pub fn serve_fans(edit market: Market, crazes: [Craze]) -> List<Visit> {
+  claim only_dwindled(old market, market)
+
   var visits = List<Visit>()
   for craze in crazes {
+    invariant only_dwindled(old market, market)
+
     var served = 0
     for at in 0..stall_count {
+      invariant only_dwindled(old market, market)
+
       if market.stalls[at].good != craze.good { continue }
       count = min(market.stalls[at].count, craze.fans - served)
       market.sell(at, count, fan_price(craze.good))
@@ -77,12 +100,18 @@ pub fn serve_fans(edit market: Market, crazes: [Craze]) -> List<Visit> {
 }
 
 pub fn rot_overnight(edit market: Market, day: Day, edit rng: random.Rng) -> Tally {
+  claim only_dwindled(old market, market)
+
   var spoiled = Tally()
   for good in Good.all {
+    invariant only_dwindled(old market, market)
+
     sheltered = day.rot(good)
     var total = share_of(market.account(good).stored, sheltered, edit rng)
     market.spoil_in_store(good, total)
     for at in 0..stall_count {
+      invariant only_dwindled(old market, market)
+
       stall = market.stalls[at]
       if stall.good != good { continue }
       exposure = if stall.has_awning or good.rot == 0 { 0 } else { day.weather.bare_rot }
