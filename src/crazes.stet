@@ -56,6 +56,13 @@ pub fn crazes_on(spills: [Spill], day: Int) -> List<Craze> {
     }
   }
 
+  // There are no others, none comes twice, and the oldest is first.
+  claim every craze in result {
+    day - spills[craze.spill].day <= 4 and craze.fans == fans(spills, craze.spill, day)
+  }
+
+  claim every later in 1..result.size { result[later - 1].spill < result[later].spill }
+
   var crazes = List<Craze>()
   for index, spill in spills {
     if is_raging(spill, day) {

@@ -8,7 +8,7 @@ import ./horn { CantFold, Scramble }
 import ./market { CantAfford, Market }
 import ./railway { Train }
 import ./rules
-import ./stalls { Job, Part, Shape, Stall, StallIndex, stall_count }
+import ./stalls { Job, Part, Shape, Stall, StallIndex, after_train, stall_count }
 import ./trade { Tally, Visit }
 
 pub const offering = 60
@@ -134,6 +134,15 @@ pub fn Game.play(edit self, move: Move) -> Outcome fails Refusal {
       and report.before == old @market
       and rules.train_passed(old @market, @market, train, report.day.number, scramble.folded)
   }
+
+  // The fans who come are those of the day's crazes, and they come at no other time.
+  claim if old @phase is :horn(_, scramble) and succeeds and result is :day_ended(report) {
+    report.visits.map(visit => visit.craze) == (old self).crazes()
+      and trade.queued_at(report.visits, after_train(scramble.stalls, scramble.folded))
+      and @visits == old @visits + report.visits
+  }
+
+  claim if move != :horn(:wait) { @visits == old @visits }
 
   // Nothing but the train spills anything, or starts a craze.
   claim if move != :horn(:wait) { @market.spills == old @market.spills }
@@ -275,9 +284,10 @@ fn Game.apply_at_horn(edit self, train: Train, take scramble: Scramble, move: Ho
 fn Game.finish_day(edit self, train: Train, scramble: Scramble) -> DayReport {
   day = @day
   before = @market
+  crazes = @crazes()
   @phase = :morning  // The scramble is over, and the night decides whether there's another day.
   @market.pass_train(train, day.number, scramble.folded)
-  visits = trade.serve_fans(edit @market, @crazes())
+  visits = trade.serve_fans(edit @market, crazes)
   @visits.extend(visits)
   sold = trade.serve_locals(edit @market, day, @posts, :after_train)
 

@@ -38,6 +38,11 @@ pub fn Stall.holding(self, good: Good) -> Int {
 // One thing for a helper to fold.
 pub data Job { at: StallIndex, part: Part }
 
+// Counts the items of one kind that can be bought, which an awning overhead can't.
+pub spec fn for_sale(stalls: [Stall], good: Good) -> Int {
+  stalls.sum(stall => if stall.good == good { stall.count } else { 0 })
+}
+
 // Counts the items of one kind that are still in the train's way after these jobs.
 pub spec fn exposed(stalls: [Stall; stall_count], folded: [Job], good: Good) -> Int {
   range_list(0, stall_count).sum(at => {
@@ -51,6 +56,12 @@ pub spec fn exposed(stalls: [Stall; stall_count], folded: [Job], good: Good) -> 
 
 // Returns the stalls as a train leaves them.
 pub fn after_train(stalls: [Stall; stall_count], folded: [Job]) -> [Stall; stall_count] {
+  claim every at: StallIndex {
+    is_spared = stalls[at].shape == :basket or folded.has(Job { at, part: :pile })
+    result[at].good == stalls[at].good
+      and result[at].count == if is_spared { stalls[at].count } else { 0 }
+  }
+
   var left = stalls
   for at in 0..stall_count {
     if stalls[at].has(:pile) and not folded.has(Job { at, part: :pile }) { left[at].count = 0 }

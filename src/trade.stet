@@ -5,7 +5,7 @@ import ./crazes { Craze, fan_price }
 import ./goods { Good }
 import ./helpers { Helper, Posts }
 import ./market { Market }
-import ./stalls { Stall, StallIndex, stall_count }
+import ./stalls { Stall, StallIndex, for_sale, stall_count }
 
 // How many of each kind of goods, in the order in which they came up.
 pub type Tally = Map<Good, Int>
@@ -75,28 +75,80 @@ pub fn serve_locals(edit market: Market, day: Day, posts: Posts, session: Sessio
   sold
 }
 
+// Counts the items of one kind that fans bought.
+pub spec fn sold_to(visits: [Visit], good: Good) -> Int {
+  visits.sum(visit => if visit.craze.good == good { visit.served } else { 0 })
+}
+
+// Returns what fans' purchases would have cost a local, which is half of what the fans paid.
+pub spec fn usual_worth(visits: [Visit]) -> Int {
+  visits.sum(visit => visit.served * visit.craze.good.price)
+}
+
+// Each group of fans got one item each, or else all that the groups before it had left.
+pub spec fn queued_at(visits: [Visit], stalls: [Stall]) -> Bool {
+  every turn, visit in visits {
+    left = for_sale(stalls, visit.craze.good) - sold_to(visits[..turn], visit.craze.good)
+    visit.served == min(visit.craze.fans, left)
+  }
+}
+
 // Fans buy one each, from any stall that has it. They can't see into the store.
 pub fn serve_fans(edit market: Market, crazes: [Craze]) -> List<Visit> {
   claim only_dwindled(old market, market)
+  claim result.map(visit => visit.craze) == crazes
+  claim queued_at(result, old market.stalls)
+  claim market.purse.takings == old market.purse.takings + 2 * usual_worth(result)
+  claim every good: Good {
+    market.account(good).sold == (old market).account(good).sold + sold_to(result, good)
+  }
 
   var visits = List<Visit>()
-  for craze in crazes {
+  for turn, craze in crazes {
     invariant only_dwindled(old market, market)
-
-    var served = 0
-    for at in 0..stall_count {
-      invariant only_dwindled(old market, market)
-
-      if market.stalls[at].good != craze.good { continue }
-      count = min(market.stalls[at].count, craze.fans - served)
-      market.sell(at, count, fan_price(craze.good))
-      served += count
+    invariant visits.map(visit => visit.craze) == crazes[..turn]
+    invariant queued_at(visits, old market.stalls)
+    invariant market.purse.takings == old market.purse.takings + 2 * usual_worth(visits)
+    invariant every good: Good {
+      market.account(good).sold == (old market).account(good).sold + sold_to(visits, good)
+        and for_sale(market.stalls, good)
+          == for_sale(old market.stalls, good) - sold_to(visits, good)
     }
 
-    visits.push(Visit { craze, served })
+    visits.push(Visit { craze, served: serve_craze(edit market, craze) })
   }
 
   visits
+}
+
+// Returns how many of the fans got what they came for.
+fn serve_craze(edit market: Market, craze: Craze) -> Size {
+  claim result == min(craze.fans, for_sale(old market.stalls, craze.good))
+  claim sold_at_double(old market, market, craze.good, result)
+
+  var served = 0
+  for at in 0..stall_count {
+    invariant served == min(craze.fans, for_sale((old market.stalls)[..at], craze.good))
+    invariant every later in at..stall_count { market.stalls[later] == (old market.stalls)[later] }
+    invariant sold_at_double(old market, market, craze.good, served)
+
+    if market.stalls[at].good != craze.good { continue }
+    count = min(market.stalls[at].count, craze.fans - served)
+    market.sell(at, count, fan_price(craze.good))
+    served += count
+  }
+
+  served
+}
+
+spec fn sold_at_double(before: Market, after: Market, good: Good, count: Int) -> Bool {
+  only_dwindled(before, after)
+    and after.purse.takings == before.purse.takings + 2 * count * good.price
+    and every kind: Good {
+      sold = if kind == good { count } else { 0 }
+      after.account(kind).sold == before.account(kind).sold + sold
+        and for_sale(after.stalls, kind) == for_sale(before.stalls, kind) - sold
+    }
 }
 
 pub fn rot_overnight(edit market: Market, day: Day, edit rng: random.Rng) -> Tally {
