@@ -34,6 +34,8 @@ pub type Game {
   claim if @phase is :horn(train, scramble) {
     train == @day.train(@has_prayed) and scramble.warning == train.warning - @day.seconds_short
   }
+  // The takings are the sold column at its usual prices, and as much again for what fans bought.
+  claim @market.purse.takings == @market.sold_worth() + trade.usual_worth(@visits)
 
 pub type MorningMove =
   | buy(Good, Size)
@@ -143,6 +145,9 @@ pub fn Game.play(edit self, move: Move) -> Outcome fails Refusal {
   }
 
   claim if move != :horn(:wait) { @visits == old @visits }
+
+  // What the player is told was bought, sold or spoiled goes in that column, and nothing else does.
+  claim if succeeds { rules.entered_in_books(old @market, @market, result) }
 
   // Nothing but the train spills anything, or starts a craze.
   claim if move != :horn(:wait) { @market.spills == old @market.spills }

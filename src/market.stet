@@ -44,6 +44,12 @@ pub fn Market.new() -> Market {
 
 pub fn Market.account(self, good: Good) -> Account { @accounts[Int(good)] }
 
+// Returns what the books' sold column comes to, at the prices that locals pay.
+pub spec fn Market.sold_worth(self) -> Int {
+  opaque
+  Good.all.sum(good => good.price * @account(good).sold)
+}
+
 // Counts what's in the store and on the stalls.
 pub fn Market.in_stock(self, good: Good) -> Int {
   claim result == @account(good).stored + on_stalls(@stalls, good)
@@ -108,6 +114,9 @@ pub fn Market.sell(edit self, at: StallIndex, count: Size, unit_price: Size) {
   require count <= @stalls[at].count
   claim @purse.cash == old @purse.cash + count * unit_price
   claim @account(@stalls[at].good).sold == (old self).account(@stalls[at].good).sold + count
+  claim @sold_worth() == (old self).sold_worth() + count * @stalls[at].good.price by {
+    cases @stalls[at].good
+  }
 
   @stalls[at].count -= count
   @accounts[Int(@stalls[at].good)].sold += count

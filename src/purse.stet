@@ -15,6 +15,10 @@ pub type Purse {
 
 pub fn Purse.new() -> Purse { Purse {} }
 
+pub spec fn Purse.has_same_outgoings(self, other: Purse) -> Bool {
+  @stock == other.stock and @rent == other.rent and @offerings == other.offerings
+}
+
 pub fn Purse.earn(edit self, amount: Size) {
   claim @cash == old @cash + amount
 

@@ -7,6 +7,7 @@ import ./horn { Scramble }
 import ./market { Market, has_lost, is_dropped_by }
 import ./railway { Train }
 import ./stalls { Job, Part, StallIndex, exposed }
+import ./trade { sold_to, tallied }
 
 // An order that names no part means the pile, or else the awning.
 pub spec fn job_meant(scramble: Scramble, at: StallIndex, part: Part?) -> Job {
@@ -51,4 +52,22 @@ pub spec fn train_passed(
     }
     and before.spills.is_prefix_of(after.spills)
     and every spill in after.spills[before.spills.size..] { is_dropped_by(spill, train, day) }
+}
+
+pub spec fn entered_in_books(before: Market, after: Market, outcome: Outcome) -> Bool {
+  every good: Good {
+    (was, now) = (before.account(good), after.account(good))
+    bought = if outcome is :arranged(tally) { tallied(tally, good) } else { 0 }
+    sold = match outcome {
+      :opened(tally) => tallied(tally, good)
+      :day_ended(report) => tallied(report.sold, good) + sold_to(report.visits, good)
+      else => 0
+    }
+
+    spoiled = if outcome is :day_ended(report) { tallied(report.spoiled, good) } else { 0 }
+    now.bought == was.bought + bought
+      and now.sold == was.sold + sold
+      and now.spoiled == was.spoiled + spoiled
+      and if outcome is not :day_ended(_) { has_lost(was, now, 0) }
+  }
 }

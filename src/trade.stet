@@ -4,11 +4,13 @@ import ./calendar { Day }
 import ./crazes { Craze, fan_price }
 import ./goods { Good }
 import ./helpers { Helper, Posts }
-import ./market { Market }
+import ./market { Account, Market }
 import ./stalls { Stall, StallIndex, for_sale, stall_count }
 
 // How many of each kind of goods, in the order in which they came up.
 pub type Tally = Map<Good, Int>
+
+pub spec fn tallied(tally: Tally, good: Good) -> Int { tally.get(good) else 0 }
 
 pub data Visit { craze: Craze, served: Size }
 
@@ -55,8 +57,25 @@ fn festival_trade(day: Day, good: Good) -> Int {
   if festival.favorite == good { 300 } else { 140 }
 }
 
+// The tally went into the sold column, and each item in it brought in its usual price.
+pub spec fn sold_to_locals(before: Market, after: Market, sold: Tally) -> Bool {
+  after.purse.takings == before.purse.takings + after.sold_worth() - before.sold_worth()
+    and only_sales_differ(before, after)
+    and every good: Good {
+      after.account(good).sold == before.account(good).sold + tallied(sold, good)
+    }
+}
+
+spec fn only_sales_differ(before: Market, after: Market) -> Bool {
+  after.purse.has_same_outgoings(before.purse) and every good: Good {
+    after.account(good) == Account { ..before.account(good), sold: after.account(good).sold }
+  }
+}
+
 pub fn serve_locals(edit market: Market, day: Day, posts: Posts, session: Session) -> Tally {
   claim only_dwindled(old market, market)
+
+  claim sold_to_locals(old market, market, result)
 
   // An early train cuts the morning short, which leaves more on the piles for it to hit.
   morning_share = 50 - day.minutes_early() / 2
@@ -64,6 +83,7 @@ pub fn serve_locals(edit market: Market, day: Day, posts: Posts, session: Sessio
   var sold = Tally()
   for at, stall in stalls {
     invariant only_dwindled(old market, market)
+    invariant sold_to_locals(old market, market, sold)
 
     all_day = shoppers(day, stalls, posts, at, day.footfall[Int(stall.good)])
     morning = all_day * morning_share / 100
@@ -95,17 +115,19 @@ pub spec fn queued_at(visits: [Visit], stalls: [Stall]) -> Bool {
 
 // Fans buy one each, from any stall that has it. They can't see into the store.
 pub fn serve_fans(edit market: Market, crazes: [Craze]) -> List<Visit> {
-  claim only_dwindled(old market, market)
+  claim only_dwindled(old market, market) and only_sales_differ(old market, market)
   claim result.map(visit => visit.craze) == crazes
   claim queued_at(result, old market.stalls)
   claim market.purse.takings == old market.purse.takings + 2 * usual_worth(result)
+  claim market.sold_worth() == (old market).sold_worth() + usual_worth(result)
   claim every good: Good {
     market.account(good).sold == (old market).account(good).sold + sold_to(result, good)
   }
 
   var visits = List<Visit>()
   for turn, craze in crazes {
-    invariant only_dwindled(old market, market)
+    invariant only_dwindled(old market, market) and only_sales_differ(old market, market)
+    invariant market.sold_worth() == (old market).sold_worth() + usual_worth(visits)
     invariant visits.map(visit => visit.craze) == crazes[..turn]
     invariant queued_at(visits, old market.stalls)
     invariant market.purse.takings == old market.purse.takings + 2 * usual_worth(visits)
@@ -143,6 +165,8 @@ fn serve_craze(edit market: Market, craze: Craze) -> Size {
 
 spec fn sold_at_double(before: Market, after: Market, good: Good, count: Int) -> Bool {
   only_dwindled(before, after)
+    and only_sales_differ(before, after)
+    and after.sold_worth() == before.sold_worth() + count * good.price
     and after.purse.takings == before.purse.takings + 2 * count * good.price
     and every kind: Good {
       sold = if kind == good { count } else { 0 }
@@ -151,31 +175,60 @@ spec fn sold_at_double(before: Market, after: Market, good: Good, count: Int) ->
     }
 }
 
+// The tally went into the spoiled column, and nothing was sold. Umbrellas and awnings keep.
+spec fn rotted(before: Market, after: Market, spoiled: Tally) -> Bool {
+  after.purse == before.purse and every good: Good {
+    (was, now) = (before.account(good), after.account(good))
+    now.spoiled == was.spoiled + tallied(spoiled, good)
+      and now.sold == was.sold
+      and if good is :umbrella | :awning { now.spoiled == was.spoiled }
+  }
+}
+
 pub fn rot_overnight(edit market: Market, day: Day, edit rng: random.Rng) -> Tally {
-  claim only_dwindled(old market, market)
+  claim only_dwindled(old market, market) and rotted(old market, market, result)
 
   var spoiled = Tally()
-  for good in Good.all {
-    invariant only_dwindled(old market, market)
+  for index, good in Good.all {
+    invariant only_dwindled(old market, market) and rotted(old market, market, spoiled)
+    invariant every kind: Good { Int(kind) < index or not spoiled.has(kind) }
 
-    sheltered = day.rot(good)
-    var total = share_of(market.account(good).stored, sheltered, edit rng)
-    market.spoil_in_store(good, total)
-    for at in 0..stall_count {
-      invariant only_dwindled(old market, market)
-
-      stall = market.stalls[at]
-      if stall.good != good { continue }
-      exposure = if stall.has_awning or good.rot == 0 { 0 } else { day.weather.bare_rot }
-      count = share_of(stall.count, sheltered + exposure, edit rng)
-      market.spoil_on_stall(at, count)
-      total += count
-    }
-
+    total = rot(edit market, day, good, edit rng)
     if total > 0 { spoiled[good] = total }
   }
 
   spoiled
+}
+
+// Returns how many of these goods spoil, in the store and on the stalls.
+fn rot(edit market: Market, day: Day, good: Good, edit rng: random.Rng) -> Size {
+  claim spoiled_some(old market, market, good, result)
+
+  sheltered = day.rot(good)
+  var total = share_of(market.account(good).stored, sheltered, edit rng)
+  market.spoil_in_store(good, total)
+  for at in 0..stall_count {
+    invariant spoiled_some(old market, market, good, total)
+
+    stall = market.stalls[at]
+    if stall.good != good { continue }
+    exposure = if stall.has_awning or good.rot == 0 { 0 } else { day.weather.bare_rot }
+    count = share_of(stall.count, sheltered + exposure, edit rng)
+    market.spoil_on_stall(at, count)
+    total += count
+  }
+
+  total
+}
+
+spec fn spoiled_some(before: Market, after: Market, good: Good, count: Int) -> Bool {
+  only_dwindled(before, after)
+    and after.purse == before.purse
+    and if good is :umbrella | :awning { count == 0 }
+    and every kind: Good {
+      (was, now) = (before.account(kind), after.account(kind))
+      now.sold == was.sold and now.spoiled == was.spoiled + if kind == good { count } else { 0 }
+    }
 }
 
 // Rounds by chance, so that a last durian neither keeps forever nor always dies.
