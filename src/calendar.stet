@@ -84,6 +84,8 @@ const ordinary_trains: List<Train> = [
 ]
 
 pub fn Day.new(seed: Int, number: DayNumber) -> Day {
+  claim result.number == number
+
   var rng = random.stream(seed, number)
   skies = season_of(number).skies()
   weather = skies[rng.below(skies.size)]

@@ -8,7 +8,7 @@ import ./horn { CantFold, Scramble }
 import ./market { CantAfford, Market }
 import ./railway { Train }
 import ./rules
-import ./stalls { Job, Part, Shape, Stall, StallIndex, after_train, stall_count }
+import ./stalls { Job, Part, Shape, Stall, StallIndex, stall_count }
 import ./trade { Tally, Visit }
 
 pub const offering = 60
@@ -127,27 +127,15 @@ pub fn Game.play(edit self, move: Move) -> Outcome fails Refusal {
     identical(self, Game { ..old self, phase: @phase })
   }
 
-  // Waiting always lets through the train that was announced, and it spares just what was folded.
+  // Waiting always ends the day, with the train that was announced and just what was folded.
   claim if old @phase is :horn(train, scramble) and move == :horn(:wait) {
     succeeds
       and result is :day_ended(report)
-      and report.train == train
-      and report.day == old @day
-      and report.before == old @market
-      and rules.train_passed(old @market, @market, train, report.day.number, scramble.folded)
-  }
-
-  // The fans who come are those of the day's crazes, and they come at no other time.
-  claim if old @phase is :horn(_, scramble) and succeeds and result is :day_ended(report) {
-    report.visits.map(visit => visit.craze) == (old self).crazes()
-      and trade.queued_at(report.visits, after_train(scramble.stalls, scramble.folded))
-      and @visits == old @visits + report.visits
+      and rules.day_ended(old self, self, train, scramble.folded, report)
   }
 
   claim if move != :horn(:wait) { @visits == old @visits }
-
-  // What the player is told was bought, sold or spoiled goes in that column, and nothing else does.
-  claim if succeeds { rules.entered_in_books(old @market, @market, result) }
+  claim if succeeds { rules.accounts_for(old self, self, result) }
 
   // Nothing but the train spills anything, or starts a craze.
   claim if move != :horn(:wait) { @market.spills == old @market.spills }
@@ -178,6 +166,23 @@ fn Game.apply(edit self, move: Move) -> Outcome {
 
 fn Game.apply_in_morning(edit self, move: MorningMove) -> Outcome {
   proved require @phase == :morning
+  claim if succeeds { rules.accounts_for(old self, self, result) }
+  claim if succeeds {
+    @market.spills == old @market.spills and @visits == old @visits
+  }
+
+  claim if move == :open {
+    succeeds and @phase is :horn(_, scramble) and scramble.is_fresh(@posts)
+  }
+
+  claim if succeeds {
+    @posts[..]
+      == if move is :place(helper, at) {
+        (old @posts).with_item_at(Int(helper), at)
+      } else {
+        (old @posts)[..]
+      }
+  }
 
   var bought = Tally()
   match move {
@@ -196,6 +201,8 @@ fn Game.apply_in_morning(edit self, move: MorningMove) -> Outcome {
       @market.clear(at)
     }
     :raise(places) => for at in places {
+      invariant rules.stocked(old self, self, Tally(), bought)
+
       @plan[at].has_awning = true
       @shelter(at, edit bought)
     }
@@ -204,6 +211,8 @@ fn Game.apply_in_morning(edit self, move: MorningMove) -> Outcome {
       if @market.stalls[at].has_awning { @market.furl_awning(at) }
     }
     :restock => for at in 0..stall_count {
+      invariant rules.stocked(old self, self, Tally(), bought)
+
       @fill(at, edit bought)
       if @plan[at].has_awning { @shelter(at, edit bought) }
     }
@@ -216,17 +225,24 @@ fn Game.apply_in_morning(edit self, move: MorningMove) -> Outcome {
 }
 
 fn Game.buy(edit self, good: Good, count: Size, edit bought: Tally) {
+  proved require @phase == :morning
+  claim if succeeds { rules.stocked(old self, self, old bought, bought) }
+
   @market.buy(good, count, @day.cost(good))
   bought.get_or_insert(good, 0) += count
+  proof rules.bill_grows(@day, old bought, bought, good, count)
 }
 
 fn Game.buy_up_to(edit self, good: Good, needed: Size, edit bought: Tally) {
+  proved require @phase == :morning
+
   shortfall = needed - @market.account(good).stored
   if shortfall > 0 { @buy(good, shortfall, edit bought) }
 }
 
 fn Game.fill(edit self, at: StallIndex, edit bought: Tally) {
   proved require @phase == :morning
+  claim if succeeds { rules.stocked(old self, self, old bought, bought) }
 
   planned = @plan[at]
   @market.clear(at)
@@ -236,6 +252,7 @@ fn Game.fill(edit self, at: StallIndex, edit bought: Tally) {
 
 fn Game.shelter(edit self, at: StallIndex, edit bought: Tally) {
   proved require @phase == :morning
+  claim if succeeds { rules.stocked(old self, self, old bought, bought) }
 
   if @market.stalls[at].has_awning { return }
   @buy_up_to(:awning, 1, edit bought)
@@ -287,35 +304,39 @@ fn Game.apply_at_horn(edit self, train: Train, take scramble: Scramble, move: Ho
 }
 
 fn Game.finish_day(edit self, train: Train, scramble: Scramble) -> DayReport {
+  proved require @phase == :horn(train, scramble)
+  claim rules.day_ended(old self, self, train, scramble.folded, result)
+  claim rules.accounts_for(old self, self, :day_ended(result))
+  claim @posts == old @posts
+
   day = @day
   before = @market
   crazes = @crazes()
-  @phase = :morning  // The scramble is over, and the night decides whether there's another day.
   @market.pass_train(train, day.number, scramble.folded)
+  prove @market.sold_worth() == before.sold_worth()
   visits = trade.serve_fans(edit @market, crazes)
   @visits.extend(visits)
+  prove trade.usual_worth(@visits) == trade.usual_worth(old @visits) + trade.usual_worth(visits)
   sold = trade.serve_locals(edit @market, day, @posts, :after_train)
 
   // The calendar uses the streams up to `days_in_year`.
   var rng = random.stream(@seed, days_in_year + day.number)
+  spec at_dusk = @market
   spoiled = trade.rot_overnight(edit @market, day, edit rng)
-  @pay_rent_and_sleep()
+  prove @market.sold_worth() == at_dusk.sold_worth()
+  if pay_rent(edit @market, day) is some(ending) {
+    @phase = :over(ending)
+  } else {
+    @phase = :morning
+    @day = Day(@seed, day.number + 1)
+    @has_prayed = false
+  }
+
   DayReport { day, train, before, visits, sold, spoiled }
 }
 
-fn Game.pay_rent_and_sleep(edit self) {
-  proved require @phase == :morning
-
-  @market.pay(:rent, @day.season().rent) catch _ {
-    @phase = :over(:evicted)
-    return
-  }
-
-  if @day.number == days_in_year {
-    @phase = :over(:year_done)
-    return
-  }
-
-  @day = Day(@seed, @day.number + 1)
-  @has_prayed = false
+// Returns how the year ends, if it ends tonight.
+fn pay_rent(edit market: Market, day: Day) -> Ending? {
+  market.pay(:rent, day.season().rent) catch _ { return :evicted }
+  if day.number == days_in_year { :year_done } else { none }
 }

@@ -1,13 +1,15 @@
 // The terms in which `Game.play` claims what each move does. None of this is built or run, and it's
 // kept apart from the code so that one slip can't change both.
-import ./game { Outcome }
+import ./calendar { Day, days_in_year }
+import ./crazes { crazes_on }
+import ./game { DayReport, Game, Outcome }
 import ./goods { Good }
 import ./helpers { Helper }
 import ./horn { Scramble }
-import ./market { Market, has_lost, is_dropped_by }
+import ./market { Account, Market, has_lost, is_dropped_by }
 import ./railway { Train }
-import ./stalls { Job, Part, StallIndex, exposed }
-import ./trade { sold_to, tallied }
+import ./stalls { Job, Part, StallIndex, after_train, exposed }
+import ./trade { Tally, Visit, queued_at, sold_to, tallied }
 
 // An order that names no part means the pile, or else the awning.
 pub spec fn job_meant(scramble: Scramble, at: StallIndex, part: Part?) -> Job {
@@ -34,14 +36,31 @@ pub spec fn obeyed(
     and after.follows(before, helper, job)
 }
 
-// Compares the market at the horn with the market that night.
-pub spec fn train_passed(
-  before: Market,
-  after: Market,
+// Compares the game as the player stood back for the train with the game that night.
+pub spec fn day_ended(
+  before: Game,
+  after: Game,
   train: Train,
-  day: Int,
   folded: [Job],
+  report: DayReport,
 ) -> Bool {
+  opaque
+  report.train == train
+    and report.day == before.day
+    and report.before == before.market
+    and train_passed(before.market, after.market, train, before.day.number, folded)
+    and fans_came(before, after, folded, report.visits)
+}
+
+// The fans were those of the day's crazes, and they queued for what the train had spared.
+spec fn fans_came(before: Game, after: Game, folded: [Job], visits: [Visit]) -> Bool {
+  visits.map(visit => visit.craze) == crazes_on(before.market.spills, before.day.number)
+    and queued_at(visits, after_train(before.market.stalls, folded))
+    and after.visits == before.visits + visits
+}
+
+// The train took all that was in its way and nothing else, and spilled only at its own stops.
+spec fn train_passed(before: Market, after: Market, train: Train, day: Int, folded: [Job]) -> Bool {
   every good: Good {
     has_lost(before.account(good), after.account(good), exposed(before.stalls, folded, good))
   }
@@ -54,7 +73,16 @@ pub spec fn train_passed(
     and every spill in after.spills[before.spills.size..] { is_dropped_by(spill, train, day) }
 }
 
-pub spec fn entered_in_books(before: Market, after: Market, outcome: Outcome) -> Bool {
+// What the player is told of a move is all that it did to the books, the purse and the calendar.
+pub spec fn accounts_for(before: Game, after: Game, outcome: Outcome) -> Bool {
+  opaque
+  entered_in_books(before.market, after.market, outcome)
+    and paid_for(before, after, outcome)
+    and time_passed(before, after, outcome)
+}
+
+// What was bought, sold or spoiled went in that column, and nothing else did.
+spec fn entered_in_books(before: Market, after: Market, outcome: Outcome) -> Bool {
   every good: Good {
     (was, now) = (before.account(good), after.account(good))
     bought = if outcome is :arranged(tally) { tallied(tally, good) } else { 0 }
@@ -70,4 +98,63 @@ pub spec fn entered_in_books(before: Market, after: Market, outcome: Outcome) ->
       and now.spoiled == was.spoiled + spoiled
       and if outcome is not :day_ended(_) { has_lost(was, now, 0) }
   }
+}
+
+spec fn bill(day: Day, bought: Tally) -> Int {
+  opaque
+
+  claim if bought.is_empty() { result == 0 }
+
+  Good.all.sum(good => day.cost(good) * tallied(bought, good))
+}
+
+pub proof fn bill_grows(day: Day, earlier: Tally, bought: Tally, good: Good, count: Int) {
+  require every kind: Good {
+    tallied(bought, kind) == tallied(earlier, kind) + if kind == good { count } else { 0 }
+  }
+
+  claim bill(day, bought) == bill(day, earlier) + count * day.cost(good) by { cases good }
+}
+
+// Only stock, the shrine and the night's rent cost anything, and each costs what it says.
+spec fn paid_for(before: Game, after: Game, outcome: Outcome) -> Bool {
+  (was, now) = (before.market.purse, after.market.purse)
+  has_paid_rent = outcome is :day_ended(_) and after.phase != :over(:evicted)
+  now.stock == was.stock + (if outcome is :arranged(bought) { bill(before.day, bought) } else { 0 })
+    and now.offerings == was.offerings + (if outcome == :prayed { 60 } else { 0 })
+    and now.rent == was.rent + (if has_paid_rent { before.day.season().rent } else { 0 })
+    and if outcome is :arranged(_) { now.takings == was.takings }
+}
+
+// Only the night moves the calendar on. A year ends early only if the rent can't be paid.
+spec fn time_passed(before: Game, after: Game, outcome: Outcome) -> Bool {
+  if outcome is not :day_ended(_) {
+    return after.day == before.day and after.phase is not :over(_)
+  }
+
+  match after.phase {
+    :morning => after.day.number == before.day.number + 1
+    :over(:year_done) => before.day.number == days_in_year
+    :over(:evicted) => after.market.purse.cash < before.day.season().rent
+    :horn(_, _) => false
+  }
+}
+
+// A step of a morning's arranging has only bought things, and has added them to its tally.
+pub spec fn stocked(before: Game, after: Game, earlier: Tally, bought: Tally) -> Bool {
+  (was, now) = (before.market.purse, after.market.purse)
+  after.day == before.day
+    and after.phase == before.phase
+    and after.posts == before.posts
+    and after.visits == before.visits
+    and after.market.spills == before.market.spills
+    and now.takings == was.takings
+    and now.rent == was.rent
+    and now.offerings == was.offerings
+    and now.stock == was.stock + bill(before.day, bought) - bill(before.day, earlier)
+    and every good: Good {
+      (page, later) = (before.market.account(good), after.market.account(good))
+      later.bought == page.bought + tallied(bought, good) - tallied(earlier, good)
+        and later == Account { ..page, bought: later.bought, stored: later.stored }
+    }
 }
