@@ -42,6 +42,9 @@ pub table Festival | day: DayNumber | title: Str                         | favor
   jubilee          | 24             | "the Stationmasters' Jubilee"      | :mango
 }
 
+pub type Cost = Int where 1 <= it <= 50
+pub type Luck = Int where 80 <= it <= 120
+
 pub data Day {
   number: DayNumber,
   weather: Weather,
@@ -50,9 +53,9 @@ pub data Day {
   express_roll: Int,
   // An early train is a fast one, and this is how much it takes off the horn's usual count.
   seconds_short: Int,
-  costs: [Size; kinds_of_goods],
+  costs: [Cost; kinds_of_goods],
   // The percentage of their usual shoppers that each kind of goods draws, by luck.
-  footfall: [Size; kinds_of_goods],
+  footfall: [Luck; kinds_of_goods],
 } where 0 <= seconds_short <= 4
 
 pub fn season_of(number: DayNumber) -> Season { Season.all[(number - 1) / days_in_season] }
@@ -94,7 +97,8 @@ pub fn Day.new(seed: Int, number: DayNumber) -> Day {
   express_roll = rng.below(100)
   seconds_short = if rng.below(3) == 0 { rng.between(2, 4) } else { 0 }
 
-  var costs: [Size; kinds_of_goods] = [0; kinds_of_goods], footfall = costs
+  var costs: [Cost; kinds_of_goods] = [1; kinds_of_goods]
+  var footfall: [Luck; kinds_of_goods] = [100; kinds_of_goods]
   for index, good in Good.all {
     costs[index] = (good.cost * rng.between(75, 125) + 50) / 100
     footfall[index] = rng.between(80, 120)
@@ -105,7 +109,7 @@ pub fn Day.new(seed: Int, number: DayNumber) -> Day {
 
 pub fn Day.season(self) -> Season { season_of(@number) }
 pub fn Day.festival(self) -> Festival? { festival_on(@number) }
-pub fn Day.cost(self, good: Good) -> Size { @costs[Int(good)] }
+pub fn Day.cost(self, good: Good) -> Cost { @costs[Int(good)] }
 pub fn Day.minutes_early(self) -> Int { @seconds_short * 15 }
 
 // Returns the percentage that spoils tonight, in the store or under an awning.

@@ -12,8 +12,11 @@ const arc = [70, 100, 80, 50]
 // A town that was hit by the same goods within this many days is harder to impress.
 const memory_days = 8
 
+// The largest haul of durians brings about half this many from the largest town.
+pub type Crowd = Int where 0 <= it <= 100
+
 // The people whom one spill brings to the market on one day. `spill` is its place in the list.
-pub data Craze { spill: Size, town: Town, good: Good, fans: Size }
+pub data Craze { spill: Size, town: Town, good: Good, fans: Crowd }
 
 // Fans have come a long way, and pay double.
 pub fn fan_price(good: Good) -> Size { 2 * good.price }
@@ -21,7 +24,7 @@ pub fn fan_price(good: Good) -> Size { 2 * good.price }
 pub fn is_raging(spill: Spill, day: Int) -> Bool { spill.day < day <= spill.day + craze_days }
 
 // Returns how many people the spill at this index brings in on a day.
-pub fn fans(spills: [Spill], index: Size, day: Int) -> Size {
+pub fn fans(spills: [Spill], index: Size, day: Int) -> Crowd {
   require index < spills.size
   claim (result > 0) == (1 <= day - spills[index].day <= 4)
 

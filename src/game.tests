@@ -1,3 +1,5 @@
+import ./stalls { Load }
+
 fn Game.arrange(edit self, moves: [MorningMove]) {
   for move in moves { _ = @play(:morning(move)) }
 }
@@ -76,8 +78,6 @@ test "the shrine takes one offering a day" {
   game.arrange([:open])
   expect game.phase is :horn(:express, _)
 }
-
-type Load = Int where 0 <= it <= 36
 
 // One day's orders. Generated moves are mostly refused, so the stalls are laid out on purpose.
 data Orders {

@@ -89,6 +89,8 @@ pub fn Scramble.first_standing(self, at: StallIndex) -> Job? {
   if @is_standing(pile) { pile } else if @is_standing(awning) { awning } else { none }
 }
 
+pub fn Scramble.places(self) -> Posts { [@workers[0].at, @workers[1].at, @workers[2].at] }
+
 pub fn Scramble.seconds_left(self, helper: Helper) -> Int {
   @warning - @workers[Int(helper)].seconds_spent
 }

@@ -130,8 +130,8 @@ table fashions(good: Good) -> [Str; 3] {
 }
 
 // Counting by stop keeps one train from telling the same joke twice.
-fn turn_of(spill: Spill) -> Int {
-  spill.day + (spill.train.stops().find(spill.town) else panic("trains only spill at their stops"))
+fn turn_of(spill: Spill) -> Size {
+  spill.day + spill.train.stops().count(stop => Int(stop) < Int(spill.town))
 }
 
 // `index` is the spill's place in the market's list. A town's spills are next to each other there,

@@ -1,5 +1,6 @@
 // The stalls, the store behind them and the books. Only this module can move an item, so it's here
 // that every item is proved to be accounted for.
+import ./calendar { DayNumber }
 import ./goods { Good, kinds_of_goods }
 import ./purse { Expense, Purse }
 import ./railway { Spill, Train }
@@ -139,7 +140,7 @@ pub fn Market.spoil_in_store(edit self, good: Good, count: Size) {
 }
 
 // Lets the day's train through, after the helpers have done the jobs in `folded`.
-pub fn Market.pass_train(edit self, train: Train, day: Int, folded: [Job]) {
+pub fn Market.pass_train(edit self, train: Train, day: DayNumber, folded: [Job]) {
   // Baskets and folded piles keep all that they hold, and any other pile is swept bare.
   claim every at: StallIndex {
     @stalls[at].good == (old @stalls)[at].good

@@ -3,7 +3,7 @@ import ./calendar { date_of, days_in_year }
 import ./crazes { fan_price, fans_of }
 import ./game { Game }
 import ./goods { Good }
-import ./helpers { Helper }
+import ./helpers { Helper, Posts }
 import ./horn { Scramble }
 import ./page { Ink, Page, baht, centered, glyphs, listed, name_of, some_of }
 import ./railway { Train }
@@ -78,7 +78,7 @@ pub fn show_stalls(edit page: Page, game: Game) {
   draw_row(edit page, at => helpers_at(game.posts, at))
 }
 
-fn helpers_at(posts: [StallIndex], at: StallIndex) -> Text {
+fn helpers_at(posts: Posts, at: StallIndex) -> Text {
   Helper.all.filter(helper => posts[Int(helper)] == at).map(helper => "{helper.title}").join(" ")
 }
 
@@ -87,7 +87,7 @@ fn draw_row(edit page: Page, cell: fn(StallIndex) -> Text) {
   if not row.is_blank() { page.line(" {row}") }
 }
 
-fn draw_stalls(edit page: Page, stalls: [Stall], folded: [Job] = []) {
+fn draw_stalls(edit page: Page, stalls: [Stall; stall_count], folded: [Job] = []) {
   for level in reverse 0..=4 {
     draw_row(edit page, at => {
       var stall = stalls[at]
@@ -111,7 +111,9 @@ fn draw_stalls(edit page: Page, stalls: [Stall], folded: [Job] = []) {
 }
 
 // Draws one slice of a stall. Level 0 is the ground, and level 4 the awning.
-fn draw_level(stall: Stall, level: Int) -> Text {
+fn draw_level(stall: Stall, level: Size) -> Text {
+  require level <= 4
+
   if level == 4 {
     return if stall.has_awning { Ink.cyan.paint("╭┬┬┬┬┬┬┬┬┬┬┬╮") } else { "" }
   }
@@ -151,7 +153,7 @@ pub fn announce_horn(edit page: Page, game: Game, train: Train, scramble: Scramb
 pub fn show_scramble(edit page: Page, scramble: Scramble) {
   page.gap()
   draw_stalls(edit page, scramble.stalls, scramble.folded)
-  draw_row(edit page, at => helpers_at(scramble.workers.map(worker => worker.at), at))
+  draw_row(edit page, at => helpers_at(scramble.places(), at))
   page.gap()
   standing = scramble.standing()
   if standing.is_empty() { return page.say("Nothing is in the train's way.") }
@@ -178,7 +180,7 @@ pub fn show_scramble(edit page: Page, scramble: Scramble) {
   }
 }
 
-pub fn describe(job: Job, stalls: [Stall]) -> Text {
+pub fn describe(job: Job, stalls: [Stall; stall_count]) -> Text {
   match job.part {
     :pile => some_of(stalls[job.at].good, stalls[job.at].count)
     :awning => Ink.cyan.paint("the awning")

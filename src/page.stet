@@ -42,9 +42,9 @@ pub fn without_ink(text: Str) -> Text {
 // Every character that the game draws is one column wide.
 pub fn width_of(text: Str) -> Int { without_ink(text).char_count() }
 
-pub fn padded(text: Str, width: Int) -> Text { text + " ".repeat(max(width - width_of(text), 0)) }
+pub fn padded(text: Str, width: Size) -> Text { text + " ".repeat(max(width - width_of(text), 0)) }
 
-pub fn centered(text: Str, width: Int) -> Text {
+pub fn centered(text: Str, width: Size) -> Text {
   padded(" ".repeat(max(width - width_of(text), 0) / 2) + text, width)
 }
 

@@ -1,5 +1,7 @@
 // The towns down the line, the trains that call at them, and what falls off where.
+import ./calendar { DayNumber }
 import ./goods { Good }
+import ./stalls { largest_load, stall_count }
 
 // The line forks after the junction.
 pub type Branch = trunk | hill | coast
@@ -38,8 +40,11 @@ pub fn Train.stops(self) -> List<Town> {
   }
 }
 
+// At worst, a train takes five full piles of awnings and the five that were over them.
+pub type Haul = Int where 0 <= it <= stall_count * (largest_load + 1)
+
 // An accidental delivery of one kind of goods to one town.
-pub data Spill { day: Int, train: Train, town: Town, good: Good, count: Size }
+pub data Spill { day: DayNumber, train: Train, town: Town, good: Good, count: Haul }
 
 // Returns how many of the items that a train hits go under its wheels. Awnings only flap.
 pub fn Train.squashes(self, good: Good, count: Size) -> Size {
@@ -50,7 +55,7 @@ pub fn Train.squashes(self, good: Good, count: Size) -> Size {
 }
 
 // Shares a load among the train's stops. What doesn't divide evenly clings on to the later ones.
-pub fn Train.scatter(self, good: Good, count: Size, day: Int) -> List<Spill> {
+pub fn Train.scatter(self, good: Good, count: Haul, day: DayNumber) -> List<Spill> {
   claim result.sum(spill => spill.count) == count
   claim every spill in result {
     spill.good == good

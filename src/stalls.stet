@@ -6,6 +6,10 @@ pub const stall_count = 5
 // Stalls stand in a row, and the player numbers them from 1.
 pub type StallIndex = Int where 0 <= it < stall_count
 
+// No stall holds more than a full pile.
+pub const largest_load = 36
+pub type Load = Int where 0 <= it <= largest_load
+
 // `appeal` is the percentage of its shoppers that a stall of this shape catches.
 pub table Shape | capacity: Size | appeal: Size {
   basket        | 12             | 70
@@ -16,7 +20,7 @@ pub table Shape | capacity: Size | appeal: Size {
 pub data Stall {
   good: Good = :mango,
   shape: Shape = :basket,
-  count: Size = 0,
+  count: Load = 0,
   has_awning: Bool = false,
 }
 
@@ -45,6 +49,7 @@ pub spec fn for_sale(stalls: [Stall], good: Good) -> Int {
 
 // Counts the items of one kind that are still in the train's way after these jobs.
 pub spec fn exposed(stalls: [Stall; stall_count], folded: [Job], good: Good) -> Int {
+  opaque
   range_list(0, stall_count).sum(at => {
     stall = stalls[at]
     is_piled = stall.shape == :pile and not folded.has(Job { at, part: :pile })
@@ -59,7 +64,13 @@ pub fn after_train(stalls: [Stall; stall_count], folded: [Job]) -> [Stall; stall
   claim every at: StallIndex {
     is_spared = stalls[at].shape == :basket or folded.has(Job { at, part: :pile })
     result[at].good == stalls[at].good
-      and result[at].count == if is_spared { stalls[at].count } else { 0 }
+      and result[at].count == (if is_spared { stalls[at].count } else { 0 })
+      and result[at].has_awning == (stalls[at].has_awning and folded.has(Job { at, part: :awning }))
+  }
+
+  claim every good: Good {
+    stalls.sum(stall => stall.holding(good)) - result.sum(stall => stall.holding(good))
+      == exposed(stalls, folded, good)
   }
 
   var left = stalls

@@ -1,7 +1,7 @@
 // Who buys what: locals before and after the train, fans who ride in on it, and the night's rot.
 import random
-import ./calendar { Day }
-import ./crazes { Craze, fan_price }
+import ./calendar { Day, Luck }
+import ./crazes { Craze, Crowd, fan_price }
 import ./goods { Good }
 import ./helpers { Helper, Posts }
 import ./market { Account, Market }
@@ -12,7 +12,7 @@ pub type Tally = Map<Good, Int>
 
 pub spec fn tallied(tally: Tally, good: Good) -> Int { tally.get(good) else 0 }
 
-pub data Visit { craze: Craze, served: Size }
+pub data Visit { craze: Craze, served: Crowd }
 
 pub fn Visit.takings(self) -> Int { @served * fan_price(@craze.good) }
 
@@ -32,7 +32,13 @@ spec fn only_dwindled(before: Market, after: Market) -> Bool {
 }
 
 // Returns how many locals a stall draws in a whole day. `luck` is a percentage.
-pub fn shoppers(day: Day, stalls: [Stall], posts: Posts, at: StallIndex, luck: Size = 100) -> Int {
+pub fn shoppers(
+  day: Day,
+  stalls: [Stall; stall_count],
+  posts: Posts,
+  at: StallIndex,
+  luck: Luck = 100,
+) -> Size {
   stall = stalls[at]
   if stall.count == 0 { return 0 }
   patter = Helper.all.filter(helper => posts[Int(helper)] == at).map(helper => helper.patter)
@@ -48,7 +54,12 @@ pub fn shoppers(day: Day, stalls: [Stall], posts: Posts, at: StallIndex, luck: S
   ]
 
   var thousandths = stall.good.shoppers * 1000
-  for percentage in percentages { thousandths = thousandths * percentage / 100 }
+  for step, percentage in percentages {
+    invariant 0 <= thousandths <= 20_000 << (3 * step)  // No percentage is as much as 800.
+
+    thousandths = thousandths * percentage / 100
+  }
+
   (thousandths + 500) / 1000
 }
 
@@ -144,7 +155,7 @@ pub fn serve_fans(edit market: Market, crazes: [Craze]) -> List<Visit> {
 }
 
 // Returns how many of the fans got what they came for.
-fn serve_craze(edit market: Market, craze: Craze) -> Size {
+fn serve_craze(edit market: Market, craze: Craze) -> Crowd {
   claim result == min(craze.fans, for_sale(old market.stalls, craze.good))
   claim sold_at_double(old market, market, craze.good, result)
 

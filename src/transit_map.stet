@@ -76,10 +76,12 @@ fn track_ink(train: Train?, town: Town) -> Ink {
   if is_on_route { line_ink(town.branch) } else { :faint }
 }
 
-fn tag(index: Int) -> Text { Ink.bold.paint("#{index + 1}") }
+fn tag(index: Size) -> Text { Ink.bold.paint("#{index + 1}") }
 
 // Returns the places in the list of the spills that pass a test.
 fn spills_where(spills: [Spill], wanted: fn(Spill) -> Bool) -> List<Size> {
+  claim every index in result { index < spills.size }
+
   var found = List<Size>()
   for index, spill in spills {
     if wanted(spill) { found.push(index) }
@@ -89,6 +91,8 @@ fn spills_where(spills: [Spill], wanted: fn(Spill) -> Bool) -> List<Size> {
 }
 
 fn damage_note(spills: [Spill], indexes: [Size]) -> Note {
+  require every index in indexes { index < spills.size }
+
   Note {
     badge: indexes.map(index => glyphs(spills[index].good, min(spills[index].count, 7))).join(" "),
     lines: indexes.map(index => "{tag(index)} {landing(spills[index], index)}"),
@@ -136,6 +140,8 @@ fn next_train_day(game: Game) -> Int {
 
 // Says how many fans are still to come, from today on.
 fn outlook(spills: [Spill], index: Size, today: Int) -> Text {
+  require index < spills.size
+
   first = max(today, spills[index].day + 1)
   last = min(spills[index].day + craze_days, days_in_year)
   if first > last { return "it will outlive your market" }
@@ -149,6 +155,8 @@ fn outlook(spills: [Spill], index: Size, today: Int) -> Text {
 }
 
 pub fn show_trace(edit page: Page, game: Game, index: Size) {
+  require index < game.market.spills.size
+
   spills = game.market.spills
   spill = spills[index]
   page.heading("Spill #{index + 1}")
