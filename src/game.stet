@@ -36,6 +36,11 @@ pub type Game {
   }
   // The takings are the sold column at its usual prices, and as much again for what fans bought.
   claim @market.purse.takings == @market.sold_worth() + trade.usual_worth(@visits)
+  // The stalls can only sell out twice a day, so the takings stay far from their limit.
+  claim @market.purse.takings <= rules.sellouts(@day.number, @phase) * rules.richest_sellout
+  claim every planned in @plan { planned.count <= planned.shape.capacity }
+  // Every fan who has come goes back to a spill on the map.
+  claim every visit in @visits { rules.comes_from(visit.craze, @market.spills) }
 
 pub type MorningMove =
   | buy(Good, Size)
@@ -134,11 +139,19 @@ pub fn Game.play(edit self, move: Move) -> Outcome fails Refusal {
       and rules.day_ended(old self, self, train, scramble.folded, report)
   }
 
-  claim if move != :horn(:wait) { @visits == old @visits }
+  // The screens rely on an outcome to say where the game has got to.
+  claim if succeeds and result is :opened(_) { @phase is :horn(_, _) }
+  claim if succeeds and result is :day_ended(report) {
+    move == :horn(:wait) and report.before.spills.size <= @market.spills.size
+  }
+
+  // A move does to the books, the purse and the calendar just what the player is told.
   claim if succeeds { rules.accounts_for(old self, self, result) }
 
-  // Nothing but the train spills anything, or starts a craze.
-  claim if move != :horn(:wait) { @market.spills == old @market.spills }
+  // Nothing but the train spills anything, starts a craze or brings a fan.
+  claim if move != :horn(:wait) {
+    @market.spills == old @market.spills and @visits == old @visits
+  }
 
   // A move can be refused halfway, as when the cash runs out at the third stall.
   var draft = self
@@ -169,6 +182,10 @@ fn Game.apply_in_morning(edit self, move: MorningMove) -> Outcome {
   claim if succeeds { rules.accounts_for(old self, self, result) }
   claim if succeeds {
     @market.spills == old @market.spills and @visits == old @visits
+  }
+
+  claim if succeeds {
+    result is :arranged(_) | :prayed or (move == :open and result is :opened(_))
   }
 
   claim if move == :open {
@@ -225,8 +242,12 @@ fn Game.apply_in_morning(edit self, move: MorningMove) -> Outcome {
 }
 
 fn Game.buy(edit self, good: Good, count: Size, edit bought: Tally) {
-  proved require @phase == :morning
+  proved require @phase == :morning and rules.is_in_books(bought, @market)
   claim if succeeds { rules.stocked(old self, self, old bought, bought) }
+  claim @market.stalls == old @market.stalls
+  claim if succeeds {
+    @market.account(good).stored == (old @market).account(good).stored + count
+  }
 
   @market.buy(good, count, @day.cost(good))
   bought.get_or_insert(good, 0) += count
@@ -234,14 +255,14 @@ fn Game.buy(edit self, good: Good, count: Size, edit bought: Tally) {
 }
 
 fn Game.buy_up_to(edit self, good: Good, needed: Size, edit bought: Tally) {
-  proved require @phase == :morning
+  proved require @phase == :morning and rules.is_in_books(bought, @market)
 
   shortfall = needed - @market.account(good).stored
   if shortfall > 0 { @buy(good, shortfall, edit bought) }
 }
 
 fn Game.fill(edit self, at: StallIndex, edit bought: Tally) {
-  proved require @phase == :morning
+  proved require @phase == :morning and rules.is_in_books(bought, @market)
   claim if succeeds { rules.stocked(old self, self, old bought, bought) }
 
   planned = @plan[at]
@@ -251,7 +272,7 @@ fn Game.fill(edit self, at: StallIndex, edit bought: Tally) {
 }
 
 fn Game.shelter(edit self, at: StallIndex, edit bought: Tally) {
-  proved require @phase == :morning
+  proved require @phase == :morning and rules.is_in_books(bought, @market)
   claim if succeeds { rules.stocked(old self, self, old bought, bought) }
 
   if @market.stalls[at].has_awning { return }
@@ -273,6 +294,8 @@ fn Game.pray(edit self) -> Outcome {
 }
 
 fn Game.open(edit self) -> Outcome {
+  proved require @phase == :morning
+
   sold = trade.serve_locals(edit @market, @day, @posts, :before_train)
   train = @day.train(@has_prayed)
   @phase = :horn(train, Scramble(@day.warning(train), @market.stalls, @posts))

@@ -18,6 +18,9 @@ pub table Good | one: Str | many: Str | cost: Size | price: Size | shoppers: Siz
 
 pub const kinds_of_goods = 8
 
+// What a fan pays for a durian.
+pub const highest_price = 84
+
 // Returns, for example, "1 mango" or "3 mangoes".
 pub fn Good.counted(self, count: Int) -> Text { count.with_noun(@one, @many) }
 

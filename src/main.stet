@@ -1,4 +1,7 @@
 // Reads lines from the player and prints the game's replies, until they quit or the input ends.
+// A year isn't saved, so a crash would lose all of it.
+must not panic
+
 import cli
 import io
 import terminal

@@ -1,8 +1,8 @@
 // The stalls, the store behind them and the books. Only this module can move an item, so it's here
 // that every item is proved to be accounted for.
 import ./calendar { DayNumber }
-import ./goods { Good, kinds_of_goods }
-import ./purse { Expense, Purse }
+import ./goods { Good, highest_price, kinds_of_goods }
+import ./purse { Expense, Purse, takings_limit }
 import ./railway { Spill, Train }
 import ./stalls { Job, Shape, Stall, StallIndex, after_train, exposed, stall_count }
 
@@ -26,6 +26,8 @@ pub type Market {
   claim every good: Good { is_balanced(@accounts[Int(good)], on_stalls(@stalls, good)) }
   // What the books call delivered is exactly what the map shows.
   claim every good: Good { @accounts[Int(good)].delivered == spilled(@spills, good) }
+  // Nothing was free.
+  claim every good: Good { @accounts[Int(good)].bought <= @purse.stock }
 
 spec fn spilled(spills: [Spill], good: Good) -> Int {
   spills.sum(spill => if spill.good == good { spill.count } else { 0 })
@@ -62,12 +64,18 @@ fn count_on(stalls: [Stall; stall_count], good: Good) -> Int {
   stalls.sum(stall => stall.holding(good))
 }
 
+// Returns what the takings would reach if all that's on the stalls sold at the highest price.
+pub fn Market.prospects(self) -> Int {
+  @purse.takings + highest_price * @stalls.sum(stall => stall.count)
+}
+
 pub fn Market.pay(edit self, expense: Expense, amount: Size) {
   if not @purse.pay(expense, amount) { fail CantAfford {} }
 }
 
 // Buys into the store. The count can be anything that the player typed.
 pub fn Market.buy(edit self, good: Good, count: Size, unit_cost: Size) {
+  require unit_cost >= 1
   claim fails == (count * unit_cost > old @purse.cash)
   claim if fails { self == old self }
   claim if succeeds {
@@ -84,6 +92,8 @@ pub fn Market.buy(edit self, good: Good, count: Size, unit_cost: Size) {
 
 // Puts a stall's goods back in the store. Its awning stays.
 pub fn Market.clear(edit self, at: StallIndex) {
+  claim @stalls[at].count == 0
+
   edit stall = @stalls[at]
   @accounts[Int(stall.good)].stored += stall.count
   stall = Stall { has_awning: stall.has_awning }
@@ -112,7 +122,8 @@ pub fn Market.furl_awning(edit self, at: StallIndex) {
 }
 
 pub fn Market.sell(edit self, at: StallIndex, count: Size, unit_price: Size) {
-  require count <= @stalls[at].count
+  require count <= @stalls[at].count, unit_price <= highest_price, @prospects() <= takings_limit
+  claim @prospects() <= (old self).prospects()
   claim @purse.cash == old @purse.cash + count * unit_price
   claim @account(@stalls[at].good).sold == (old self).account(@stalls[at].good).sold + count
   claim @sold_worth() == (old self).sold_worth() + count * @stalls[at].good.price by {

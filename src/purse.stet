@@ -2,6 +2,10 @@
 
 pub const starting_cash = 1000
 
+// This isn't a rule of the game. `Game` proves that a year can't bring in as much, which is what
+// keeps every sum from overflowing.
+pub const takings_limit = 1_000_000
+
 pub type Expense = stock | rent | offering
 
 pub type Purse {
@@ -12,6 +16,7 @@ pub type Purse {
   pub readonly offerings: Size = 0,
 }
   claim @cash == starting_cash + @takings - @stock - @rent - @offerings
+  claim @takings <= takings_limit
 
 pub fn Purse.new() -> Purse { Purse {} }
 
@@ -20,6 +25,7 @@ pub spec fn Purse.has_same_outgoings(self, other: Purse) -> Bool {
 }
 
 pub fn Purse.earn(edit self, amount: Size) {
+  require @takings + amount <= takings_limit
   claim @cash == old @cash + amount
 
   @cash += amount

@@ -19,6 +19,8 @@ pub fn show_sales(edit page: Page, buyers: Str, sold: Tally) {
 
 // `market` is the market after that day's rent.
 pub fn show_day(edit page: Page, report: DayReport, market: Market) {
+  require report.before.spills.size <= market.spills.size
+
   page.heading("The {report.train.title} comes through")
   show_train(edit page, report, market)
   page.heading("Afternoon and night")
@@ -35,6 +37,8 @@ pub fn show_day(edit page: Page, report: DayReport, market: Market) {
 }
 
 fn show_train(edit page: Page, report: DayReport, market: Market) {
+  require report.before.spills.size <= market.spills.size
+
   var taken = Tally(), squashed = Tally()
   for good in Good.all {
     count = market.account(good).squashed - report.before.account(good).squashed
@@ -157,7 +161,11 @@ pub fn show_ending(edit page: Page, game: Game, ending: Ending) {
 
 fn show_best_spill(edit page: Page, game: Game) {
   var earnings = Map<Size, Int>()
-  for visit in game.visits {
+  for turn, visit in game.visits {
+    invariant every index, earned in earnings {
+      index < game.market.spills.size and 0 <= earned <= turn * 10_000
+    }
+
     if visit.served > 0 {
       earnings.get_or_insert(visit.craze.spill, 0) += visit.takings()
     }

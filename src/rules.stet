@@ -1,14 +1,14 @@
 // The terms in which `Game.play` claims what each move does. None of this is built or run, and it's
 // kept apart from the code so that one slip can't change both.
 import ./calendar { Day, days_in_year }
-import ./crazes { crazes_on }
-import ./game { DayReport, Game, Outcome }
-import ./goods { Good }
+import ./crazes { Craze, crazes_on }
+import ./game { DayReport, Game, Outcome, Phase }
+import ./goods { Good, highest_price }
 import ./helpers { Helper }
 import ./horn { Scramble }
 import ./market { Account, Market, has_lost, is_dropped_by }
-import ./railway { Train }
-import ./stalls { Job, Part, StallIndex, after_train, exposed }
+import ./railway { Spill, Train }
+import ./stalls { Job, Part, StallIndex, after_train, exposed, largest_load, stall_count }
 import ./trade { Tally, Visit, queued_at, sold_to, tallied }
 
 // An order that names no part means the pile, or else the awning.
@@ -157,4 +157,25 @@ pub spec fn stocked(before: Game, after: Game, earlier: Tally, bought: Tally) ->
       later.bought == page.bought + tallied(bought, good) - tallied(earlier, good)
         and later == Account { ..page, bought: later.bought, stored: later.stored }
     }
+}
+
+pub spec fn is_in_books(bought: Tally, market: Market) -> Bool {
+  every good: Good { tallied(bought, good) <= market.account(good).bought }
+}
+
+pub spec fn comes_from(craze: Craze, spills: [Spill]) -> Bool {
+  craze.spill < spills.size
+    and spills[craze.spill].town == craze.town
+    and spills[craze.spill].good == craze.good
+}
+
+pub const richest_sellout = stall_count * largest_load * highest_price
+
+// Counts the mornings and afternoons of trade so far.
+pub spec fn sellouts(day: Int, phase: Phase) -> Int {
+  match phase {
+    :morning => 2 * day - 2
+    :horn(_, _) => 2 * day - 1
+    :over(_) => 2 * day
+  }
 }

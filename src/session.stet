@@ -8,8 +8,9 @@ import ./helpers { Helper }
 import ./market_view { describe }
 import ./page { Ink, Page, baht, listed }
 import ./reports { itemized }
+import ./rules
 import ./stalls { stall_count }
-import ./trade { Tally }
+import ./trade { Tally, tallied }
 import ./transit_map
 
 pub type Session { pub readonly game: Game, pub readonly has_quit: Bool = false }
@@ -18,7 +19,14 @@ pub type Session { pub readonly game: Game, pub readonly has_quit: Bool = false 
 // however many of the line's commands change them.
 data Pending { bought: Tally = Tally(), spent: Int = 0, needs_redraw: Bool = false }
 
+// The line's purchases are among those in the books, which is what keeps their sums in range.
+spec fn Pending.is_within(self, game: Game) -> Bool {
+  rules.is_in_books(@bought, game.market) and 0 <= @spent <= game.market.purse.stock
+}
+
 fn Pending.show_purchases(edit self, edit page: Page) {
+  claim @bought.is_empty() and @spent == 0
+
   if not @bought.is_empty() { page.say("You buy {itemized(@bought)} for {baht(@spent)}.") }
   @bought = Tally()
   @spent = 0
@@ -43,6 +51,8 @@ pub fn Session.respond(edit self, line: Str) -> Page {
   }
 
   for index, command in commands {
+    invariant pending.is_within(@game)
+
     @obey(command, edit page, edit pending) catch refusal {
       pending.show_purchases(edit page)
       page.say(Ink.red.paint(explain_refusal(refusal)))
@@ -60,6 +70,9 @@ pub fn Session.respond(edit self, line: Str) -> Page {
 }
 
 fn Session.obey(edit self, command: Command, edit page: Page, edit pending: Pending) {
+  proved require pending.is_within(@game)
+  claim pending.is_within(@game)
+
   if command is not :play(_) { pending.show_purchases(edit page) }
   match command {
     :play(move) => {
@@ -88,10 +101,31 @@ fn Session.obey(edit self, command: Command, edit page: Page, edit pending: Pend
 }
 
 fn Session.narrate(self, outcome: Outcome, spent: Int, edit page: Page, edit pending: Pending) {
+  proved require match outcome {
+    :arranged(bought) => {
+      0 <= pending.spent + spent <= @game.market.purse.stock and every good: Good {
+        tallied(pending.bought, good) + tallied(bought, good) <= @game.market.account(good).bought
+      }
+    }
+    :opened(_) => @game.phase is :horn(_, _)
+    :day_ended(report) => report.before.spills.size <= @game.market.spills.size
+    else => true
+  }
+
+  claim pending.is_within(@game)
+
   if outcome is not :arranged(_) { pending.show_purchases(edit page) }
   match outcome {
     :arranged(bought) => {
-      for good, count in bought { pending.bought.get_or_insert(good, 0) += count }
+      for good, count in bought {
+        invariant every kind: Good {
+          added = if _rest.has(kind) { 0 } else { tallied(bought, kind) }
+          tallied(pending.bought, kind) == tallied(old pending.bought, kind) + added
+        }
+
+        pending.bought.get_or_insert(good, 0) += count
+      }
+
       pending.spent += spent
     }
     :prayed => page.say("""

@@ -5,10 +5,14 @@ import ./crazes { Craze, Crowd, fan_price }
 import ./goods { Good }
 import ./helpers { Helper, Posts }
 import ./market { Account, Market }
+import ./purse { starting_cash, takings_limit }
 import ./stalls { Stall, StallIndex, for_sale, stall_count }
 
+// Every item cost at least a baht.
+pub type Count = Int where 0 <= it <= starting_cash + takings_limit
+
 // How many of each kind of goods, in the order in which they came up.
-pub type Tally = Map<Good, Int>
+pub type Tally = Map<Good, Count>
 
 pub spec fn tallied(tally: Tally, good: Good) -> Int { tally.get(good) else 0 }
 
@@ -21,6 +25,7 @@ pub type Session = before_train | after_train
 // Goods have only left the stalls, and none by train.
 spec fn only_dwindled(before: Market, after: Market) -> Bool {
   after.spills == before.spills
+    and after.prospects() <= before.prospects()
     and every at: StallIndex {
       after.stalls[at] == Stall { ..before.stalls[at], count: after.stalls[at].count }
         and after.stalls[at].count <= before.stalls[at].count
@@ -84,6 +89,7 @@ spec fn only_sales_differ(before: Market, after: Market) -> Bool {
 }
 
 pub fn serve_locals(edit market: Market, day: Day, posts: Posts, session: Session) -> Tally {
+  require market.prospects() <= takings_limit
   claim only_dwindled(old market, market)
 
   claim sold_to_locals(old market, market, result)
@@ -126,6 +132,7 @@ pub spec fn queued_at(visits: [Visit], stalls: [Stall]) -> Bool {
 
 // Fans buy one each, from any stall that has it. They can't see into the store.
 pub fn serve_fans(edit market: Market, crazes: [Craze]) -> List<Visit> {
+  require market.prospects() <= takings_limit
   claim only_dwindled(old market, market) and only_sales_differ(old market, market)
   claim result.map(visit => visit.craze) == crazes
   claim queued_at(result, old market.stalls)
@@ -156,6 +163,7 @@ pub fn serve_fans(edit market: Market, crazes: [Craze]) -> List<Visit> {
 
 // Returns how many of the fans got what they came for.
 fn serve_craze(edit market: Market, craze: Craze) -> Crowd {
+  require market.prospects() <= takings_limit
   claim result == min(craze.fans, for_sale(old market.stalls, craze.good))
   claim sold_at_double(old market, market, craze.good, result)
 
@@ -212,7 +220,7 @@ pub fn rot_overnight(edit market: Market, day: Day, edit rng: random.Rng) -> Tal
 }
 
 // Returns how many of these goods spoil, in the store and on the stalls.
-fn rot(edit market: Market, day: Day, good: Good, edit rng: random.Rng) -> Size {
+fn rot(edit market: Market, day: Day, good: Good, edit rng: random.Rng) -> Count {
   claim spoiled_some(old market, market, good, result)
 
   sheltered = day.rot(good)
@@ -243,6 +251,9 @@ spec fn spoiled_some(before: Market, after: Market, good: Good, count: Int) -> B
 }
 
 // Rounds by chance, so that a last durian neither keeps forever nor always dies.
-fn share_of(count: Size, percentage: Int, edit rng: random.Rng) -> Size {
+fn share_of(count: Count, percentage: Int, edit rng: random.Rng) -> Count {
+  require 0 <= percentage <= 100
+  claim result <= count
+
   (count * percentage + rng.below(100)) / 100
 }

@@ -12,9 +12,9 @@ fn plain_day(weather: Weather = :mild, number: DayNumber = 1, seconds_short: Int
 fn market_of(layout: [(Good, Shape, Size)]) -> Market {
   var market = Market()
   for at, (good, shape, count) in layout {
-    market.buy(good, count, 0)
+    market.buy(good, count, 1)
     market.lay(at, good, shape, count)
-    market.buy(:awning, 1, 0)
+    market.buy(:awning, 1, 1)
     market.raise_awning(at)
   }
 
@@ -49,7 +49,7 @@ test "an early train moves trade to the afternoon" {
 
 test "fans pay double for what's on the stalls, until it runs out" {
   var market = market_of([(:durian, :basket, 4), (:egg, :basket, 9), (:durian, :basket, 3)])
-  market.buy(:durian, 20, 0)
+  market.buy(:durian, 20, 1)
   craze = Craze { spill: 0, town: :port, good: :durian, fans: 5 }
   visits = serve_fans(edit market, [craze, Craze { ..craze, spill: 1 }])
   expect visits.map(visit => visit.served) == [5, 2]
@@ -63,7 +63,7 @@ test "squid rots faster in the open, and umbrellas keep" (seed: Int) {
   market.furl_awning(2)
   spoiled = rot_overnight(edit market, plain_day(:scorching), edit rng)
   expect 14 <= market.stalls[0].count <= 15 and 8 <= market.stalls[1].count <= 9
-  expect spoiled == Map.of_pairs([(Good.squid, 60 - market.in_stock(:squid))])
+  expect spoiled == Map.of_pairs([(Good.squid, Count(60 - market.in_stock(:squid)))])
 }
 
 test "no weather rots more than there is" {
