@@ -84,3 +84,11 @@ pub fn crazes_on(spills: [Spill], day: Int) -> List<Craze> {
 pub fn fans_of(crazes: [Craze], good: Good) -> Int {
   crazes.sum(craze => if craze.good == good { craze.fans } else { 0 })
 }
+
+// No later spill changes a craze, so the numbers that the map forecasts stay true.
+pub proof fn forecasts_hold(earlier: [Spill], later: [Spill], index: Size, day: Int) {
+  require earlier.is_prefix_of(later), index < earlier.size
+  claim fans(later, index, day) == fans(earlier, index, day)
+
+  prove later[..index] == earlier[..index]
+}

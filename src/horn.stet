@@ -1,7 +1,8 @@
 // The seconds between the horn and the train. The helpers work at the same time, so each has the
 // whole count to spend.
+import ./goods { Good }
 import ./helpers { Helper, Posts, helper_count, quickest_job }
-import ./stalls { Job, Part, Stall, StallIndex, stall_count }
+import ./stalls { Job, Part, Stall, StallIndex, exposed, stall_count }
 
 pub const longest_warning = 17
 
@@ -141,4 +142,15 @@ pub fn Scramble.fold(edit self, helper: Helper, job: Job) {
   seconds_spent = @workers[Int(helper)].seconds_spent + @seconds_needed(helper, job)
   @workers[Int(helper)] = Worker { at: job.at, seconds_spent }
   @folded.push(job)
+}
+
+// When the player is shown that nothing is standing, the train has nothing to take.
+pub proof fn nothing_standing_is_safe(scramble: Scramble, good: Good) {
+  require every job: Job { not scramble.is_standing(job) }
+  claim exposed(scramble.stalls, scramble.folded, good) == 0
+
+  prove every at: StallIndex {
+    not scramble.is_standing(Job { at, part: :pile })
+      and not scramble.is_standing(Job { at, part: :awning })
+  }
 }
