@@ -89,6 +89,4 @@ pub fn fans_of(crazes: [Craze], good: Good) -> Int {
 pub proof fn forecasts_hold(earlier: [Spill], later: [Spill], index: Size, day: Int) {
   require earlier.is_prefix_of(later), index < earlier.size
   claim fans(later, index, day) == fans(earlier, index, day)
-
-  prove later[..index] == earlier[..index]
 }

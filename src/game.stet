@@ -218,8 +218,6 @@ fn Game.apply_in_morning(edit self, move: MorningMove) -> Outcome {
       @market.clear(at)
     }
     :raise(places) => for at in places {
-      invariant rules.stocked(old self, self, Tally(), bought)
-
       @plan[at].has_awning = true
       @shelter(at, edit bought)
     }

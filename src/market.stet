@@ -126,9 +126,7 @@ pub fn Market.sell(edit self, at: StallIndex, count: Size, unit_price: Size) {
   claim @prospects() <= (old self).prospects()
   claim @purse.cash == old @purse.cash + count * unit_price
   claim @account(@stalls[at].good).sold == (old self).account(@stalls[at].good).sold + count
-  claim @sold_worth() == (old self).sold_worth() + count * @stalls[at].good.price by {
-    cases @stalls[at].good
-  }
+  claim @sold_worth() == (old self).sold_worth() + count * @stalls[at].good.price
 
   @stalls[at].count -= count
   @accounts[Int(@stalls[at].good)].sold += count
@@ -192,11 +190,6 @@ pub fn Market.pass_train(edit self, train: Train, day: DayNumber, folded: [Job])
           on_stalls(if Int(kind) < index { left } else { @stalls }, kind),
         )
         and accounts[Int(kind)].delivered == spilled(@spills, kind) + spilled(dropped, kind)
-    }
-
-    invariant every kind: Good {
-      lost = if Int(kind) < index { exposed(@stalls, folded, kind) } else { 0 }
-      has_lost(@accounts[Int(kind)], accounts[Int(kind)], lost)
     }
 
     invariant every spill in dropped { is_dropped_by(spill, train, day) }

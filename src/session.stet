@@ -51,7 +51,7 @@ pub fn Session.respond(edit self, line: Str) -> Page {
   }
 
   for index, command in commands {
-    invariant pending.is_within(@game)
+    invariant pending.is_within(@game)  // This is why no line is too long to add up.
 
     @obey(command, edit page, edit pending) catch refusal {
       pending.show_purchases(edit page)

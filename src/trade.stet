@@ -143,12 +143,9 @@ pub fn serve_fans(edit market: Market, crazes: [Craze]) -> List<Visit> {
   }
 
   var visits = List<Visit>()
-  for turn, craze in crazes {
+  for craze in crazes {
+    invariant queued_at(visits, old market.stalls)  // Each group finds what the earlier ones left.
     invariant only_dwindled(old market, market) and only_sales_differ(old market, market)
-    invariant market.sold_worth() == (old market).sold_worth() + usual_worth(visits)
-    invariant visits.map(visit => visit.craze) == crazes[..turn]
-    invariant queued_at(visits, old market.stalls)
-    invariant market.purse.takings == old market.purse.takings + 2 * usual_worth(visits)
     invariant every good: Good {
       market.account(good).sold == (old market).account(good).sold + sold_to(visits, good)
         and for_sale(market.stalls, good)
@@ -170,8 +167,6 @@ fn serve_craze(edit market: Market, craze: Craze) -> Crowd {
   var served = 0
   for at in 0..stall_count {
     invariant served == min(craze.fans, for_sale((old market.stalls)[..at], craze.good))
-    invariant every later in at..stall_count { market.stalls[later] == (old market.stalls)[later] }
-    invariant sold_at_double(old market, market, craze.good, served)
 
     if market.stalls[at].good != craze.good { continue }
     count = min(market.stalls[at].count, craze.fans - served)
