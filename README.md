@@ -30,21 +30,49 @@ After that, `restock` refills the stalls, and `help` lists the rest. A year is p
 and isn't saved.
 
 ## What's proved
-- Every item bought is counted once: as sold, spoiled, squashed, delivered, or in stock. What's
-  counted as delivered equals the spills on record.
-- A train leaves baskets and whatever was folded, and takes every other pile and awning. It spills
-  only at its own stops, and nothing else spills anything.
-- Every craze comes from an earlier spill of those goods on that town, and every spill is a craze
-  for the next four market days.
-- A helper folds something that's standing exactly when the walk and the job fit in the seconds that
-  they have left. The horn's count doesn't change, and the train doesn't come until you wait for it.
-- At most six things are folded at one horn, out of a full market's ten.
-- Cash is your savings plus takings, less stock, rent and offerings. A refused move changes nothing.
+These hold for any seed and any moves. Most are claims on `Game.play`, in the terms of
+src/rules.stet.
+- **The books.** Every item bought is counted once: as sold, spoiled, squashed, delivered, or in
+  stock. What a move reports as bought, sold or rotted goes in that column, and nothing else does.
+  What's counted as delivered equals the spills on record.
+- **The money.** Cash is your savings plus takings, less stock, rent and offerings. After every
+  move, the takings are the sold column at the usual prices, and as much again for what fans bought.
+  Stock costs the day's price, and you're evicted only if you can't pay the rent. A refused move
+  changes nothing.
+- **The horn.** Its count is the day's train's, less what that's early by, and doesn't change. An
+  order is carried out exactly when the thing is standing, and the walk and the job fit in the
+  seconds left to the helper you named, or to any helper if you named none. At most six things are
+  folded, out of a full market's ten.
+- **Undo** always works at the horn. It leaves nothing folded, and each helper where you placed them
+  with the whole count and no more.
+- **The train** comes when you wait for it, and is the one that the horn was for. It takes every
+  pile and awning that you didn't fold, and nothing else. Of each kind of goods that it takes, some
+  reach a town. It spills only at its own stops, and nothing else spills anything.
+- **Crazes.** Every craze comes from an earlier spill of those goods on that town, and every spill
+  is one craze for the next four market days. No later spill changes its numbers.
+- **Fans** are exactly those of the day's crazes. Oldest craze first, each fan buys one item at
+  double price, for as long as the stalls have any that the train spared.
+- **No crash.** Whatever is typed, no index is out of range, no sum overflows and nothing panics.
+
+## Where the proofs stop
+- The rules are proved of moves and their reports. Reading a line into moves, and printing the
+  screens, are proved only not to panic.
+- They take the game's own word for how long a walk or a job takes, how many fans a spill draws, and
+  the day's prices, rent and train.
+- Opening, folding, undoing and waiting are proved to be accepted. That the other morning moves are
+  accepted, and lay out what you asked for, is only tested.
+- The proofs rely on what Stet's libraries claim. Running out of memory, a failed terminal or Ctrl-C
+  still ends the game, and loses the year.
 
 ## What's only tested
-- That the screens show those numbers: the books, the map, the traces and the horn's count.
-- That the train is told what you folded, and that the fans who turn up are those of the crazes.
-- How long jobs take, how much sells or rots, prices, the calendar, and reading commands.
-- That spilling on purpose beats folding everything you can, which beats keeping to baskets.
+A random player (src/player.tests) types whole years, and the tests read its screens:
+- The printed books equal the game's numbers, and the sum of all that the player was told.
+- Each day's map and each trace show the right spills under the right towns. The fans that the map
+  and the morning promise are the ones who turn up.
+- The horn's printed count, its table and the prompt agree with a separate model, for every helper,
+  on piles and awnings, and the train takes what that model leaves standing.
 
-Indexes and arithmetic are checked as the game runs, and aren't all proved safe.
+Chosen examples cover the rest:
+- Reading commands, and that a row of awnings is bought whole or not at all.
+- How many locals and fans come, how much rots or is squashed, prices and the calendar.
+- That spilling on purpose beats folding everything you can, which beats keeping to baskets.
