@@ -62,6 +62,15 @@ test "every craze is on the map, under its town, and stays there when it's over"
     and after.text(false).contains("Little Napping  ★\n  ┃       Got over #1")
 }
 
+test "after an eviction, the map promises no more fans" {
+  var game = after_a_spill(), page = Page()
+  _ = game.play(:morning(:buy(:egg, game.market.purse.cash / game.day.cost(:egg))))
+  idle_day(edit game)
+  expect game.phase == :over(:evicted) and game.day.number == 2
+  show_crazes(edit page, game)
+  expect page.text(false).contains("#1 A craze for durians: it will outlive your market.")
+}
+
 test "a trace goes from the stall to the takings" {
   var game = after_a_spill(), page = Page()
   _ = game.play(:morning(:lay(0, :basket, :durian, 12)))
