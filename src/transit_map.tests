@@ -164,7 +164,8 @@ fn read_promises(screen: Str, spills: [Spill]) -> Map<Int, Map<Int, Int>> {
   promises
 }
 
-// Every spill is on the map once, under its own town, and is a craze for four days.
+// Every spill is on the map once, under its own town, and is a craze for four days. It promises
+// fans for just those of the four that are still to be played.
 fn check_line(screen: Str, game: Game) {
   spills = game.market.spills
   var found = List<Int>()
@@ -179,6 +180,24 @@ fn check_line(screen: Str, game: Game) {
   days_done = game.day.number - if game.phase is :over(_) { 0 } else { 1 }
   expect tags_on(screen).map(tag => tag.index)
     == found.sorted().filter(index => days_done - spills[index].day < 4)
+
+  promises = read_promises(screen, spills)
+  for day in 1..=28 {
+    is_to_come = game.phase is not :over(_) and days_done < day <= 24
+    expect (promises.get(day)?.keys() else [])
+      == found.sorted().filter(index => is_to_come and 1 <= day - spills[index].day <= 4)
+  }
+}
+
+test "on whatever day the player is evicted, the map is still true" (seed: Int) {
+  set_time_limit(120s)
+  _ = play_year(seed, turn => if turn.ended_day() and turn.session.game.phase == :morning {
+    var session = turn.session
+    _ = session.respond("buy {session.game.market.purse.cash / session.game.day.cost(:egg)} eggs")
+    _ = session.respond("clear all; open; wait")
+    expect session.game.phase == :over(:evicted)
+    check_line(session.respond("map").text(false), session.game)
+  })
 }
 
 test "all year, the map has every spill, and the fans that it promises turn up" (seed: Int) {
