@@ -114,7 +114,7 @@ pub fn show_crazes(edit page: Page, game: Game) {
     live = spills_where(spills, spill => spill.town == town and today <= spill.day + craze_days)
     faded = spills_where(spills, spill => spill.town == town and today > spill.day + craze_days)
     var lines = live.map(index => {
-      "{tag(index)} A craze for {name_of(spills[index].good)}: {outlook(spills, index, today)}."
+      "{tag(index)} A craze for {name_of(spills[index].good)}: {outlook(game, index)}."
     })
 
     if not faded.is_empty() {
@@ -138,12 +138,17 @@ fn next_train_day(game: Game) -> Int {
   if game.phase is :over(_) { game.day.number + 1 } else { game.day.number }
 }
 
-// Says how many fans are still to come, from today on.
-fn outlook(spills: [Spill], index: Size, today: Int) -> Text {
-  require index < spills.size
+fn last_train_day(game: Game) -> Int {
+  if game.phase is :over(_) { game.day.number } else { days_in_year }
+}
 
-  first = max(today, spills[index].day + 1)
-  last = min(spills[index].day + craze_days, days_in_year)
+// Says how many fans are still to come, on the days that are left to play.
+fn outlook(game: Game, index: Size) -> Text {
+  require index < game.market.spills.size
+
+  spills = game.market.spills
+  first = max(next_train_day(game), spills[index].day + 1)
+  last = min(spills[index].day + craze_days, last_train_day(game))
   if first > last { return "it will outlive your market" }
   days = if first == last { "day {first}" } else { "days {first} to {last}" }
   counts = List.filled_by(last - first + 1, offset => fans(spills, index, first + offset))
@@ -179,6 +184,6 @@ pub fn show_trace(edit page: Page, game: Game, index: Size) {
   if next_train_day(game) > spill.day + craze_days {
     page.say("That craze is over.")
   } else if game.phase is not :over(_) {
-    page.say("Still to come: {outlook(spills, index, game.day.number)}.")
+    page.say("Still to come: {outlook(game, index)}.")
   }
 }
