@@ -46,6 +46,13 @@ test "only the track that the train ran on is lit" {
   expect lit == [:napping, :junction, :saltpan, :port, :terminus]
 }
 
+test "a hill train's track stays lit from the junction to the fork" {
+  var page = Page()
+  spill = Spill { day: 1, train: :hill_local, town: :junction, good: :egg, count: 1 }
+  show_damage(edit page, [spill], 1, :hill_local, [])
+  expect not page.text(true).cut_text("━").0.contains("\u{1b}[{Ink.faint.code}m")
+}
+
 test "every craze is on the map, under its town, and stays there when it's over" {
   var game = after_a_spill(), during = Page(), after = Page()
   show_crazes(edit during, game)
