@@ -53,6 +53,46 @@ test "a hill train's track stays lit from the junction to the fork" {
   expect not page.text(true).cut_text("━").0.contains("\u{1b}[{Ink.faint.code}m")
 }
 
+// Reads a map in color, and says whether each piece of track is lit, by its row and column.
+fn read_track(screen: Str) -> Map<(Int, Int), Bool> {
+  var track = Map<(Int, Int), Bool>()
+  for row, line in screen.lines() {
+    var column = 0
+    for run in "0m{line}".split('\u{1b}') {
+      (code, some(text)) = run.cut('m') else panic("a color's code ends in m")
+      for char in text.chars {
+        if char is '◆' | '●' | '○' | '┃' | '┣' | '━' | '┓' {
+          track[(row, column)] = code != "[{Ink.faint.code}"
+        }
+
+        column += 1
+      }
+    }
+  }
+
+  track
+}
+
+test "the lit track runs unbroken from the market to the train's last stop, and nowhere else" {
+  var page = Page()
+  train = each(Train.all)
+  show_damage(edit page, train.scatter(:mango, each(0..=3), 1), 1, train, ["Oh dear."])
+  track = read_track(page.text(true))
+
+  // Walks back from the last stop, up the page where it can, and otherwise to the left.
+  last_stop = train.stops().last() else panic("a train stops somewhere")
+  var row = page.text(false).lines().find_where(line => line.contains(last_stop.title))
+    else panic("every town is on the map")
+  var column = if last_stop.branch == :hill { 5 } else { 2 }, route = Set<(Int, Int)>()
+  while track.has((row, column)) {
+    route.add((row, column))
+    if track.has((row - 1, column)) { row -= 1 } else { column -= 1 }
+  }
+
+  expect route.has((0, 2))
+  for place, is_lit in track { expect is_lit == route.has(place) }
+}
+
 test "every craze is on the map, under its town, and stays there when it's over" {
   var game = after_a_spill(), during = Page(), after = Page()
   show_crazes(edit during, game)
