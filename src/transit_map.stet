@@ -30,12 +30,12 @@ fn draw_map(edit page: Page, train: Train?, origin: Note, note_at: fn(Town) -> N
   for town in Town.all {
     note = note_at(town)
     here = track_ink(train, town)
-    onward = if next_town(town) is some(next) { track_ink(train, next).paint("┃") } else { " " }
+    onward = onward_ink(train, town)?.paint("┃") else " "
     coast_line = track_ink(train, :saltpan).paint("┃")
     beside = if town.branch == :hill { "{coast_line}  " } else { "" }
     is_hit = not note.lines.is_empty()
     if town == :temple {
-      page.line("  {track_ink(train, :saltpan).paint("┣")}{here.paint("━━┓")}")
+      page.line("  {fork_ink(train).paint("┣")}{here.paint("━━┓")}")
     }
 
     if town == :saltpan { page.line("  {coast_line}") }
@@ -59,11 +59,17 @@ fn draw_stop(edit page: Page, marker: Str, onward: Str, name: Str, note: Note) {
   }
 }
 
-// Returns the next town on the same line. From the junction, that's the coast line's.
-table next_town(town: Town) -> Town? {
-  :junction         => :saltpan
-  :spa or :terminus => none
-  _                 => Town.all[Int(town) + 1]
+// Returns the color of the track that leaves a town, unless its line ends there.
+table onward_ink(train: Train?, town: Town) -> Ink? {
+  _ | :junction         => fork_ink(train)
+  _ | :spa or :terminus => none
+  _ | _                 => track_ink(train, Town.all[Int(town) + 1])
+}
+
+// Trains for both branches run on the track between the junction and the fork.
+fn fork_ink(train: Train?) -> Ink {
+  to_coast = track_ink(train, :saltpan)
+  if to_coast == :faint { track_ink(train, :temple) } else { to_coast }
 }
 
 // Returns the color of the track that leads into a town.
