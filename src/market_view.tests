@@ -33,6 +33,13 @@ test "piles stand tall, baskets lie flat, and awnings cover both" {
     """
 }
 
+test "a lone shopper is one shopper" {
+  var page = Page(), game = Game(1)
+  _ = game.play(:morning(:lay(1, :basket, :durian, 3)))
+  show_stalls(edit page, game)
+  expect page.text(false).contains("~1 shopper\n")
+}
+
 test "the morning gives the weather, the train and the prices" {
   var page = Page()
   show_morning(edit page, Game(1))
