@@ -71,8 +71,8 @@ pub fn show_stalls(edit page: Page, game: Game) {
   page.gap()
   draw_stalls(edit page, stalls)
   draw_row(edit page, at => {
-    expected = shoppers(game.day, stalls, game.posts, at)
-    if stalls[at].count > 0 { Ink.faint.paint("~{expected} shoppers") } else { "" }
+    expected = shoppers(game.day, stalls, game.posts, at).with_noun("shopper", "shoppers")
+    if stalls[at].count > 0 { Ink.faint.paint("~{expected}") } else { "" }
   })
 
   draw_row(edit page, at => helpers_at(game.posts, at))
