@@ -26,6 +26,7 @@ expect parse("buy 3 pianos") fails :unknown_good("pianos")
 expect parse("place bob 1") fails :unknown_helper("bob")
 expect parse("clear {each("0", "6", "-9223372036854775808", "x")}") fails :unknown_stall(_)
 expect parse("buy {each("0", "-1", "1.5", "99999999999999999999")} eggs") fails :bad_number(_)
+expect parse(each("buy eggs 1,000", "pile 1 1,000 eggs")) fails :bad_number("1,000")
 expect parse(each("fold", "fold lek", "fold lek noi 1", "fold all")) fails :bad_form(:fold)
 expect parse("open sesame") fails :bad_form(:open)
 
