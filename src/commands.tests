@@ -38,6 +38,28 @@ test "all goods can be named by their first letter, or in full" {
     == morning([:buy(good, 1)])
 }
 
+// Swaps the last two words, or doesn't.
+fn in_either_order(start: Str, count: Str, goods: Str) -> Text {
+  each("{start} {count} {goods}", "{start} {goods} {count}")
+}
+
+test "on either side of the goods, a count is read as a count" (number: Int, good: Good) {
+  start = each("buy", "pile 1", "basket 5")
+  sign = if number < 0 { "" } else { "+" }
+  count = each("{number}", "{sign}{number}", "{number}.5", "{number},000", "#{number}", "ten")
+  line = in_either_order(start, count, good.many)
+  if count.to_int() is some(wanted) and 1 <= wanted <= 1 << 56 {
+    expect parse(line) == parse("{start} {wanted} {good.many}")
+  } else {
+    expect parse(line) fails :bad_number(_)
+  }
+}
+
+test "on either side of a count, other words are read as goods" (count: u16) {
+  start = each("buy", "pile 1", "basket 5")
+  expect parse(in_either_order(start, "{count}", "pianos")) fails :unknown_good("pianos")
+}
+
 test "any words are understood or refused" (verb: Verb, words: List<Text>) {
   _ = parse("{verb.name} {words.join(" ")}") catch _ {}
 }
