@@ -61,8 +61,8 @@ fn parse_sentence(verb: Verb, words: [Str]) -> List<Command> {
     (:clear, [_, ..]) => parse_stalls(words).map(at => Command.play(:morning(:clear(at))))
     (:restock, []) => [:play(:morning(:restock))]
     (:buy, [first, second]) => {
-      (count, good) = if is_number(second) { (second, first) } else { (first, second) }
-      [:play(:morning(:buy(parse_good(good), parse_number(count))))]
+      (good, count) = parse_amount(first, second)
+      [:play(:morning(:buy(good, count)))]
     }
     (:place, [helper, stall]) => [:play(:morning(:place(parse_helper(helper), parse_stall(stall))))]
     (:pray, []) => [:play(:morning(:pray))]
@@ -81,16 +81,24 @@ fn parse_sentence(verb: Verb, words: [Str]) -> List<Command> {
   }
 }
 
-// The count is optional, and can be on either side of the goods.
+// The count is optional.
 fn parse_layout(verb: Verb, shape: Shape, words: [Str]) -> Command {
   match words {
     [stall, good] => :play(:morning(:lay(parse_stall(stall), shape, parse_good(good), none)))
     [stall, first, second] => {
-      (count, good) = if is_number(first) { (first, second) } else { (second, first) }
-      :play(:morning(:lay(parse_stall(stall), shape, parse_good(good), parse_number(count))))
+      at = parse_stall(stall)
+      (good, count) = parse_amount(first, second)
+      :play(:morning(:lay(at, shape, good, count)))
     }
     else => fail Misread.bad_form(verb)
   }
+}
+
+// The count can be on either side of the goods. If one word is wrong, the other says which it is.
+fn parse_amount(first: Str, second: Str) -> (Good, Size) {
+  is_count_first = is_number(first) or find_good(second) is not none
+  (good, count) = if is_count_first { (second, first) } else { (first, second) }
+  (parse_good(good), parse_number(count))
 }
 
 // Takes stalls, and at most one helper and one part, in any order.
@@ -133,9 +141,10 @@ fn parse_helper(word: Str) -> Helper {
   Helper.from_name(word) else fail Misread.unknown_helper(word)
 }
 
+fn parse_good(word: Str) -> Good { find_good(word) else fail Misread.unknown_good(word) }
+
 // No two goods begin with the same letter, so any start of a name will do.
-fn parse_good(word: Str) -> Good {
+fn find_good(word: Str) -> Good? {
   spelling = word.replace("chilli", "chili")
   Good.all.first_where(good => good.many.starts_with(spelling) or spelling == "{good.one}s")
-    else fail Misread.unknown_good(word)
 }
