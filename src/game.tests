@@ -52,6 +52,30 @@ test "durians that are left out bring fans the next market day" {
   expect game.visits.sum(visit => visit.served) > 0
 }
 
+// Returns how many mangoes the fourth stall sells before the train, and how many after.
+fn mangoes_sold(noi_at: StallIndex) -> (Int, Int) {
+  var game = Game(1)
+  game.arrange([:lay(3, :pile, :mango, 36), :place(:noi, noi_at), :open])
+  morning = game.market.account(:mango).sold
+  game.order([:fold(:chai, 3, :pile), :wait])
+  (morning, game.market.account(:mango).sold - morning)
+}
+
+test "a helper sells where they were placed, both before the train and after it" {
+  (helped, alone) = (mangoes_sold(3), mangoes_sold(0))
+  expect helped.0 > alone.0 and helped.1 > alone.1
+}
+
+test "overnight, the store rots at the day's rate, and unsold goods stay out" (seed: Int) {
+  var game = Game(seed)
+  rate = game.day.rot(:squid)
+  game.arrange([:buy(:squid, 40), :lay(0, :basket, :awning, 3)])
+  stalls = game.market.stalls
+  game.idle_day()
+  expect 40 * rate / 100 <= game.market.account(:squid).spoiled <= (40 * rate).ceil_div(100)
+  expect game.market.stalls == stalls
+}
+
 test "moves wait for their time of day" {
   var game = Game(1)
   expect game.play(:horn(:wait)) fails :not_until_horn
