@@ -1,5 +1,7 @@
 import ./game { MorningMove }
+import ./page { padded }
 import ./player { Turn, between, flattened, number_in, play_year }
+import ./railway { Town }
 import ./stalls { Part }
 
 fn dressed_game() -> Game {
@@ -195,6 +197,62 @@ test "all year, the morning's fans are the ones who come on the train" (seed: In
             .contains("The train brought {fans.with_noun("fan", "fans")} of {good.many} from")
         }
       }
+    }
+  })
+}
+
+// Expects the labels under the track to give each stall's shape and goods, and who stands there.
+fn check_labels(screen: Str, stalls: [Stall], folded: [Job], places: [StallIndex]) {
+  labels = between(screen, "═\n", "\n\n") else panic("the stalls are drawn")
+  rows = labels.lines().map(line => padded(line, 76))
+  for at, stall in stalls {
+    text = flattened(rows.map(row => "{row[1 + 15 * at..16 + 15 * at]}").join(" "))
+    shape = if folded.has(Job { at, part: :pile }) { "folded" } else { stall.shape.name }
+    contents = if stall.count == 0 { "empty" } else { "{shape} {stall.good.counted(stall.count)}" }
+    expect text.starts_with("{at + 1} {contents}")
+    for who, helper in Helper.all { expect text.contains(helper.title) == (places[who] == at) }
+  }
+}
+
+fn check_morning(screen: Str, game: Game) {
+  day = game.day
+  text = flattened(screen)
+  expect text.contains("The rent is ฿{[150, 250, 400][(day.number - 1) / 8]}.")
+  expect text.contains("The {day.timetabled.title} is due")
+  chance = if game.has_prayed { "50" } else { "15" }
+  expect between(text, "warning. There's a ", "% chance of the express")
+    == if day.timetabled is :express | :special { none } else { chance }
+
+  for good in Good.all {
+    row = between(screen, "\n  {good.many} ", "%") else panic("all goods have a price")
+    stored = game.market.account(good).stored
+    in_store = if stored == 0 { "-" } else { "{stored}" }
+    expect flattened(row).trim_prefix("cheap ")
+      == "฿{day.cost(good)} ฿{good.price} {in_store} {day.rot(good)}"
+  }
+}
+
+test "all year, the screens show the real prices, cash, stalls and train" (seed: Int) {
+  set_time_limit(120s)
+  _ = play_year(seed, turn => {
+    game = turn.session.game
+    screen = if game == turn.before { turn.screen("look") } else { turn.reply }
+    match game.phase {
+      :morning => {
+        if turn.ended_day() or turn.typed == "pray" { check_morning(turn.screen("look"), game) }
+        check_labels(screen, game.market.stalls, [], game.posts)
+        expect screen.contains("[Day {game.day.number}, ฿{game.market.purse.cash.with_commas()}]")
+      }
+      :horn(train, scramble) => {
+        places = scramble.workers.map(worker => worker.at)
+        check_labels(screen, game.market.stalls, scramble.folded, places)
+        if turn.typed == "open" {
+          for town in Town.all {
+            expect flattened(screen).contains(town.title) == train.stops().has(town)
+          }
+        }
+      }
+      :over(_) => expect screen.contains("[Closed]")
     }
   })
 }
