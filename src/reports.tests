@@ -157,3 +157,45 @@ test "all year, the printed books are the sum of what the player was told" (seed
     if turn.before.market != turn.session.game.market { check_books(turn, diary) }
   })
 }
+
+// Expects each group of fans to be put down to its own spill and town.
+fn check_origins(turn: Turn) {
+  game = turn.session.game
+  for good in Good.all {
+    var origins = List<Text>()
+    for index, spill in game.market.spills {
+      is_craze = spill.good == good and 1 <= turn.before.day.number - spill.day <= 4
+      if is_craze { origins.push("{spill.town.title} (#{index + 1})") }
+    }
+
+    told = between(flattened(turn.reply), " of {good.many} from ", ". You ") else ""
+    expect told.replace(" and ", ", ") == origins.join(", ")
+  }
+}
+
+fn check_ending(screen: Str, game: Game) {
+  text = flattened(screen)
+  cash = game.market.purse.cash
+  if game.phase == :over(:year_done) {
+    expect text.contains("with {baht(cash)}, known up and down the line as {reputation(cash)}.")
+  }
+
+  earnings = List.filled_by(game.market.spills.size, index => {
+    served = game.visits.sum(visit => if visit.craze.spill == index { visit.served } else { 0 })
+    served * 2 * game.market.spills[index].good.price
+  })
+
+  most = earnings.max() else 0
+  best = between(text, "Your best advertisement was ", ",").map(tag => number_in(tag) - 1)
+  expect best.map(index => earnings[index]) == if most == 0 { none } else { most }
+  expect text.contains("which brought in {baht(most)}.") == (most > 0)
+  expect text.contains("--seed {game.seed} ")
+}
+
+test "all year and at its end, the reports credit the right spills" (seed: Int) {
+  set_time_limit(120s)
+  _ = play_year(seed, turn => if turn.ended_day() {
+    check_origins(turn)
+    if turn.session.game.phase is :over(_) { check_ending(turn.reply, turn.session.game) }
+  })
+}
