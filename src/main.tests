@@ -13,6 +13,15 @@ test "it answers each line as it comes, in color on a terminal" with scenarios {
   })
 }
 
+test "color can be turned off on a terminal" with scenarios {
+  with_game(() => {
+    game = start_command("--color off", has_terminal: true)
+    game.type_text("quit\r")
+    expect game.wait_for_exit(1s) == 0
+    expect game.stdout().contains("Mind the gap.") and not game.stdout().has('\u{1b}')
+  })
+}
+
 test "color is off in a pipe, unless it's asked for" with scenarios {
   with_game(() => {
     expect not run_command("").stdout.has('\u{1b}')

@@ -55,6 +55,13 @@ test "every command fits the page, whenever it's typed" (seed: Int, verbs: List<
   }
 }
 
+test "a mistyped word is quoted back, and can't send codes to the terminal" {
+  var session = Session(1)
+  line = each("WORD", "buy 3 WORD", "buy WORD eggs", "place WORD 1", "clear WORD", "trace WORD")
+  reply = session.respond(line.replace("WORD", "x\u{1b}[2j\u{7}\u{202e}")).text(true)
+  expect reply.contains("\"x\u{fffd}[2j\u{fffd}\u{fffd}\"") and session.game == Game(1)
+}
+
 test "the prompt counts down each helper's seconds" {
   var session = Session(1)
   expect session.reply("awning 3; open")
