@@ -113,6 +113,9 @@ pub fn Game.play(edit self, move: Move) -> Outcome fails Refusal {
       }
   }
 
+  // The stalls are laid out as the player asked, so a basket is never a pile.
+  claim if succeeds and move is :morning(choice) { rules.laid_out(old self, self, choice) }
+
   // An order is carried out exactly when a helper whom it allows has the time.
   claim if old @phase is :horn(_, before) and move is :horn(:fold(named, at, part)) {
     job = rules.job_meant(before, at, part)
@@ -180,6 +183,7 @@ fn Game.apply(edit self, move: Move) -> Outcome {
 fn Game.apply_in_morning(edit self, move: MorningMove) -> Outcome {
   proved require @phase == :morning
   claim if succeeds { rules.accounts_for(old self, self, result) }
+  claim if succeeds { rules.laid_out(old self, self, move) }
   claim if succeeds {
     @market.spills == old @market.spills and @visits == old @visits
   }
@@ -217,7 +221,9 @@ fn Game.apply_in_morning(edit self, move: MorningMove) -> Outcome {
       @plan[at].count = 0
       @market.clear(at)
     }
-    :raise(places) => for at in places {
+    :raise(places) => for turn, at in places {
+      invariant rules.laid_out(old self, self, :raise(copy places[..turn]))
+
       @plan[at].has_awning = true
       @shelter(at, edit bought)
     }
@@ -227,6 +233,14 @@ fn Game.apply_in_morning(edit self, move: MorningMove) -> Outcome {
     }
     :restock => for at in 0..stall_count {
       invariant rules.stocked(old self, self, Tally(), bought)
+      invariant every other: StallIndex {
+        (was, now) = ((old @market.stalls)[other], @market.stalls[other])
+        if other < at {
+          rules.is_as_asked(was, now, @plan[other], other, :restock)
+        } else {
+          now == was
+        }
+      }
 
       @fill(at, edit bought)
       if @plan[at].has_awning { @shelter(at, edit bought) }
@@ -262,6 +276,10 @@ fn Game.buy_up_to(edit self, good: Good, needed: Size, edit bought: Tally) {
 fn Game.fill(edit self, at: StallIndex, edit bought: Tally) {
   proved require @phase == :morning and rules.is_in_books(bought, @market)
   claim if succeeds { rules.stocked(old self, self, old bought, bought) }
+  claim if succeeds {
+    filled = Stall { ..@plan[at], has_awning: (old @market.stalls)[at].has_awning }
+    @market.stalls[..] == (old @market.stalls).with_item_at(at, filled)
+  }
 
   planned = @plan[at]
   @market.clear(at)
@@ -272,6 +290,10 @@ fn Game.fill(edit self, at: StallIndex, edit bought: Tally) {
 fn Game.shelter(edit self, at: StallIndex, edit bought: Tally) {
   proved require @phase == :morning and rules.is_in_books(bought, @market)
   claim if succeeds { rules.stocked(old self, self, old bought, bought) }
+  claim if succeeds {
+    sheltered = Stall { ..(old @market.stalls)[at], has_awning: true }
+    @market.stalls[..] == (old @market.stalls).with_item_at(at, sheltered)
+  }
 
   if @market.stalls[at].has_awning { return }
   @buy_up_to(:awning, 1, edit bought)

@@ -2,14 +2,42 @@
 // kept apart from the code so that one slip can't change both.
 import ./calendar { Day, days_in_year }
 import ./crazes { Craze, crazes_on }
-import ./game { DayReport, Game, Outcome, Phase }
+import ./game { DayReport, Game, MorningMove, Outcome, Phase }
 import ./goods { Good, highest_price }
 import ./helpers { Helper }
 import ./horn { Scramble }
 import ./market { Account, Market, has_lost, is_dropped_by }
 import ./railway { Spill, Train }
-import ./stalls { Job, Part, StallIndex, after_train, exposed, largest_load, stall_count }
+import ./stalls { Job, Part, Stall, StallIndex, after_train, exposed, largest_load, stall_count }
 import ./trade { Tally, Visit, queued_at, sold_to, tallied }
+
+// A morning's move leaves a stall as it was asked to, and leaves the others alone.
+pub spec fn is_as_asked(
+  was: Stall,
+  now: Stall,
+  planned: Stall,
+  at: Int,
+  move: MorningMove,
+) -> Bool {
+  match move {
+    :lay(here, shape, good, asked) if here == at => {
+      now == Stall { ..was, good, shape, count: now.count }
+        and if asked is some(count) { now.count == count } else { now.count > 0 }
+    }
+    :clear(here) if here == at => now.count == 0 and now.has_awning == was.has_awning
+    :raise(places) if places.any(here => here == at) => now == Stall { ..was, has_awning: true }
+    :furl(here) if here == at => now == Stall { ..was, has_awning: false }
+    :restock => now == Stall { ..planned, has_awning: was.has_awning or planned.has_awning }
+    :open => now == Stall { ..was, count: now.count } and now.count <= was.count
+    else => now == was
+  }
+}
+
+pub spec fn laid_out(before: Game, after: Game, move: MorningMove) -> Bool {
+  every at: StallIndex {
+    is_as_asked(before.market.stalls[at], after.market.stalls[at], before.plan[at], at, move)
+  }
+}
 
 // An order that names no part means the pile, or else the awning.
 pub spec fn job_meant(scramble: Scramble, at: StallIndex, part: Part?) -> Job {
