@@ -6,6 +6,13 @@
   a few tall things can be saved, and pays for that in sales.
 - The horn counts game seconds, which the helpers spend. Nobody is timed while they read or type.
 - An awning is an item like any other. It's in the books, and a town that's hit by one wants one.
+- Should a year be saved? It isn't, so `quit`, Ctrl-C or a closed terminal loses it. The alternative
+  is a file of the seed and the moves, and the game would then need to write files.
+- Should `fold 1 2 3` be all or nothing, as rule 6 suggests? It's read as three orders, each given
+  to whoever would finish first. The jobs before a refused one stay done until `undo`, and the order
+  matters. The alternatives are to refuse it whole, or to find the best plan for the player.
+- Should the morning say how fast goods rot with no awning? "Rots a night" is for the store and for
+  covered stalls. On a scorching day it gives 6% for chilies, and a bare stall loses 26%.
 
 ## What must always hold
 1. Everything I bought is sold, spoiled, squashed, delivered by accident or still in stock, and the
@@ -34,7 +41,10 @@ The game's own `help` and `year` give the commands, helpers, rents, festivals an
 - Part of what a train takes is squashed, but never all. The rest is shared among its stops.
 - A craze grows with the square root of the spill. It's divided by one more than the number of times
   that those goods hit that town in the previous eight market days, and always has at least one fan.
-- Spoilage is a nightly percentage, and higher on a stall with no awning. Items have no ages.
+- Spoilage is a nightly percentage, and higher on a stall with no awning unless the weather is mild.
+  Items have no ages. Umbrellas and awnings keep.
+- Only fans buy awnings, and only from a pile or a basket.
+- The map promises fans only for days that can still be played, so none after an eviction.
 - Stock that's left at the end of the year doesn't count toward the final title.
 - A line with a typing mistake does nothing. A refused move skips the rest of its line. A `fold`
   of several stalls keeps the jobs that were done before the one that's refused.

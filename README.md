@@ -39,6 +39,8 @@ src/rules.stet.
   move, the takings are the sold column at the usual prices, and as much again for what fans bought.
   Stock costs the day's price, and you're evicted only if you can't pay the rent. A refused move
   changes nothing.
+- **The stalls.** A morning move that's accepted gives its stall the shape, goods, count or awning
+  that you asked for, and leaves the other stalls alone.
 - **The horn.** Its count is the day's train's, less what that's early by, and doesn't change. An
   order is carried out exactly when the thing is standing, and the walk and the job fit in the
   seconds left to the helper you named, or to any helper if you named none. At most six things are
@@ -56,11 +58,11 @@ src/rules.stet.
 
 ## Where the proofs stop
 - The rules are proved of moves and their reports. Reading a line into moves, and printing the
-  screens, are proved only not to panic.
-- They take the game's own word for how long a walk or a job takes, how many fans a spill draws, and
-  the day's prices, rent and train.
+  screens, are proved only not to panic. A `fold` of several stalls is several moves.
+- They take the game's own word for how long a walk or a job takes, how many fans a spill draws,
+  where a train stops, the day's prices, rent and train, and the layout that `restock` goes back to.
 - Opening, folding, undoing and waiting are proved to be accepted. That the other morning moves are
-  accepted, and lay out what you asked for, is only tested.
+  accepted, and buy or take from the store the right amount, is only tested.
 - The proofs rely on what Stet's libraries claim. Running out of memory, a failed terminal or Ctrl-C
   still ends the game, and loses the year.
 
@@ -68,11 +70,17 @@ src/rules.stet.
 A random player (src/player.tests) types whole years, and the tests read its screens:
 - The printed books equal the game's numbers, and the sum of all that the player was told.
 - Each day's map and each trace show the right spills under the right towns. The fans that the map
-  and the morning promise are the ones who turn up.
+  and the morning promise are the ones who turn up, and a closed market is promised none.
+- The prices, rent, cash, stalls' labels and train's stops on screen are the game's own, and the
+  reports credit fans and the best advertisement to the right spills.
 - The horn's printed count, its table and the prompt agree with a separate model, for every helper,
   on piles and awnings, and the train takes what that model leaves standing.
 
+Generated morning commands go to the game and to a plain model (src/morning.tests), which have to
+agree on the stalls, the store, the helpers and the cash, through days of trade and restocks.
+
 Chosen examples cover the rest:
 - Reading commands, and that a row of awnings is bought whole or not at all.
+- That the track in color is the train's route.
 - How many locals and fans come, how much rots or is squashed, prices and the calendar.
 - That spilling on purpose beats folding everything you can, which beats keeping to baskets.
