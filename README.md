@@ -39,8 +39,8 @@ src/rules.stet.
   move, the takings are the sold column at the usual prices, and as much again for what fans bought.
   Stock costs the day's price, and you're evicted only if you can't pay the rent. A refused move
   changes nothing.
-- **The stalls.** A morning move that's accepted gives its stall the shape, goods, count or awning
-  that you asked for, and leaves the other stalls alone.
+- **The stalls.** If it's accepted, a `pile`, `basket`, `clear`, `awning` or `furl` gives its stall
+  the shape, goods, count or awning that you asked for, and leaves the other stalls alone.
 - **The horn.** Its count is the day's train's, less what that's early by, and doesn't change. An
   order is carried out exactly when the thing is standing, and the walk and the job fit in the
   seconds left to the helper you named, or to any helper if you named none. At most six things are
