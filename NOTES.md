@@ -1,18 +1,7 @@
 # Notes
 
 ## Open questions about the spec
-- "There's never time to fold everything" is read as a limit on the horn: it's always too short for
-  five piles and five awnings. It doesn't shrink to spite a cautious player, so a market with only
-  a few tall things can be saved, and pays for that in sales.
-- The horn counts game seconds, which the helpers spend. Nobody is timed while they read or type.
-- An awning is an item like any other. It's in the books, and a town that's hit by one wants one.
-- Should a year be saved? It isn't, so `quit`, Ctrl-C or a closed terminal loses it. The alternative
-  is a file of the seed and the moves, and the game would then need to write files.
-- Should `fold 1 2 3` be all or nothing, as rule 6 suggests? It's read as three orders, each given
-  to whoever would finish first. The jobs before a refused one stay done until `undo`, and the order
-  matters. The alternatives are to refuse it whole, or to find the best plan for the player.
-- Should the morning say how fast goods rot with no awning? "Rots a night" is for the store and for
-  covered stalls. On a scorching day it gives 6% for chilies, and a bare stall loses 26%.
+None.
 
 ## What must always hold
 1. Everything I bought is sold, spoiled, squashed, delivered by accident or still in stock, and the
@@ -21,12 +10,19 @@
 3. The horn is honest. Whatever fits in its count gets folded, however early the train is, and
    nothing else does.
 4. The train never touches a flat basket or anything I folded, and takes every other pile and awning.
-5. There's never time to fold a whole market of piles and awnings.
-6. My cash adds up, and a command that's refused costs me nothing.
+5. There's never time to fold a full market of five piles and five awnings. A cautious market can be
+   saved whole.
+6. My cash adds up, and an order that's refused costs me nothing.
+7. What rots overnight, in the store and on each stall, is the percentage that the morning showed
+   for that place, rounded up or down to a whole item.
 
 ## Other rules
 The game's own `help` and `year` give the commands, helpers, rents, festivals and trains.
 - The year starts with ฿1,000. There's no credit, and a night when the rent can't be paid ends it.
+- A year isn't saved, and the game writes no files. Its seed is printed when it ends, or on a `quit`
+  before then.
+- The horn counts game seconds, which the helpers spend. Nobody is timed while they read or type.
+- Awnings are goods like any other. They're in the books, and a town that's hit by one wants one.
 - Goods stay on their stalls overnight. Folded things go back up after the train, and helpers go
   back to where they were placed.
 - A pile is too tall until its last item has gone. It's folded whole or not at all.
@@ -42,9 +38,13 @@ The game's own `help` and `year` give the commands, helpers, rents, festivals an
 - A craze grows with the square root of the spill. It's divided by one more than the number of times
   that those goods hit that town in the previous eight market days, and always has at least one fan.
 - Spoilage is a nightly percentage, and higher on a stall with no awning unless the weather is mild.
-  Items have no ages. Umbrellas and awnings keep.
+  That goes for baskets too, and for a stall whose awning left with that day's train. Items have no
+  ages. Umbrellas and awnings keep.
+- The morning's table gives both of tonight's rates in full, even when they're equal: in the store
+  or under an awning, and on a stall with no awning. It fits the page's 78 columns.
 - Only fans buy awnings, and only from a pile or a basket.
 - The map promises fans only for days that can still be played, so none after an eviction.
 - Stock that's left at the end of the year doesn't count toward the final title.
-- A line with a typing mistake does nothing. A refused move skips the rest of its line. A `fold`
-  of several stalls keeps the jobs that were done before the one that's refused.
+- A line with a typing mistake does nothing. A refused move skips the rest of its line.
+- `fold 1 2 3` is three orders, carried out as typed. Those before a refused one stay done until
+  `undo`. Finding the best order is the player's puzzle, and `help` says that the order matters.
