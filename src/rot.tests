@@ -1,7 +1,10 @@
 // Compares what the morning says will rot with what the night takes.
+import ./game { Game }
 import ./goods { Good }
-import ./player { between, number_in }
+import ./market { Market }
+import ./player { between, number_in, play_year }
 import ./session { Session }
+import ./trade
 
 fn Session.reply(edit self, line: Str) -> Text { @respond(line).text(false) }
 
@@ -25,4 +28,39 @@ test "the morning warns that chilies with no awning will lose a quarter" {
     .contains("Spoiled overnight: 7 chilies.")
   expect session.game.market.stalls[4].count == 24 - 7
   expect rates_shown(morning, :chili) == [6, 26]
+}
+
+// No screen shows the market between the last sale and the night, so this plays the afternoon.
+fn market_at_dusk(game: Game) -> Market {
+  :horn(train, scramble) = game.phase else panic("the horn has sounded")
+  var market = game.market
+  market.pass_train(train, game.day.number, scramble.folded)
+  _ = trade.serve_fans(edit market, game.crazes())
+  _ = trade.serve_locals(edit market, game.day, game.posts, :after_train)
+  market
+}
+
+fn check_loss(had: Int, left: Int, percentage: Int) {
+  expect had * percentage / 100 <= had - left <= (had * percentage).ceil_div(100)
+}
+
+fn check_night(morning: Str, dusk: Market, dawn: Market) {
+  for good in Good.all {
+    rates = rates_shown(morning, good)
+    (covered, bare) = (rates[0], rates[rates.size - 1])
+    check_loss(dusk.account(good).stored, dawn.account(good).stored, covered)
+    for at, stall in dusk.stalls {
+      if stall.good != good { continue }
+      check_loss(stall.count, dawn.stalls[at].count, if stall.has_awning { covered } else { bare })
+    }
+  }
+}
+
+test "all year, each place loses the percentage that the morning showed for it" (seed: Int) {
+  set_time_limit(120s)
+  var morning = Session(seed).welcome().text(false)
+  _ = play_year(seed, turn => if turn.ended_day() {
+    check_night(morning, market_at_dusk(turn.before), turn.session.game.market)
+    morning = turn.reply
+  })
 }
