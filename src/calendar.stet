@@ -113,7 +113,12 @@ pub fn Day.cost(self, good: Good) -> Cost { @costs[Int(good)] }
 pub fn Day.minutes_early(self) -> Int { @seconds_short * 15 }
 
 // Returns the percentage that spoils tonight, in the store or under an awning.
-pub fn Day.rot(self, good: Good) -> Int { good.rot * @weather.rot / 100 }
+pub fn Day.covered_rot(self, good: Good) -> Int { good.rot * @weather.rot / 100 }
+
+// Returns the percentage that spoils tonight on a stall with no awning. What keeps, keeps anywhere.
+pub fn Day.bare_rot(self, good: Good) -> Int {
+  if good.rot == 0 { 0 } else { @covered_rot(good) + @weather.bare_rot }
+}
 
 // Returns the percentage chance that today's train is the express. Nothing bumps a special.
 pub fn Day.express_chance(self, has_prayed: Bool) -> Int {

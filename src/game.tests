@@ -1,3 +1,5 @@
+import ./market_view { show_morning }
+import ./page { Page, page_width, width_of }
 import ./stalls { Load }
 
 fn Game.arrange(edit self, moves: [MorningMove]) {
@@ -68,7 +70,7 @@ test "a helper sells where they were placed, both before the train and after it"
 
 test "overnight, the store rots at the day's rate, and unsold goods stay out" (seed: Int) {
   var game = Game(seed)
-  rate = game.day.rot(:squid)
+  rate = game.day.covered_rot(:squid)
   game.arrange([:buy(:squid, 40), :lay(0, :basket, :awning, 3)])
   stalls = game.market.stalls
   game.idle_day()
@@ -101,6 +103,29 @@ test "the shrine takes one offering a day" {
   expect game.market.purse.cash == 940
   game.arrange([:open])
   expect game.phase is :horn(:express, _)
+}
+
+// Only this file can stage a game, and playing up to such a morning would take most of a year.
+test "a morning with cheap goods, a thousand in store and a hundred fans fits the page" {
+  var game = Game(1), page = Page()
+  for train in [Train.express, :special, :hill_local, :coast_local] {
+    for at in 0..stall_count {
+      game.market.buy(:durian, 36, 1)
+      game.market.lay(at, :durian, :pile, 36)
+      game.market.sell(at, 2, 84)
+    }
+
+    game.market.pass_train(train, 1, [])
+  }
+
+  game.market.buy(:durian, 1000, 1)
+  game.day = Day { ..Day(1, 3), weather: :scorching, costs: [5, 18, 11, 2, 3, 6, 12, 19] }
+  show_morning(edit page, game)
+  text = page.text(false)
+  expect text.contains(
+    "  durians    cheap ฿18    ฿42      1000           17%          37%  133 at ฿84\n"
+  )
+  for line in text.lines() { expect width_of(line) <= page_width }
 }
 
 // One day's orders. Generated moves are mostly refused, so the stalls are laid out on purpose.

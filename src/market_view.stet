@@ -47,7 +47,9 @@ pub fn stops_of(train: Train) -> Text { listed(train.stops().map(town => "{town.
 fn show_prices(edit page: Page, game: Game) {
   crazes = game.crazes()
   var rows: List<List<Text>> = [
-    ["", "costs", "sells", "in store", "rots a night", "fans on the train"],
+    ["", "", "", "", "rot tonight", "rot tonight"],
+    ["", "", "", "", "in store or", "on a stall,", "fans on"],
+    ["", "costs", "sells", "in store", "under awning", "no awning", "the train"],
   ]
   for good in Good.all {
     cost = game.day.cost(good)
@@ -58,12 +60,13 @@ fn show_prices(edit page: Page, game: Game) {
       if cost * 100 <= good.cost * 85 { Ink.green.paint("cheap {baht(cost)}") } else { baht(cost) },
       baht(good.price),
       if stored > 0 { "{stored}" } else { "-" },
-      "{game.day.rot(good)}%",
+      "{game.day.covered_rot(good)}%",
+      "{game.day.bare_rot(good)}%",
       if fans > 0 { Ink.bold.paint("{fans} at {baht(fan_price(good))}") } else { "-" },
     ])
   }
 
-  page.columns(rows)
+  page.columns(rows, header_rows: 3)
 }
 
 pub fn show_stalls(edit page: Page, game: Game) {

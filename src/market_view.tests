@@ -48,7 +48,7 @@ test "the morning gives the weather, the train and the prices" {
   text = page.text(false)
   expect text.contains("Hot. A stall with no awning will lose 30% of its shoppers.")
   expect text.contains("The cement freight is due, for Little Napping and Tamarind Junction.")
-  expect text.contains("  squid      cheap ฿11    ฿27         -           39%")
+  expect text.contains("  squid      cheap ฿11    ฿27         -           39%          49%")
 }
 
 test "the horn gives an early train's real count, and brackets what there's no time for" {
@@ -224,11 +224,11 @@ fn check_morning(screen: Str, game: Game) {
     == if day.timetabled is :express | :special { none } else { chance }
 
   for good in Good.all {
-    row = between(screen, "\n  {good.many} ", "%") else panic("all goods have a price")
+    row = between(screen, "\n  {good.many} ", "\n") else panic("all goods have a price")
     stored = game.market.account(good).stored
     in_store = if stored == 0 { "-" } else { "{stored}" }
-    expect flattened(row).trim_prefix("cheap ")
-      == "฿{day.cost(good)} ฿{good.price} {in_store} {day.rot(good)}"
+    expect flattened(row.cut_last('%').0).trim_prefix("cheap ")
+      == "฿{day.cost(good)} ฿{good.price} {in_store} {day.covered_rot(good)}% {day.bare_rot(good)}"
   }
 }
 

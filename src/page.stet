@@ -99,8 +99,8 @@ pub fn Page.heading(edit self, title: Str, ink: Ink = :bold) {
   @line(ink.paint(title + " " + "─".repeat(max(page_width - width_of(title) - 1, 0))))
 }
 
-// The first row is the header. The first column is aligned left, and the others right.
-pub fn Page.columns(edit self, rows: [List<Text>]) {
+// The header is the top rows. The first column is aligned left, and the others right.
+pub fn Page.columns(edit self, rows: [List<Text>], header_rows: Size = 1) {
   var widths = List<Int>()
   for row in rows {
     widths.grow_to(row.size, 0)
@@ -114,7 +114,7 @@ pub fn Page.columns(edit self, rows: [List<Text>]) {
       text.add(if at == 0 { "  {cell}{space}" } else { "  {space}{cell}" })
     }
 
-    @line(if index == 0 { Ink.faint.paint(text) } else { text })
+    @line(if index < header_rows { Ink.faint.paint(text) } else { text })
   }
 }
 

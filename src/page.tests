@@ -5,6 +5,12 @@ expect listed([]) == "" and listed(["a"]) == "a" and listed(["a", "b", "c"]) == 
 expect wrapped(Ink.red.paint("one two three"), 7).map(row => without_ink(row))
   == ["one two", "three"]
 
+test "every row of a header is faint, and no other" {
+  var page = Page()
+  page.columns([["a"], ["b"], ["c"]], header_rows: 2)
+  expect page.text(true) == "  {Ink.faint.paint("a")}\n  {Ink.faint.paint("b")}\n  c"
+}
+
 test "color doesn't move a column" {
   var page = Page()
   page.columns([["", "cost"], [name_of(:mango), baht(7)], [name_of(:egg), baht(1200)]])

@@ -21,6 +21,33 @@ fn rates_shown(morning: Str, good: Good) -> List<Int> {
   row.words().filter_map(word => word.strip_suffix("%").map(digits => number_in(digits)))
 }
 
+test "the first morning gives both rates, even when they're equal" {
+  hot = Session(3).welcome().text(false)
+  expect rates_shown(hot, :mango) == [15, 25]
+  expect rates_shown(hot, :squid) == [39, 49]
+  expect rates_shown(hot, :chili) == [5, 15]
+  expect rates_shown(Session(12).welcome().text(false), :squid) == [30, 30]
+}
+
+test "a scorching morning heads each rate with its place, and look shows the same" {
+  var session = Session(3)
+  dawn = session.reply("open; wait")
+  morning = each(dawn, session.reply("look"))
+  expect morning.contains("""
+                                               rot tonight  rot tonight
+                                               in store or  on a stall,    fans on
+                      costs  sells  in store  under awning    no awning  the train
+        mangoes    cheap ฿5    ฿15         -           20%          40%          -
+        durians         ฿29    ฿42         -           17%          37%          -
+        squid           ฿15    ฿27         -           51%          71%          -
+        eggs             ฿3     ฿8         -           10%          30%          -
+        chilies    cheap ฿3    ฿10         -            6%          26%          -
+        garlands         ฿7    ฿18         -           42%          62%          -
+        umbrellas       ฿14    ฿30         -            0%           0%          -
+        awnings         ฿23    ฿40         -            0%           0%          -
+      """)
+}
+
 test "the morning warns that chilies with no awning will lose a quarter" {
   var session = scorching_morning()
   morning = session.reply("look")
@@ -46,8 +73,7 @@ fn check_loss(had: Int, left: Int, percentage: Int) {
 
 fn check_night(morning: Str, dusk: Market, dawn: Market) {
   for good in Good.all {
-    rates = rates_shown(morning, good)
-    (covered, bare) = (rates[0], rates[rates.size - 1])
+    [covered, bare] = rates_shown(morning, good) else panic("all goods have two rates")
     check_loss(dusk.account(good).stored, dawn.account(good).stored, covered)
     for at, stall in dusk.stalls {
       if stall.good != good { continue }

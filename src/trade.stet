@@ -218,16 +218,15 @@ pub fn rot_overnight(edit market: Market, day: Day, edit rng: random.Rng) -> Tal
 fn rot(edit market: Market, day: Day, good: Good, edit rng: random.Rng) -> Count {
   claim spoiled_some(old market, market, good, result)
 
-  sheltered = day.rot(good)
-  var total = share_of(market.account(good).stored, sheltered, edit rng)
+  var total = share_of(market.account(good).stored, day.covered_rot(good), edit rng)
   market.spoil_in_store(good, total)
   for at in 0..stall_count {
     invariant spoiled_some(old market, market, good, total)
 
     stall = market.stalls[at]
     if stall.good != good { continue }
-    exposure = if stall.has_awning or good.rot == 0 { 0 } else { day.weather.bare_rot }
-    count = share_of(stall.count, sheltered + exposure, edit rng)
+    percentage = if stall.has_awning { day.covered_rot(good) } else { day.bare_rot(good) }
+    count = share_of(stall.count, percentage, edit rng)
     market.spoil_on_stall(at, count)
     total += count
   }
