@@ -90,3 +90,20 @@ test "all year, each place loses the percentage that the morning showed for it" 
     morning = turn.reply
   })
 }
+
+test "a basket rots at the bare rate, unless its awning is saved from the train" {
+  (typed, sold, spoiled) = each(
+    ("basket 2 durian 12; open; wait", 1, 4),
+    ("basket 3 durian 12; awning 3; open; fold 3; wait", 2, 2),
+    ("basket 3 durian 12; awning 3; open; wait", 1, 4),
+  )
+  var session = scorching_morning()
+  expect session.reply(typed).contains("Spoiled overnight: {spoiled} durians.")
+  expect session.game.market.account(:durian).sold == sold
+  expect session.game.market.in_stock(:durian) == 12 - sold - spoiled
+}
+
+test "the night goes by the weather of the day just played" {
+  var session = scorching_morning()
+  expect session.reply("buy 25 squid; open; wait").contains("Spoiled overnight: 13 squid.")
+}
