@@ -41,7 +41,13 @@ pub fn show_help(edit page: Page) {
   page.gap()
   page.say("""
     Each helper has the horn's whole count to spend, starting from where you placed them. Unless you
-    name one, a job goes to whoever would finish first. The clock doesn't run while you think.
+    name one, a job goes to whoever would finish first. Jobs go in the order typed, and another
+    order may save more. The clock doesn't run while you think.
+    """)
+  page.gap()
+  page.say("""
+    Unless the weather is mild, goods rot faster on a stall with no awning, baskets included. A
+    stall whose awning left with the train is bare that night.
     """)
   page.gap()
   page.say("""

@@ -1,5 +1,6 @@
 import ./commands { Verb }
 import ./page { page_width, width_of }
+import ./player { flattened }
 
 fn Session.reply(edit self, line: Str) -> Text { @respond(line).text(false) }
 
@@ -26,6 +27,29 @@ test "a line with a typing mistake does nothing" {
   var session = Session(1)
   expect session.reply("pile 1 mango 30; opne").starts_with("Nobody here knows how to \"opne\".")
   expect session.game == Game(1)
+}
+
+test "a fold's jobs go in the order typed, and another order may save more" {
+  var session = Session(3)
+  _ = session.reply("pile 1 mango 26; pile 2 egg 24; basket 3 squid 6; pile 4 durian 6")
+  _ = session.reply("pile 5 chili 20; awning 1 3; open")
+  hasty = session.reply("fold 1 2 4 5")
+  expect hasty.count("folds away") == 3 and hasty.contains("hasn't time for the pile at stall 5.")
+  expect session.game.phase is :horn(_, kept) and kept.folded.map(job => job.at + 1) == [1, 2, 4]
+
+  expect session.reply("undo; fold 1 2 5 4").count("folds away") == 4
+  expect session.game.phase is :horn(_, all) and all.folded.map(job => job.at + 1) == [1, 2, 5, 4]
+}
+
+test "help says that the order of jobs matters, and what rots faster" {
+  var session = Session(1)
+  expect flattened(session.reply("help")).contains(
+    each(
+      "Jobs go in the order typed, and another order may save more.",
+      "goods rot faster on a stall with no awning, baskets included.",
+      "A stall whose awning left with the train is bare that night.",
+    )
+  )
 }
 
 // Chai needs 8 seconds for an awning, and 2 to walk to the next.
