@@ -27,7 +27,7 @@ terminal, and `--color always` or `--color off` overrides that. A first day migh
     books
 
 After that, `restock` refills the stalls, and `help` lists the rest. A year is played in one sitting,
-and isn't saved.
+and isn't saved. If you `quit` early, you're told its seed, so that you can start it again.
 
 ## What's proved
 These hold for any seed and any moves. Most are claims on `Game.play`, in the terms of

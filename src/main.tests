@@ -40,7 +40,17 @@ test "a seed gives the same year again" with scenarios {
 
 test "nothing is read after quit" with scenarios {
   with_game(() => {
-    expect run_command("", input: "quit; open\nopen\n").stdout.ends_with("Mind the gap.\n")
+    expect run_command("--seed 3", input: "quit; open\nopen\n").stdout.ends_with(
+      "You leave with ฿1,000. Mind the gap.\nTo play this year again, start with --seed 3\n"
+    )
+  })
+}
+
+test "quitting a random year names a seed that plays it again" with scenarios {
+  with_game(() => {
+    first = run_command("", input: "quit\n")
+    options = first.stdout.cut_text("start with ").1 else panic("quitting names the seed")
+    expect run_command(options.trim(), input: "quit\n") == first
   })
 }
 

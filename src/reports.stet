@@ -156,6 +156,10 @@ pub fn show_ending(edit page: Page, game: Game, ending: Ending) {
   }
 
   show_best_spill(edit page, game)
+  show_seed(edit page, game)
+}
+
+pub fn show_seed(edit page: Page, game: Game) {
   page.say("To play this year again, start with --seed {game.seed}")
 }
 

@@ -96,6 +96,7 @@ fn Session.obey(edit self, command: Command, edit page: Page, edit pending: Pend
     :quit => {
       @has_quit = true
       page.say("You leave with {baht(@game.market.purse.cash)}. Mind the gap.")
+      if @game.phase is not :over(_) { reports.show_seed(edit page, @game) }
     }
   }
 }

@@ -1,6 +1,7 @@
 import ./commands { Verb }
+import ./game { Ending }
 import ./page { page_width, width_of }
-import ./player { flattened }
+import ./player { flattened, play_year }
 
 fn Session.reply(edit self, line: Str) -> Text { @respond(line).text(false) }
 
@@ -63,6 +64,26 @@ test "the count that's printed is the time that there is" {
     _ = session.reply("wait")
     expect session.game.market.in_stock(:awning) == (count + 2) / 10
   }
+}
+
+test "quit gives the seed, in the morning and at the horn" (seed: Int) {
+  var session = Session(seed)
+  _ = session.reply(each("look", "open"))
+  expect session.reply("quit")
+    == "You leave with ฿1,000. Mind the gap.\nTo play this year again, start with --seed {seed}"
+}
+
+test "quit doesn't repeat the seed once the year has ended, either way" {
+  var endings = Set<Ending>()
+  for seed in 0..12 {
+    _ = play_year(seed, turn => if turn.session.game.phase is :over(ending) {
+      endings.add(ending)
+      expect turn.screen("quit")
+        == "You leave with {baht(turn.session.game.market.purse.cash)}. Mind the gap."
+    })
+  }
+
+  expect endings.size == 2
 }
 
 test "only spills that happened can be traced" {
