@@ -54,13 +54,18 @@ src/rules.stet.
   is one craze for the next four market days. No later spill changes its numbers.
 - **Fans** are exactly those of the day's crazes. Oldest craze first, each fan buys one item at
   double price, for as long as the stalls have any that the train spared.
+- **Rot.** Overnight, the store and each stall lose a percentage of what they held at dusk, rounded
+  up or down to a whole item. It's that day's covered rate in the store and under an awning that the
+  train left, and its bare rate on any other stall, pile or basket. That the morning prints those
+  two rates is only tested.
 - **No crash.** Whatever is typed, no index is out of range, no sum overflows and nothing panics.
 
 ## Where the proofs stop
 - The rules are proved of moves and their reports. Reading a line into moves, and printing the
   screens, are proved only not to panic. A `fold` of several stalls is several moves.
 - They take the game's own word for how long a walk or a job takes, how many fans a spill draws,
-  where a train stops, the day's prices, rent and train, and the layout that `restock` goes back to.
+  where a train stops, the day's prices, rent, train and rates of rot, and the layout that `restock`
+  goes back to.
 - Opening, folding, undoing and waiting are proved to be accepted. That the other morning moves are
   accepted, and buy or take from the store the right amount, is only tested.
 - The proofs rely on what Stet's libraries claim. Running out of memory, a failed terminal or Ctrl-C
@@ -73,6 +78,7 @@ A random player (src/player.tests) types whole years, and the tests read its scr
   and the morning promise are the ones who turn up, and a closed market is promised none.
 - The prices, rent, cash, stalls' labels and train's stops on screen are the game's own, and the
   reports credit fans and the best advertisement to the right spills.
+- Each night, the store and every stall lose the percentage that the morning printed for that place.
 - The horn's printed count, its table and the prompt agree with a separate model, for every helper,
   on piles and awnings, and the train takes what that model leaves standing.
 
@@ -82,5 +88,6 @@ agree on the stalls, the store, the helpers and the cash, through days of trade 
 Chosen examples cover the rest:
 - Reading commands, and that a row of awnings is bought whole or not at all.
 - That the track in color is the train's route.
-- How many locals and fans come, how much rots or is squashed, prices and the calendar.
+- How many locals and fans come, how much is squashed, the rates of rot, prices and the calendar.
+- That the morning's table fits the page when its figures are large, and that `quit` gives the seed.
 - That spilling on purpose beats folding everything you can, which beats keeping to baskets.

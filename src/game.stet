@@ -375,6 +375,7 @@ fn Game.finish_day(edit self, train: Train, scramble: Scramble) -> DayReport {
     @has_prayed = false
   }
 
+  prove rules.night_passed(old self, at_dusk, @market)
   DayReport { day, train, before, visits, sold, spoiled }
 }
 

@@ -9,7 +9,7 @@ import ./horn { Scramble }
 import ./market { Account, Market, has_lost, is_dropped_by }
 import ./railway { Spill, Train }
 import ./stalls { Job, Part, Stall, StallIndex, after_train, exposed, largest_load, stall_count }
-import ./trade { Tally, Visit, queued_at, sold_to, tallied }
+import ./trade { Tally, Visit, queued_at, rotted_at_rates, sold_to, tallied }
 
 // A morning's move leaves a stall as it was asked to, and leaves the others alone.
 pub spec fn is_as_asked(
@@ -78,6 +78,23 @@ pub spec fn day_ended(
     and report.before == before.market
     and train_passed(before.market, after.market, train, before.day.number, folded)
     and fans_came(before, after, folded, report.visits)
+    and any dusk: Market { night_passed(before, dusk, after.market) }
+}
+
+// Nothing spoiled until dusk, when the train and the shoppers had gone. Then each place lost that
+// day's percentage for it, by the awnings that were left, and nothing else happened to the goods.
+pub spec fn night_passed(before: Game, dusk: Market, after: Market) -> Bool {
+  opaque
+  every at: StallIndex {
+    dusk.stalls[at] == Stall { ..after.stalls[at], count: dusk.stalls[at].count }
+      and dusk.stalls[at].count <= before.market.stalls[at].count
+  }
+    and every good: Good {
+      was = before.market.account(good)
+      dusk.account(good)
+          == Account { ..after.account(good), spoiled: was.spoiled, stored: was.stored }
+        and rotted_at_rates(dusk, after, before.day, good)
+    }
 }
 
 // The fans were those of the day's crazes, and they queued for what the train had spared.

@@ -199,13 +199,44 @@ spec fn rotted(before: Market, after: Market, spoiled: Tally) -> Bool {
   }
 }
 
+// What was lost is this percentage of what there was, rounded up or down to a whole item.
+spec fn is_share(lost: Int, count: Int, percentage: Int) -> Bool {
+  -100 < 100 * lost - count * percentage < 100
+}
+
+// Wherever these goods were, they lost the day's percentage for that place.
+pub spec fn rotted_at_rates(before: Market, after: Market, day: Day, good: Good) -> Bool {
+  stored = before.account(good).stored
+  is_share(stored - after.account(good).stored, stored, day.covered_rot(good))
+    and every at: StallIndex { stall_rotted(before.stalls[at], after.stalls[at], day, good) }
+}
+
+spec fn stall_rotted(was: Stall, now: Stall, day: Day, good: Good) -> Bool {
+  percentage = if was.has_awning { day.covered_rot(good) } else { day.bare_rot(good) }
+  was.good != good or is_share(was.count - now.count, was.count, percentage)
+}
+
+spec fn is_untouched(before: Market, after: Market, good: Good) -> Bool {
+  after.account(good).stored == before.account(good).stored and every at: StallIndex {
+    before.stalls[at].good != good or after.stalls[at] == before.stalls[at]
+  }
+}
+
 pub fn rot_overnight(edit market: Market, day: Day, edit rng: random.Rng) -> Tally {
   claim only_dwindled(old market, market) and rotted(old market, market, result)
+  claim every good: Good { rotted_at_rates(old market, market, day, good) }
 
   var spoiled = Tally()
   for index, good in Good.all {
     invariant only_dwindled(old market, market) and rotted(old market, market, spoiled)
     invariant every kind: Good { Int(kind) < index or not spoiled.has(kind) }
+    invariant every kind: Good {
+      if Int(kind) < index {
+        rotted_at_rates(old market, market, day, kind)
+      } else {
+        is_untouched(old market, market, kind)
+      }
+    }
 
     total = rot(edit market, day, good, edit rng)
     if total > 0 { spoiled[good] = total }
@@ -217,11 +248,17 @@ pub fn rot_overnight(edit market: Market, day: Day, edit rng: random.Rng) -> Tal
 // Returns how many of these goods spoil, in the store and on the stalls.
 fn rot(edit market: Market, day: Day, good: Good, edit rng: random.Rng) -> Count {
   claim spoiled_some(old market, market, good, result)
+  claim rotted_at_rates(old market, market, day, good)
+  claim every kind: Good { kind == good or is_untouched(old market, market, kind) }
 
   var total = share_of(market.account(good).stored, day.covered_rot(good), edit rng)
   market.spoil_in_store(good, total)
   for at in 0..stall_count {
     invariant spoiled_some(old market, market, good, total)
+    invariant every other: StallIndex {
+      (was, now) = ((old market.stalls)[other], market.stalls[other])
+      if other < at and was.good == good { stall_rotted(was, now, day, good) } else { now == was }
+    }
 
     stall = market.stalls[at]
     if stall.good != good { continue }
@@ -247,7 +284,7 @@ spec fn spoiled_some(before: Market, after: Market, good: Good, count: Int) -> B
 // Rounds by chance, so that a last durian neither keeps forever nor always dies.
 fn share_of(count: Count, percentage: Int, edit rng: random.Rng) -> Count {
   require 0 <= percentage <= 100
-  claim result <= count
+  claim result <= count and is_share(result, count, percentage)
 
   (count * percentage + rng.below(100)) / 100
 }
