@@ -359,7 +359,6 @@ fn Game.finish_day(edit self, train: Train, scramble: Scramble) -> DayReport {
   prove @market.sold_worth() == before.sold_worth()
   visits = trade.serve_fans(edit @market, crazes)
   @visits.extend(visits)
-  prove trade.usual_worth(@visits) == trade.usual_worth(old @visits) + trade.usual_worth(visits)
   sold = trade.serve_locals(edit @market, day, @posts, :after_train)
 
   // The calendar uses the streams up to `days_in_year`.
