@@ -15,6 +15,10 @@ None.
 6. My cash adds up, and an order that's refused costs me nothing.
 7. What rots overnight, in the store and on each stall, is the percentage that the morning showed
    for that place, rounded up or down to a whole item.
+8. A contract pays once, and exactly when I've signed it and spills on the map have filled it in
+   time. Every deposit is returned, lost or still held.
+9. What the horn last said would land for a contract is what lands.
+10. If I never sign, contracts make no difference to the year that a seed and my moves give.
 
 ## Other rules
 The game's own `help` and `year` give the commands, helpers, rents, festivals and trains.
@@ -48,3 +52,33 @@ The game's own `help` and `year` give the commands, helpers, rents, festivals an
 - A line with a typing mistake does nothing. A refused move skips the rest of its line.
 - `fold 1 2 3` is three orders, carried out as typed. Those before a refused one stay done until
   `undo`. Finding the best order is the player's puzzle, and `help` says that the order matters.
+
+## Contracts
+- One is offered on each odd day from 1 to 21, numbered 1 to 11. Its last day is three days later.
+- Contracts 3, 6 and 9 come from Grand Terminus, and each other from the last stop of the train
+  timetabled for its last day. The goods go down the morning's table and round again.
+- By the season of the offer, a town wants 6, 8 or 10 items, for ฿600, ฿900 or ฿1,200, against a
+  deposit of ฿200, ฿300 or ฿400. Grand Terminus pays double the fee on any contract of its own.
+- `sign` takes the morning's offer and pays the deposit. It's refused if there's no offer, it's
+  already signed, or the deposit can't be paid. An unsigned offer lapses on `open`. A signed contract
+  can't be cancelled, and two may run at once.
+- Its goods count when they land on its town, from the day it's signed through its last day, by any
+  trains. They stay "delivered" in the books, and start their crazes as usual.
+- When enough have landed, the fee and the deposit are paid straight after the train, before the
+  rent. Extra items earn nothing, and a later spill doesn't count toward a filled contract. A fee
+  isn't a sale, and titles go by cash.
+- A contract that's short after its last day's train, or at an eviction, fails. The deposit is lost,
+  and part of a delivery earns nothing.
+- The morning and `look` give the offer's terms, and each running contract's progress and last day.
+  For each they name every train that calls at its town, due or not, with the fewest items that it
+  must take to finish the job in one go. `look` does so at the horn too.
+- The horn says how many items will land for each running contract, extras included. After `open`,
+  `fold` or `undo` it says so once, at the end of the line or before a `wait` on that line.
+- The day's report says what counted, and what was paid or lost. `contracts` lists every offer so
+  far, as on offer, lapsed, running, filled or failed, with the spills that counted.
+- `timetable` gives the timetabled train and its stops for today and the next three days, up to day
+  24. It never says whether the express will replace one, even at the horn.
+- `map` shows offered and running contracts under their towns, but only a spill fills in a town's
+  stop. `trace` names the contract that a spill counted toward, even if it went on to fail.
+- `books` has lines for deposits paid, deposits returned and fees. The year's end, or an eviction,
+  says how many contracts were signed and filled.
