@@ -90,3 +90,12 @@ test "the player sees years out, and gets evicted too" {
   expect endings.count(phase => phase == :over(:year_done)) >= 6
   expect endings.has(:over(:evicted))
 }
+
+// These figures were taken before there were contracts.
+test "a player who never signs has the same years as ever" {
+  years = List.filled_by(12, seed => play_year(seed, _ => {}))
+  expect years.map(game => game.market.purse.cash)
+    == [131, 880, 879, 2491, 1186, 13, 78, 368, 181, 1830, 1345, 535]
+  expect years.map(game => game.market.spills.size)
+    == [22, 72, 35, 54, 60, 36, 25, 35, 22, 66, 85, 62]
+}
