@@ -1,5 +1,5 @@
 // The pages that explain the game.
-import ./calendar { Festival, Season, date_of, days_in_season, days_in_year }
+import ./calendar { Day, DayNumber, Festival, Season, date_of, days_in_season, days_in_year }
 import ./commands { Verb }
 import ./crazes { craze_days }
 import ./helpers { Helper }
@@ -57,6 +57,18 @@ pub fn show_help(edit page: Page) {
     """)
   page.gap()
   page.say("Goods can go by their first letter, and ; joins commands: pile 1 m 24; open")
+}
+
+// This isn't given the game, so it can't tell which train the horn was for.
+pub fn show_timetable(edit page: Page, seed: Int, today: DayNumber) {
+  page.heading("The timetable")
+  for number in today..=min(today + 3, days_in_year) {
+    train = Day(seed, number).timetabled
+    page.line("  {padded("Day {number}", 8)}{padded(train.title, 18)}{stops_of(train)}")
+  }
+
+  page.gap()
+  page.say("The express may replace a local or the freight. Only the horn will tell you.")
 }
 
 pub fn show_year(edit page: Page) {

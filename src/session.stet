@@ -91,6 +91,7 @@ fn Session.obey(edit self, command: Command, edit page: Page, edit pending: Pend
     }
     :trace(number) => page.say("There's no spill #{number}. The map has all that there are.")
     :books => reports.show_books(edit page, @game)
+    :timetable => guide.show_timetable(edit page, @game.seed, @game.day.number)
     :year => guide.show_year(edit page)
     :help => guide.show_help(edit page)
     :quit => {

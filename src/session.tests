@@ -1,7 +1,8 @@
+import ./calendar { Day }
 import ./commands { Verb }
 import ./game { Ending }
 import ./page { page_width, width_of }
-import ./player { flattened, play_year }
+import ./player { between, flattened, play_year }
 
 fn Session.reply(edit self, line: Str) -> Text { @respond(line).text(false) }
 
@@ -127,4 +128,30 @@ test "awnings that can't all be afforded cost nothing" {
   expect session.reply(each("awning all", "awning 1 2 3 4")).starts_with("You can't afford that")
   expect session.game == before
   expect session.reply("awning 1 2 3").starts_with("You buy 3 awnings for ฿87.")
+}
+
+test "the timetable gives today's train and the next three" {
+  var session = Session(3)
+  expect session.reply("timetable").contains("""
+      Day 1   coast local       Little Napping, Saltpan and Port Pardon
+      Day 2   hill local        Tamarind Junction, Temple Steps and Upper Drizzle
+      Day 3   coast local       Little Napping, Saltpan and Port Pardon
+      Day 4   festival special  Tamarind Junction, Temple Steps and Royal Spa
+
+    """)
+}
+
+test "at any time, the timetable gives what's due up to day 24, and never what will come" (
+  seed: Int,
+) {
+  set_time_limit(120s)
+  _ = play_year(seed, turn => {
+    today = turn.session.game.day.number
+    rows = [today, today + 1, today + 2, today + 3].filter(day => day <= 24).map(day => {
+      train = Day(seed, day).timetabled
+      "Day {day} {train.title} {market_view.stops_of(train)}"
+    })
+
+    expect between(flattened(turn.screen("timetable")), "─ ", " The express may") == rows.join(" ")
+  })
 }
