@@ -78,3 +78,19 @@ pub fn Train.scatter(self, good: Good, count: Haul, day: DayNumber) -> List<Spil
 
   spills
 }
+
+// Returns how many land on a town, when the train takes this many items from the market.
+pub fn Train.lands(self, town: Town, good: Good, taken: Size) -> Size {
+  stops = @stops()
+  at = stops.find(town) else return 0
+  (taken - @squashes(good, taken) + at) / stops.size
+}
+
+// Returns the fewest items that the train must take for `wanted` of them to land on a town, or none
+// if it doesn't call there.
+pub fn Train.must_take(self, town: Town, good: Good, wanted: Haul) -> Size? {
+  if not @stops().has(town) { return none }
+  var taken: Size = 0
+  while @lands(town, good, taken) < wanted { taken += 1 }
+  taken
+}

@@ -17,3 +17,28 @@ test "every town can be hit" {
   town = each(Town.all)
   expect Train.all.any(train => train.stops().has(town))
 }
+
+test "what a train is said to land on a town is what it scatters there" {
+  (train, good) = (each(Train.all), each(Good.all))
+  for taken in 0..=185 {
+    spills = train.scatter(good, taken - train.squashes(good, taken), 1)
+    for town in Town.all {
+      expect train.lands(town, good, taken)
+        == spills.filter(spill => spill.town == town).sum(spill => spill.count)
+    }
+  }
+}
+
+expect Train.special.must_take(:spa, :mango, 6) == 22
+expect Train.express.must_take(:terminus, :durian, 10) == 21
+expect Train.express.must_take(:spa, :mango, 6) is none
+
+test "the load that a train must take is enough, as is any larger one, and no smaller one is" {
+  (train, good, wanted) = (each(Train.all), each(Good.all), each(1..=10))
+  for town in train.stops() {
+    fewest = train.must_take(town, good, wanted) else panic("the train calls there")
+    for taken in 0..=185 {
+      expect (train.lands(town, good, taken) >= wanted) == (taken >= fewest)
+    }
+  }
+}
