@@ -1,6 +1,7 @@
 // A year at the market, as a value that moves change. Nothing here reads or prints.
 import random
 import ./calendar { Day, days_in_year }
+import ./contracts { Contract, offered_on }
 import ./crazes { Craze, crazes_on }
 import ./goods { Good }
 import ./helpers { Helper, Posts }
@@ -89,6 +90,11 @@ pub type Outcome =
 pub fn Game.new(seed: Int) -> Game { Game { seed, day: Day(seed, 1), market: Market() } }
 
 pub fn Game.crazes(self) -> List<Craze> { crazes_on(@market.spills, @day.number) }
+
+// Returns the contract that could be signed now.
+pub fn Game.offer(self) -> Contract? {
+  if @phase == :morning { offered_on(@seed, @day.number) } else { none }
+}
 
 pub fn Game.play(edit self, move: Move) -> Outcome fails Refusal {
   // A move that's refused costs nothing.

@@ -1,7 +1,8 @@
 // What happens where a spill lands, and what the town does about it. The lines are picked by the
-// spill alone, so tracing one later tells the same story.
+// spill alone, so tracing one later tells the same story. The towns' pleas are here too.
+import ./contracts { Contract }
 import ./goods { Good }
-import ./page { some_of }
+import ./page { name_of, some_of }
 import ./railway { Spill, Town }
 
 table victims(town: Town) -> [Str; 3] {
@@ -129,6 +130,29 @@ table fashions(good: Good) -> [Str; 3] {
   ]
 }
 
+// How each town asks for things. WHAT and WHY are filled in.
+table voice(town: Town) -> Str {
+  :napping  => "Sorry, we dozed off. Some WHAT, when you're up. Apparently WHY."
+  :junction => "Attention, please. Would any WHAT report to platform two, where WHY."
+  :temple   => "We have let go of all desire, except for WHAT. It is written that WHY."
+  :drizzle  => "Outlook grim, with WHAT needed later, as WHY. Mustn't grumble."
+  :spa      => "One does not ask. One merely mentions WHAT, and that WHY."
+  :saltpan  => "Send WHAT. No fuss. If you must know, WHY."
+  :port     => "Ahoy! Heave us some WHAT, and not a word ashore that WHY."
+  :terminus => "Whereas WHY, the capital hereby requires WHAT. This notice is not to be laughed at."
+}
+
+table reason(good: Good) -> Str {
+  :mango    => "WHO has been prescribed a chutney bath"
+  :durian   => "WHO needs something to blame for a smell"
+  :squid    => "WHO has lost a wig, and the portrait is on Friday"
+  :egg      => "WHO sat on the last lot, and still expects them to hatch"
+  :chili    => "WHO has to be seen weeping at a funeral"
+  :garland  => "WHO is stuck in the turnstile, and is being passed off as a statue"
+  :umbrella => "WHO is to give a speech, and spits"
+  :awning   => "WHO has taken up sunbathing, all over"
+}
+
 // Counting by stop keeps one train from telling the same joke twice.
 fn turn_of(spill: Spill) -> Size {
   spill.day + spill.train.stops().count(stop => Int(stop) < Int(spill.town))
@@ -145,4 +169,9 @@ pub fn landing(spill: Spill, index: Size) -> Text {
 
 pub fn fashion(spill: Spill) -> Text {
   "{spill.town.title} {fashions(spill.good)[turn_of(spill) % 3]}."
+}
+
+pub fn plea(contract: Contract) -> Text {
+  why = reason(contract.good()).replace("WHO", victims(contract.town)[contract.number % 3])
+  "\"{voice(contract.town).replace("WHAT", name_of(contract.good())).replace("WHY", why)}\""
 }

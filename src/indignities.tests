@@ -24,3 +24,12 @@ test "a squid can land on a stationmaster" {
     == "1 squid landed on the stationmaster, who carried on as if nothing had happened."
   expect fashion(spill) == "Tamarind Junction has founded a Squid Appreciation Society."
 }
+
+test "every town asks in its own words, names the goods, and leaves no blanks" {
+  number = each(1..=11)
+  pleas = Town.all.map(town => without_ink(plea(Contract { number, town })))
+  expect Set.of(pleas.map(text => "{text.first_bytes(6)}")).size == pleas.size
+  for text in pleas {
+    expect text.contains(Contract(1, number).good().many) and not text.contains("WH")
+  }
+}

@@ -1,5 +1,6 @@
 // Shows the market: in the morning, and between the horn and the train.
 import ./calendar { date_of, days_in_year }
+import ./contracts_view
 import ./crazes { fan_price, fans_of }
 import ./game { Game }
 import ./goods { Good }
@@ -27,6 +28,7 @@ pub fn show_morning(edit page: Page, game: Game) {
   }
 
   page.say(timetable(game))
+  contracts_view.show_current(edit page, game)
   page.gap()
   show_prices(edit page, game)
   show_stalls(edit page, game)

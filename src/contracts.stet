@@ -1,0 +1,48 @@
+// What the towns send for. An offer depends only on the seed and its number, as a day does.
+import ./calendar { Day, DayNumber, Season, season_of }
+import ./goods { Good, kinds_of_goods }
+import ./railway { Town }
+
+pub const contracts_in_year = 11
+
+pub type ContractNumber = Int where 1 <= it <= contracts_in_year
+
+pub data Contract { number: ContractNumber, town: Town }
+
+// A contract's size goes by the season of its offer.
+table Terms | wanted: Size | fee: Size | deposit: Size {
+  small     | 6            | 600       | 200
+  medium    | 8            | 900       | 300
+  large     | 10           | 1200      | 400
+}
+
+table terms_in(season: Season) -> Terms {
+  :heat      => :small
+  :monsoon   => :medium
+  :festivals => :large
+}
+
+pub fn Contract.new(seed: Int, number: ContractNumber) -> Contract {
+  from_terminus = Contract { number, town: :terminus }
+  if number % 3 == 0 { return from_terminus }
+  stops = Day(seed, from_terminus.last_day()).timetabled.stops()
+  Contract { number, town: stops[stops.size - 1] }
+}
+
+pub fn offered_on(seed: Int, day: DayNumber) -> Contract? {
+  if day % 2 == 0 { return none }
+  Contract(seed, try ContractNumber.of((day + 1) / 2))
+}
+
+// This is the day of the offer, and so the only day on which it can be signed.
+pub fn Contract.first_day(self) -> DayNumber { 2 * @number - 1 }
+pub fn Contract.last_day(self) -> DayNumber { @first_day() + 3 }
+pub fn Contract.good(self) -> Good { Good.all[(@number - 1) % kinds_of_goods] }
+
+fn Contract.terms(self) -> Terms { terms_in(season_of(@first_day())) }
+pub fn Contract.wanted(self) -> Size { @terms().wanted }
+pub fn Contract.deposit(self) -> Size { @terms().deposit }
+
+pub fn Contract.fee(self) -> Size {
+  @terms().fee * if @town == :terminus { 2 } else { 1 }
+}
