@@ -14,6 +14,7 @@ pub table Verb | usage: Str        | purpose: Str {
   buy          | "buy 20 chili"    | "buy for the store, while it's cheap"
   place        | "place noi 3"     | "stand a helper at a stall, to sell and to be near it"
   pray         | "pray"            | "leave an offering, for better odds of the express"
+  sign         | "sign"            | "take this morning's contract, and pay its deposit"
   open         | "open"            | "trade until the horn"
   fold         | "fold 1 3"        | "save piles, or else awnings (or: fold lek 3 awning)"
   undo         | "undo"            | "take back all your orders since the horn"
@@ -67,6 +68,7 @@ fn parse_sentence(verb: Verb, words: [Str]) -> List<Command> {
     }
     (:place, [helper, stall]) => [:play(:morning(:place(parse_helper(helper), parse_stall(stall))))]
     (:pray, []) => [:play(:morning(:pray))]
+    (:sign, []) => [:play(:morning(:sign))]
     (:open, []) => [:play(:morning(:open))]
     (:fold, _) => parse_fold(words)
     (:undo, []) => [:play(:horn(:undo))]

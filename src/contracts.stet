@@ -1,13 +1,16 @@
-// What the towns send for. An offer depends only on the seed and its number, as a day does.
+// What the towns send for. An offer depends only on the seed and its number, as a day does. How far
+// a contract has got is never stored. It's worked out from the list of spills, as a craze is.
 import ./calendar { Day, DayNumber, Season, season_of }
 import ./goods { Good, kinds_of_goods }
-import ./railway { Town }
+import ./railway { Spill, Town }
 
 pub const contracts_in_year = 11
 
 pub type ContractNumber = Int where 1 <= it <= contracts_in_year
 
 pub data Contract { number: ContractNumber, town: Town }
+
+pub type Status = on_offer | lapsed | running | filled | failed
 
 // A contract's size goes by the season of its offer.
 table Terms | wanted: Size | fee: Size | deposit: Size {
@@ -46,3 +49,15 @@ pub fn Contract.deposit(self) -> Size { @terms().deposit }
 pub fn Contract.fee(self) -> Size {
   @terms().fee * if @town == :terminus { 2 } else { 1 }
 }
+
+fn Contract.accepts(self, spill: Spill) -> Bool {
+  spill.town == @town and spill.good == @good() and @first_day() <= spill.day <= @last_day()
+}
+
+// Counts the right goods that have reached the town in time, which may be more than it wanted.
+pub fn Contract.landed(self, spills: [Spill]) -> Int {
+  spills.sum(spill => if @accepts(spill) { spill.count } else { 0 })
+}
+
+pub fn Contract.lacking(self, spills: [Spill]) -> Size { max(@wanted() - @landed(spills), 0) }
+pub fn Contract.is_filled(self, spills: [Spill]) -> Bool { @landed(spills) >= @wanted() }

@@ -36,3 +36,16 @@ expect year_of_offers(3).map(offer => offer.town) == [
   :terminus,
   :spa,
 ]
+
+test "only the right goods on the right town count, from the first day through the last" {
+  contract = Contract { number: 2, town: :port }
+  spill = Spill { day: each(3, 6), train: :express, town: :port, good: :durian, count: 5 }
+  miss = each(
+    Spill { ..spill, day: 2 },
+    Spill { ..spill, day: 7 },
+    Spill { ..spill, town: :terminus },
+    Spill { ..spill, good: :mango },
+  )
+  expect contract.lacking([spill, miss]) == 1 and not contract.is_filled([spill, miss])
+  expect contract.is_filled([spill, miss, Spill { ..spill, day: 6, count: 1 }])
+}

@@ -45,3 +45,56 @@ test "an offer names every train that calls at its town" {
     of ฿400. To take it, sign before you open. To fill it in one go, the express must take 21.
     """)
 }
+
+fn Session.cash(self) -> Int { @game.market.purse.cash }
+
+test "signing pays the deposit, and the contract is then running" {
+  var session = Session(3)
+  expect says(session.reply("sign"), "You sign contract 1, and hand Royal Spa a deposit of ฿200.")
+  expect session.cash() == 800 and says(session.reply("books"), "Deposits paid ฿200 Cash ฿800")
+
+  screen = session.reply(each("look", "open; look", "open; wait"))
+  expect not screen.contains("on offer") and says(screen, """
+    Contract 1 is running: Royal Spa has 0 of 6 mangoes, and wants the rest by day 4. To fill it in
+    one go, the festival special must take 22.
+    """)
+}
+
+test "a sign that's refused costs nothing" {
+  (typed, refusal) = each(
+    ("sign", "You've signed contract 1 already."),
+    ("open", "Not now, there's a train coming!"),
+    ("sign; open", "Not now, there's a train coming!"),
+    ("open; wait", "There's no contract on offer today."),
+    ("sign; open; wait", "There's no contract on offer today."),
+    ("buy 3 mangoes; buy 390 eggs", "You can't afford that"),
+  )
+  var session = Session(3)
+  _ = session.reply(typed)
+  before = session.game
+  expect session.reply("sign").starts_with(refusal) and session.game == before
+}
+
+test "the last baht can go on a deposit" {
+  var session = Session(3)
+  _ = session.reply("buy 400 eggs; sign")
+  expect session.cash() == 0 and session.game.signed.size == 1
+}
+
+test "nothing is offered after day 21" {
+  var session = Session(3)
+  _ = session.plain_days(22)
+  expect session.reply("sign").starts_with("There's no contract on offer today.")
+}
+
+test "part of a delivery leaves less for the next train to take" {
+  var session = Session(3)
+  expect says(session.plain_days(2), """
+    Port Pardon wants 6 durians by day 6, for ฿600 against a deposit of ฿200. To take it, sign
+    before you open. To fill it in one go, the coast local must take 19, or the express must take 13.
+    """)
+  expect says(session.reply("sign; clear all; pile 2 durian 12; open; wait"), """
+    Contract 2 is running: Port Pardon has 4 of 6 durians, and wants the rest by day 6. To fill it
+    in one go, the coast local must take 4, or the express must take 4.
+    """)
+}

@@ -1,7 +1,7 @@
 // A year at the market, as a value that moves change. Nothing here reads or prints.
 import random
 import ./calendar { Day, days_in_year }
-import ./contracts { Contract, offered_on }
+import ./contracts { Contract, Status, offered_on }
 import ./crazes { Craze, crazes_on }
 import ./goods { Good }
 import ./helpers { Helper, Posts }
@@ -28,6 +28,8 @@ pub type Game {
   pub readonly plan: [Stall; stall_count] = [Stall {}; stall_count],
   // Every group of fans that has come so far.
   pub readonly visits: List<Visit> = [],
+  // Every contract that the player has signed, oldest first.
+  pub readonly signed: List<Contract> = [],
 }
   // The helpers are folding the stalls that the train will really meet.
   claim if @phase is :horn(_, scramble) { scramble.stalls == @market.stalls }
@@ -52,6 +54,7 @@ pub type MorningMove =
   | restock
   | place(Helper, StallIndex)
   | pray
+  | sign
   | open
 
 pub type HornMove = fold(Helper?, StallIndex, Part?) | undo | wait
@@ -63,6 +66,8 @@ pub type Refusal =
   | none_in_store(Good)
   | already_prayed
   | prayer_is_useless(Train)
+  | no_offer
+  | already_signed(Contract)
   | cant_fold(CantFold)
   | nothing_to_fold(StallIndex)
   | not_until_horn
@@ -82,6 +87,7 @@ pub data DayReport {
 pub type Outcome =
   | arranged(Tally)  // This holds what had to be bought.
   | prayed
+  | signed(Contract)
   | opened(Tally)  // This holds what was sold before the horn.
   | folded(Helper, Job)
   | undone
@@ -91,9 +97,29 @@ pub fn Game.new(seed: Int) -> Game { Game { seed, day: Day(seed, 1), market: Mar
 
 pub fn Game.crazes(self) -> List<Craze> { crazes_on(@market.spills, @day.number) }
 
+pub fn Game.has_signed(self, contract: Contract) -> Bool {
+  @signed.any(other => other.number == contract.number)
+}
+
+// Says how a contract stands, once it has been offered.
+pub fn Game.status(self, contract: Contract) -> Status {
+  if not @has_signed(contract) {
+    is_its_morning = @phase == :morning and @day.number == contract.first_day()
+    return if is_its_morning { :on_offer } else { :lapsed }
+  }
+
+  if contract.is_filled(@market.spills) { return :filled }
+  if @phase is :over(_) or @day.number > contract.last_day() { :failed } else { :running }
+}
+
 // Returns the contract that could be signed now.
 pub fn Game.offer(self) -> Contract? {
-  if @phase == :morning { offered_on(@seed, @day.number) } else { none }
+  contract = try offered_on(@seed, @day.number)
+  if @status(contract) == :on_offer { contract } else { none }
+}
+
+pub fn Game.running(self) -> List<Contract> {
+  @signed.filter(contract => @status(contract) == :running)
 }
 
 pub fn Game.play(edit self, move: Move) -> Outcome fails Refusal {
@@ -253,6 +279,7 @@ fn Game.apply_in_morning(edit self, move: MorningMove) -> Outcome {
     }
     :place(helper, at) => @posts[Int(helper)] = at
     :pray => return @pray()
+    :sign => return @sign()
     :open => return @open()
   }
 
@@ -317,6 +344,16 @@ fn Game.pray(edit self) -> Outcome {
   @market.pay(:offering, offering)
   @has_prayed = true
   :prayed
+}
+
+fn Game.sign(edit self) -> Outcome {
+  proved require @phase == :morning
+
+  contract = offered_on(@seed, @day.number) else fail Refusal.no_offer
+  if @has_signed(contract) { fail Refusal.already_signed(contract) }
+  @market.pay(:deposit, contract.deposit())
+  @signed.push(contract)
+  :signed(contract)
 }
 
 fn Game.open(edit self) -> Outcome {

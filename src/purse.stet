@@ -6,7 +6,7 @@ pub const starting_cash = 1000
 // keeps every sum from overflowing.
 pub const takings_limit = 1_000_000
 
-pub type Expense = stock | rent | offering
+pub type Expense = stock | rent | offering | deposit
 
 pub type Purse {
   pub readonly cash: Size = starting_cash,
@@ -14,8 +14,9 @@ pub type Purse {
   pub readonly stock: Size = 0,
   pub readonly rent: Size = 0,
   pub readonly offerings: Size = 0,
+  pub readonly deposits: Size = 0,
 }
-  claim @cash == starting_cash + @takings - @stock - @rent - @offerings
+  claim @cash == starting_cash + @takings - @stock - @rent - @offerings - @deposits
   claim @takings <= takings_limit
 
 pub fn Purse.new() -> Purse { Purse {} }
@@ -43,6 +44,7 @@ pub fn Purse.pay(edit self, expense: Expense, amount: Size) -> Bool {
     :stock => @stock += amount
     :rent => @rent += amount
     :offering => @offerings += amount
+    :deposit => @deposits += amount
   }
 
   true

@@ -1,6 +1,7 @@
 // Turns a line from the player into a page for the player.
 import printf
 import ./commands { Command, Misread, parse }
+import ./contracts_view
 import ./game { Game, Outcome, Refusal }
 import ./goods { Good }
 import ./guide
@@ -134,6 +135,9 @@ fn Session.narrate(self, outcome: Outcome, spent: Int, edit page: Page, edit pen
       You leave {baht(spent)} at the shrine of the Spirit of the Points. The chance of the express
       is now {@game.day.express_chance(true)}%.
       """)
+    :signed(contract) => page.say("""
+      You sign contract {contract.number}, and hand {contract.town.title} a deposit of {baht(spent)}.
+      """)
     :opened(sold) => {
       :horn(train, scramble) = @game.phase else panic("opening ends at the horn")
       reports.show_sales(edit page, "The morning's shoppers", sold)
@@ -157,6 +161,7 @@ fn Session.show_scene(self, edit page: Page) {
     :morning => market_view.show_morning(edit page, @game)
     :horn(train, scramble) => {
       market_view.announce_horn(edit page, @game, train, scramble)
+      contracts_view.show_current(edit page, @game)
       market_view.show_scramble(edit page, scramble)
     }
     :over(ending) => reports.show_ending(edit page, @game, ending)
@@ -214,6 +219,8 @@ fn explain_refusal(refusal: Refusal) -> Text {
     :already_prayed => "The shrine heard you the first time."
     :prayer_is_useless(:express) => "Save your money. The express is due anyway."
     :prayer_is_useless(train) => "Not even the shrine can cancel the {train.title}."
+    :no_offer => "There's no contract on offer today."
+    :already_signed(contract) => "You've signed contract {contract.number} already. Once is plenty."
     :cant_fold(:not_standing(job)) => "There's no {job.part.name} standing at stall {job.at + 1}."
     :cant_fold(:no_time(helper, job)) => {
       "{helper.title} hasn't time for the {job.part.name} at stall {job.at + 1}."
