@@ -98,3 +98,89 @@ test "part of a delivery leaves less for the next train to take" {
     in one go, the coast local must take 4, or the express must take 4.
     """)
 }
+
+fn Session.idle_days(edit self, count: Int) {
+  for _ in 0..count { _ = @reply("open; wait") }
+}
+
+// Day 4 is contract 1's last, and its train is the festival special.
+fn fourth_morning(first_line: Str = "sign") -> Session {
+  var session = Session(3)
+  _ = session.reply(first_line)
+  session.idle_days(3)
+  session
+}
+
+test "a filled contract pays its fee and returns its deposit, and neither is a sale" {
+  var session = fourth_morning()
+  expect says(session.reply("pile 1 mango 36; open; wait"), "[Day 5, ฿892]")
+  books = session.reply("books")
+  expect says(books, "mangoes 36 12 0 7 17 0")
+  expect says(
+    books,
+    "Sales to locals ฿180 Sales to fans ฿0 Contract fees ฿600 Deposits returned ฿200",
+  )
+  expect says(books, "Deposits paid ฿200 Cash ฿892")
+}
+
+test "the same spill pays nothing to a player who didn't sign" {
+  var session = fourth_morning("")
+  expect says(session.reply("pile 1 mango 36; open; wait"), "[Day 5, ฿292]")
+}
+
+test "the fee comes in time for the rent, but one item short earns nothing" {
+  var enough = fourth_morning(), short = fourth_morning()
+  _ = enough.reply("pile 2 mango 30; buy 25 chili; open")
+  expect enough.cash() == 130 and says(enough.reply("wait"), "[Day 5, ฿780]")
+
+  ending = short.reply("pile 2 mango 29; buy 25 chili; open; wait")
+  expect says(ending, "The rent is ฿150 and you have ฿138.")
+  expect says(ending, "You signed 1 contract, and filled 0.")
+}
+
+test "a contract that nothing lands for loses its deposit" {
+  var session = Session(3)
+  _ = session.reply("sign")
+  expect says(session.plain_days(4), "[Day 5, ฿1,653]")
+  books = session.reply("books")
+  expect says(books, "Contract fees ฿0 Deposits returned ฿0") and says(books, "Deposits paid ฿200")
+}
+
+// Contract 2 has 4 of its 6 durians, and contract 3 has just been signed.
+fn two_running() -> Session {
+  var session = Session(3)
+  _ = session.plain_days(2)
+  _ = session.reply("sign; clear all; pile 2 durian 12; open; wait")
+  _ = session.plain_days(1)
+  _ = session.reply("sign; clear all")
+  session
+}
+
+test "one train can fill two contracts, or only one of them" {
+  var express = two_running(), local = two_running()
+  expect says(
+    express.reply("pray; pile 1 durian 6; pile 2 squid 18; open; wait"),
+    "[Day 6, ฿2,547]",
+  )
+
+  morning = local.reply("pile 1 durian 6; pile 2 squid 18; open; wait")
+  expect says(morning, "[Day 6, ฿1,207]") and not morning.contains("Contract 2 is running")
+  expect says(morning, "Contract 3 is running: Grand Terminus has 0 of 6 squid")
+}
+
+test "extra items earn nothing, and the last train of the year still counts" {
+  var session = Session(3)
+  _ = session.plain_days(20)
+  _ = session.reply("sign")
+  _ = session.plain_days(3)
+  expect says(session.reply("timetable"), """
+    ─ Day 24 festival special Tamarind Junction, Temple Steps and Royal Spa The express may
+    """)
+
+  ending = session.reply("clear all; pile 2 squid 36; pile 4 squid 12; open; wait")
+  expect session.game.market.spills.any(spill => spill.town == :spa and spill.count == 11)
+  expect says(ending, "Contract fees ฿1,200") and says(ending, """
+    You end it with ฿4,243, known up and down the line as a Local Nuisance. You signed 1 contract,
+    and filled 1.
+    """)
+}

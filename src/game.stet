@@ -79,6 +79,7 @@ pub data DayReport {
   day: Day,
   train: Train,
   before: Market,
+  contracts: List<Contract>,  // These were running at the horn.
   visits: List<Visit>,
   sold: Tally,
   spoiled: Tally,
@@ -398,7 +399,9 @@ fn Game.finish_day(edit self, train: Train, scramble: Scramble) -> DayReport {
   day = @day
   before = @market
   crazes = @crazes()
+  running = @running()
   @market.pass_train(train, day.number, scramble.folded)
+  collect_fees(edit @market, running)
   prove @market.sold_worth() == before.sold_worth()
   visits = trade.serve_fans(edit @market, crazes)
   @visits.extend(visits)
@@ -418,7 +421,14 @@ fn Game.finish_day(edit self, train: Train, scramble: Scramble) -> DayReport {
   }
 
   prove rules.night_passed(old self, at_dusk, @market)
-  DayReport { day, train, before, visits, sold, spoiled }
+  DayReport { day, train, before, contracts: running, visits, sold, spoiled }
+}
+
+// `running` is from before the train, so none of these has been paid yet.
+fn collect_fees(edit market: Market, running: [Contract]) {
+  for contract in running {
+    if contract.is_filled(market.spills) { market.collect(contract.fee(), contract.deposit()) }
+  }
 }
 
 // Returns how the year ends, if it ends tonight.

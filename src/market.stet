@@ -2,7 +2,7 @@
 // that every item is proved to be accounted for.
 import ./calendar { DayNumber }
 import ./goods { Good, highest_price, kinds_of_goods }
-import ./purse { Expense, Purse, takings_limit }
+import ./purse { Expense, Purse, fees_limit, takings_limit }
 import ./railway { Spill, Train }
 import ./stalls { Job, Shape, Stall, StallIndex, after_train, exposed, stall_count }
 
@@ -71,6 +71,12 @@ pub fn Market.prospects(self) -> Int {
 
 pub fn Market.pay(edit self, expense: Expense, amount: Size) {
   if not @purse.pay(expense, amount) { fail CantAfford {} }
+}
+
+pub fn Market.collect(edit self, fee: Size, deposit: Size) {
+  require @purse.fees + fee <= fees_limit, @purse.deposits_returned + deposit <= @purse.deposits
+
+  @purse.collect(fee, deposit)
 }
 
 // Buys into the store. The count can be anything that the player typed.

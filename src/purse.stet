@@ -6,6 +6,9 @@ pub const starting_cash = 1000
 // keeps every sum from overflowing.
 pub const takings_limit = 1_000_000
 
+// Nor is this, which is more than a year's contracts can pay.
+pub const fees_limit = 30_000
+
 pub type Expense = stock | rent | offering | deposit
 
 pub type Purse {
@@ -15,9 +18,21 @@ pub type Purse {
   pub readonly rent: Size = 0,
   pub readonly offerings: Size = 0,
   pub readonly deposits: Size = 0,
+  pub readonly deposits_returned: Size = 0,
+  pub readonly fees: Size = 0,
 }
-  claim @cash == starting_cash + @takings - @stock - @rent - @offerings - @deposits
-  claim @takings <= takings_limit
+  claim @cash
+    == starting_cash
+      + @takings
+      + @fees
+      + @deposits_returned
+      - @stock
+      - @rent
+      - @offerings
+      - @deposits
+  claim @takings <= takings_limit and @fees <= fees_limit
+  // No deposit comes back that wasn't paid.
+  claim @deposits_returned <= @deposits
 
 pub fn Purse.new() -> Purse { Purse {} }
 
@@ -31,6 +46,15 @@ pub fn Purse.earn(edit self, amount: Size) {
 
   @cash += amount
   @takings += amount
+}
+
+// Takes in what a filled contract pays. Neither part is a sale.
+pub fn Purse.collect(edit self, fee: Size, deposit: Size) {
+  require @fees + fee <= fees_limit, @deposits_returned + deposit <= @deposits
+
+  @cash += fee + deposit
+  @fees += fee
+  @deposits_returned += deposit
 }
 
 // Returns false if there isn't enough. Nobody at this market gives credit.

@@ -120,6 +120,8 @@ pub fn show_books(edit page: Page, game: Game) {
     ["Savings", baht(starting_cash)],
     ["Sales to locals", baht(purse.takings - from_fans)],
     ["Sales to fans", baht(from_fans)],
+    ["Contract fees", baht(purse.fees)],
+    ["Deposits returned", baht(purse.deposits_returned)],
     ["Stock and awnings", "", baht(purse.stock)],
     ["Rent", "", baht(purse.rent)],
     ["The shrine", "", baht(purse.offerings)],
@@ -156,6 +158,8 @@ pub fn show_ending(edit page: Page, game: Game, ending: Ending) {
     }
   }
 
+  filled = game.signed.count(contract => game.status(contract) == :filled)
+  page.say("You signed {game.signed.size.with_noun("contract", "contracts")}, and filled {filled}.")
   show_best_spill(edit page, game)
   show_seed(edit page, game)
 }

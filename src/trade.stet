@@ -5,11 +5,11 @@ import ./crazes { Craze, Crowd, fan_price }
 import ./goods { Good }
 import ./helpers { Helper, Posts }
 import ./market { Account, Market }
-import ./purse { starting_cash, takings_limit }
+import ./purse { fees_limit, starting_cash, takings_limit }
 import ./stalls { Stall, StallIndex, for_sale, stall_count }
 
 // Every item cost at least a baht.
-pub type Count = Int where 0 <= it <= starting_cash + takings_limit
+pub type Count = Int where 0 <= it <= starting_cash + takings_limit + fees_limit
 
 // How many of each kind of goods, in the order in which they came up.
 pub type Tally = Map<Good, Count>
