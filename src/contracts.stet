@@ -61,3 +61,13 @@ pub fn Contract.landed(self, spills: [Spill]) -> Int {
 
 pub fn Contract.lacking(self, spills: [Spill]) -> Size { max(@wanted() - @landed(spills), 0) }
 pub fn Contract.is_filled(self, spills: [Spill]) -> Bool { @landed(spills) >= @wanted() }
+
+// Returns the places in the list of the spills that counted. Once it's filled, no more do.
+pub fn Contract.counted(self, spills: [Spill]) -> List<Size> {
+  var counted = List<Size>()
+  for index, spill in spills {
+    if @accepts(spill) and not @is_filled(spills[..index]) { counted.push(index) }
+  }
+
+  counted
+}

@@ -49,3 +49,14 @@ test "only the right goods on the right town count, from the first day through t
   expect contract.lacking([spill, miss]) == 1 and not contract.is_filled([spill, miss])
   expect contract.is_filled([spill, miss, Spill { ..spill, day: 6, count: 1 }])
 }
+
+test "the spill that fills a contract is the last that counts" {
+  spill = Spill { day: 3, train: :express, town: :port, good: :durian, count: 3 }
+  spills = [
+    spill,
+    Spill { ..spill, town: :terminus },
+    Spill { ..spill, day: 4 },
+    Spill { ..spill, day: 5 },
+  ]
+  expect Contract { number: 2, town: :port }.counted(spills) == [0, 2]
+}

@@ -1,6 +1,6 @@
 // Shows the contracts. They go by a bare number, since a # marks a spill.
 import ./contracts { Contract }
-import ./game { Game }
+import ./game { DayReport, Game }
 import ./indignities { plea }
 import ./page { Ink, Page, baht, listed, some_of }
 import ./railway { Spill, Train }
@@ -25,6 +25,46 @@ pub fn show_current(edit page: Page, game: Game) {
     page.say(plea(offer))
   }
 }
+
+// Says what the day's train did for each contract. `spills` includes that train's.
+pub fn show_deliveries(edit page: Page, report: DayReport, spills: [Spill]) {
+  for contract in report.contracts {
+    fresh = contract.counted(spills).filter(index => index >= report.before.spills.size)
+    counted = if fresh.is_empty() {
+      "Nothing lands for contract {contract.number}"
+    } else {
+      "Spill {tags(fresh)} counts toward contract {contract.number}"
+    }
+
+    page.gap()
+    page.say("{counted}: {progress_of(contract, spills)}.")
+    if contract.is_filled(spills) {
+      page.say("""
+        {title_of(contract)} is filled! You get a fee of {baht(contract.fee())}, and your deposit of
+        {baht(contract.deposit())} back.
+        """)
+    } else if report.day.number == contract.last_day() {
+      show_failure(edit page, contract, "is out of time")
+    }
+  }
+}
+
+// An eviction fails the contracts that the day's train had left running.
+pub fn show_forfeits(edit page: Page, report: DayReport, spills: [Spill]) {
+  for contract in report.contracts {
+    if not contract.is_filled(spills) and report.day.number < contract.last_day() {
+      show_failure(edit page, contract, "goes down with your market")
+    }
+  }
+}
+
+fn show_failure(edit page: Page, contract: Contract, cause: Str) {
+  page.say("""
+    {title_of(contract)} {cause}, and has failed. You lose your deposit of {baht(contract.deposit())}.
+    """)
+}
+
+fn tags(indexes: [Size]) -> Text { listed(indexes.map(index => "#{index + 1}")) }
 
 fn title_of(contract: Contract) -> Text { Ink.bold.paint("Contract {contract.number}") }
 

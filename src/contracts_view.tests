@@ -184,3 +184,43 @@ test "extra items earn nothing, and the last train of the year still counts" {
     and filled 1.
     """)
 }
+
+test "the day's report says what counted and what was paid, before the afternoon" {
+  var session = two_running()
+  expect says(session.reply("pray; pile 1 durian 6; pile 2 squid 18; open; wait"), """
+    Spill #4 counts toward contract 2: Port Pardon has 6 of 6 durians. Contract 2 is filled! You get
+    a fee of ฿600, and your deposit of ฿200 back. Spill #7 counts toward contract 3: Grand Terminus
+    has 6 of 6 squid. Contract 3 is filled! You get a fee of ฿1,200, and your deposit of ฿200 back.
+    Afternoon and night
+    """)
+}
+
+test "a contract fails on its last day, and not before" {
+  var session = Session(3)
+  _ = session.reply("sign")
+  expect not session.plain_days(3).contains("failed")
+  expect says(session.plain_days(1), """
+    Nothing lands for contract 1: Royal Spa has 0 of 6 mangoes. Contract 1 is out of time, and has
+    failed. You lose your deposit of ฿200.
+    """)
+  expect not session.plain_days(1).contains("ontract 1")
+}
+
+test "an eviction on a contract's last day loses its deposit only once" {
+  var session = fourth_morning()
+  report = session.reply("pile 2 mango 29; buy 25 chili; open; wait")
+  expect report.count("You lose your deposit") == 1 and says(report, """
+    Spill #3 counts toward contract 1: Royal Spa has 5 of 6 mangoes. Contract 1 is out of time, and
+    has failed.
+    """)
+}
+
+test "an eviction fails both running contracts" {
+  var session = Session(3)
+  _ = session.reply("sign; open; wait; open; wait")
+  expect says(session.reply("sign; buy 90 eggs; open; wait"), """
+    Contract 1 goes down with your market, and has failed. You lose your deposit of ฿200. Contract 2
+    goes down with your market, and has failed. You lose your deposit of ฿200. The books
+    """)
+  expect says(session.reply("look"), "You signed 2 contracts, and filled 0.")
+}

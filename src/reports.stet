@@ -1,5 +1,6 @@
 // The pages that look back: the day's events, the books and the end of the year.
 import ./calendar { days_in_year }
+import ./contracts_view
 import ./game { DayReport, Ending, Game }
 import ./goods { Good }
 import ./indignities { fashion }
@@ -23,6 +24,7 @@ pub fn show_day(edit page: Page, report: DayReport, market: Market) {
 
   page.heading("The {report.train.title} comes through")
   show_train(edit page, report, market)
+  contracts_view.show_deliveries(edit page, report, market.spills)
   page.heading("Afternoon and night")
   for good in Good.all {
     show_fans(edit page, good, report.visits.filter(visit => visit.craze.good == good))
@@ -33,6 +35,8 @@ pub fn show_day(edit page: Page, report: DayReport, market: Market) {
   rent = market.purse.rent - report.before.purse.rent
   if rent > 0 {
     page.say("You pay {baht(rent)} in rent, and have {baht(market.purse.cash)}.")
+  } else {
+    contracts_view.show_forfeits(edit page, report, market.spills)
   }
 }
 
