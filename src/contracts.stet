@@ -2,7 +2,8 @@
 // a contract has got is never stored. It's worked out from the list of spills, as a craze is.
 import ./calendar { Day, DayNumber, Season, season_of }
 import ./goods { Good, kinds_of_goods }
-import ./railway { Spill, Town }
+import ./horn { Scramble }
+import ./railway { Spill, Town, Train }
 
 pub const contracts_in_year = 11
 
@@ -70,4 +71,9 @@ pub fn Contract.counted(self, spills: [Spill]) -> List<Size> {
   }
 
   counted
+}
+
+// Returns how many of its goods would land on its town, if the train came now.
+pub fn Contract.forecast(self, train: Train, scramble: Scramble) -> Size {
+  train.lands(@town, @good(), scramble.at_risk(@good()))
 }

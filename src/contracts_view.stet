@@ -26,6 +26,18 @@ pub fn show_current(edit page: Page, game: Game) {
   }
 }
 
+// At the horn, says what the train would do for each contract if nothing more were folded.
+pub fn show_forecast(edit page: Page, game: Game) {
+  :horn(train, scramble) = game.phase else return
+  for index, contract in game.running() {
+    if index == 0 { page.gap() }
+    page.say("""
+      If you wait now, {some_of(contract.good(), contract.forecast(train, scramble))} will land for
+      contract {contract.number}, which lacks {contract.lacking(game.market.spills)}.
+      """)
+  }
+}
+
 // Says what the day's train did for each contract. `spills` includes that train's.
 pub fn show_deliveries(edit page: Page, report: DayReport, spills: [Spill]) {
   for contract in report.contracts {

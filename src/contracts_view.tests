@@ -224,3 +224,41 @@ test "an eviction fails both running contracts" {
     """)
   expect says(session.reply("look"), "You signed 2 contracts, and filled 0.")
 }
+
+test "the horn says what will land, and says so again after a fold, an undo or a look" {
+  var session = fourth_morning()
+  steps = [("pile 1 mango 36; open", 6), ("fold 1", 0), ("look", 0), ("undo", 6), ("look", 6)]
+  for (typed, count) in steps {
+    reply = session.reply(typed)
+    expect reply.count("If you wait now") == 1
+    expect says(reply, "If you wait now, {count} mangoes will land for contract 1, which lacks 6.")
+  }
+
+  expect says(session.reply("wait"), "Spill #3 counts toward contract 1: Royal Spa has 6 of 6")
+}
+
+test "the horn's last word is true, even if the train comes on the same line as a fold" {
+  var session = fourth_morning()
+  said = session.reply("pile 1 mango 36; open")
+    + session.reply(each("fold 1; wait", "look; fold 1; wait", "fold 1; map; wait"))
+  expect says(said, "Nothing lands for contract 1")
+  expect said.split_text("If you wait now, ").last()?.starts_with("0 mangoes will land") == true
+}
+
+test "the horn speaks of each running contract, on the train's route or not" {
+  var session = two_running()
+  expect says(session.reply("pile 1 durian 6; pile 2 squid 18; open"), """
+    If you wait now, 2 durians will land for contract 2, which lacks 2. If you wait now, 0 squid
+    will land for contract 3, which lacks 6.
+    """)
+}
+
+test "a raised awning counts toward a contract for awnings" {
+  var session = Session(3)
+  expect says(session.plain_days(14), "Contract 8 is on offer: Port Pardon wants 8 awnings")
+  expect says(session.reply("sign; clear all; pile 2 awning 21; awning 4; open"), "now, 8 awnings")
+  expect says(session.reply("fold 4"), "now, 7 awnings will land")
+  report = session.reply("undo; wait")
+  expect says(report, "now, 8 awnings will land") and says(report, "Contract 8 is filled!")
+  expect says(report, "[Day 16, ฿2,519]")
+}

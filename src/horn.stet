@@ -2,7 +2,7 @@
 // whole count to spend.
 import ./goods { Good }
 import ./helpers { Helper, Posts, helper_count, quickest_job }
-import ./stalls { Job, Part, Stall, StallIndex, exposed, stall_count }
+import ./stalls { Job, Part, Stall, StallIndex, after_train, exposed, stall_count }
 
 pub const longest_warning = 17
 
@@ -82,6 +82,12 @@ pub fn Scramble.standing(self) -> List<Job> {
   }
 
   jobs
+}
+
+// Counts the items of one kind that the train would take if it came now.
+pub fn Scramble.at_risk(self, good: Good) -> Size {
+  left = after_train(@stalls, @folded)
+  @stalls.sum(stall => stall.holding(good)) - left.sum(stall => stall.holding(good))
 }
 
 // Returns what to fold at a stall when the player doesn't say.

@@ -77,6 +77,11 @@ fn Session.obey(edit self, command: Command, edit page: Page, edit pending: Pend
   if command is not :play(_) { pending.show_purchases(edit page) }
   match command {
     :play(move) => {
+      // "fold 1; wait" never gets to its redraw, and the horn's last word mustn't be out of date.
+      if move == :horn(:wait) and pending.needs_redraw {
+        contracts_view.show_forecast(edit page, @game)
+      }
+
       cash_before = @game.market.purse.cash
       outcome = @game.play(move)
       @narrate(outcome, cash_before - @game.market.purse.cash, edit page, edit pending)
@@ -163,6 +168,7 @@ fn Session.show_scene(self, edit page: Page) {
       market_view.announce_horn(edit page, @game, train, scramble)
       contracts_view.show_current(edit page, @game)
       market_view.show_scramble(edit page, scramble)
+      contracts_view.show_forecast(edit page, @game)
     }
     :over(ending) => reports.show_ending(edit page, @game, ending)
   }
@@ -171,6 +177,7 @@ fn Session.show_scene(self, edit page: Page) {
 fn Session.show_stalls(self, edit page: Page) {
   if @game.phase is :horn(_, scramble) {
     market_view.show_scramble(edit page, scramble)
+    contracts_view.show_forecast(edit page, @game)
   } else {
     market_view.show_stalls(edit page, @game)
   }
