@@ -23,13 +23,24 @@ pub table Verb | usage: Str        | purpose: Str {
   map          | "map"             | "see the line, and its crazes"
   trace        | "trace 2"         | "follow a numbered spill from your stall to its craze"
   books        | "books"           | "see where every item and every baht went"
+  contracts    | "contracts"       | "see every offer so far, and what became of it"
   timetable    | "timetable"       | "see the trains due today and on the next three days"
   year         | "year"            | "see the seasons, festivals and trains"
   help         | "help"            | "see this"
   quit         | "quit"            | "leave the railway (the year isn't saved)"
 }
 
-pub type Command = play(Move) | look | map | trace(Size) | books | timetable | year | help | quit
+pub type Command =
+  | play(Move)
+  | look
+  | map
+  | trace(Size)
+  | books
+  | contracts
+  | timetable
+  | year
+  | help
+  | quit
 
 pub type Misread =
   | unknown_verb(Text)
@@ -77,6 +88,7 @@ fn parse_sentence(verb: Verb, words: [Str]) -> List<Command> {
     (:map, []) => [:map]
     (:trace, [number]) => [:trace(parse_number(number.trim_prefix("#")))]
     (:books, []) => [:books]
+    (:contracts, []) => [:contracts]
     (:timetable, []) => [:timetable]
     (:year, []) => [:year]
     (:help, _) => [:help]

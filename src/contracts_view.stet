@@ -1,5 +1,5 @@
 // Shows the contracts. They go by a bare number, since a # marks a spill.
-import ./contracts { Contract }
+import ./contracts { Contract, Status }
 import ./game { DayReport, Game }
 import ./indignities { plea }
 import ./page { Ink, Page, baht, listed, some_of }
@@ -19,11 +19,32 @@ pub fn show_current(edit page: Page, game: Game) {
   if game.offer() is some(offer) {
     page.gap()
     page.say("""
-      {title_of(offer)} is on offer: {terms_of(offer)}. To take it, {Ink.bold.paint("sign")} before
-      you open. {loads_for(offer, offer.wanted())}
+      {title_of(offer)} is on offer: {offer.town.title} wants {terms_of(offer)}. To take it,
+      {Ink.bold.paint("sign")} before you open. {loads_for(offer, offer.wanted())}
       """)
     page.say(plea(offer))
   }
+}
+
+pub fn show_all(edit page: Page, game: Game) {
+  spills = game.market.spills
+  page.heading("The contracts")
+  for contract in game.offers_so_far() {
+    page.line("{title_of(contract)}, from {contract.town.title}: {painted(game.status(contract))}")
+    page.line("  {terms_of(contract)}")
+    counted = contract.counted(spills)
+    if game.has_signed(contract) and not counted.is_empty() {
+      page.line("  {counted.sum(index => spills[index].count)} landed, by {tags(counted)}")
+    }
+  }
+}
+
+table painted(status: Status) -> Text {
+  :on_offer => Ink.yellow.paint("on offer")
+  :lapsed   => Ink.faint.paint("lapsed")
+  :running  => Ink.yellow.paint("running")
+  :filled   => Ink.green.paint("filled")
+  :failed   => Ink.red.paint("failed")
 }
 
 // At the horn, says what the train would do for each contract if nothing more were folded.
@@ -81,10 +102,8 @@ fn tags(indexes: [Size]) -> Text { listed(indexes.map(index => "#{index + 1}")) 
 fn title_of(contract: Contract) -> Text { Ink.bold.paint("Contract {contract.number}") }
 
 fn terms_of(contract: Contract) -> Text {
-  """
-    {contract.town.title} wants {some_of(contract.good(), contract.wanted())} by day
-    {contract.last_day()}, for {baht(contract.fee())} against a deposit of {baht(contract.deposit())}
-    """
+  "{some_of(contract.good(), contract.wanted())} by day {contract.last_day()}, "
+    + "for {baht(contract.fee())} against a deposit of {baht(contract.deposit())}"
 }
 
 fn progress_of(contract: Contract, spills: [Spill]) -> Text {

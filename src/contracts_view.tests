@@ -262,3 +262,60 @@ test "a raised awning counts toward a contract for awnings" {
   expect says(report, "now, 8 awnings will land") and says(report, "Contract 8 is filled!")
   expect says(report, "[Day 16, ฿2,519]")
 }
+
+test "a year with nothing signed ends as it always did, and all eleven offers lapse" {
+  var session = Session(3)
+  expect says(session.plain_days(24), "You end it with ฿3,679,")
+  towns = [
+    "Royal Spa", "Port Pardon", "Grand Terminus", "Port Pardon", "Tamarind Junction",
+    "Grand Terminus", "Upper Drizzle", "Port Pardon", "Grand Terminus", "Grand Terminus",
+    "Royal Spa",
+  ]
+  list = session.reply("contracts")
+  for index, town in towns {
+    expect says(list, "Contract {index + 1}, from {town}: lapsed")
+  }
+
+  expect list.count("Contract ") == 11
+  expect says(list, "lapsed 8 chilies by day 12, for ฿900 against a deposit of ฿300 Contract 6")
+  expect says(list, "lapsed 10 durians by day 22, for ฿2,400 against a deposit of ฿400 Contract 11")
+}
+
+test "the list follows a contract from its offer to its end" {
+  (typed, status) = each(
+    ("", "on offer"),
+    ("open", "lapsed"),
+    ("sign", "running"),
+    ("sign; open", "running"),
+    ("sign; buy 400 eggs; open; wait", "failed"),
+  )
+  var session = Session(3)
+  _ = session.reply(typed)
+  expect says(session.reply("contracts"), """
+    ─ Contract 1, from Royal Spa: {status} 6 mangoes by day 4, for ฿600 against a deposit of ฿200 [
+    """)
+}
+
+test "the list gives the spills that counted" {
+  var express = two_running(), local = two_running()
+  _ = express.reply("pray; pile 1 durian 6; pile 2 squid 18; open; wait")
+  expect express.respond("contracts").text(false).contains("""
+    Contract 1, from Royal Spa: lapsed
+      6 mangoes by day 4, for ฿600 against a deposit of ฿200
+    Contract 2, from Port Pardon: filled
+      6 durians by day 6, for ฿600 against a deposit of ฿200
+      6 landed, by #3 and #4
+    Contract 3, from Grand Terminus: filled
+      6 squid by day 8, for ฿1,200 against a deposit of ฿200
+      6 landed, by #7
+    """)
+
+  _ = local.reply("pile 1 durian 6; pile 2 squid 18; open; wait")
+  expect says(local.reply("contracts"), "by #3 and #8 Contract 3, from Grand Terminus: running")
+}
+
+test "no spill counts toward an offer that lapsed" {
+  var session = fourth_morning("")
+  _ = session.reply("pile 1 mango 36; open; wait")
+  expect not session.reply("contracts").has('#')
+}

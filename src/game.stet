@@ -1,6 +1,6 @@
 // A year at the market, as a value that moves change. Nothing here reads or prints.
 import random
-import ./calendar { Day, days_in_year }
+import ./calendar { Day, DayNumber, days_in_year }
 import ./contracts { Contract, Status, offered_on }
 import ./crazes { Craze, crazes_on }
 import ./goods { Good }
@@ -117,6 +117,12 @@ pub fn Game.status(self, contract: Contract) -> Status {
 pub fn Game.offer(self) -> Contract? {
   contract = try offered_on(@seed, @day.number)
   if @status(contract) == :on_offer { contract } else { none }
+}
+
+pub fn Game.offers_so_far(self) -> List<Contract> {
+  List
+    .filled_by(@day.number, index => DayNumber(index + 1))
+    .filter_map(day => offered_on(@seed, day))
 }
 
 pub fn Game.running(self) -> List<Contract> {

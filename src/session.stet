@@ -97,6 +97,7 @@ fn Session.obey(edit self, command: Command, edit page: Page, edit pending: Pend
     }
     :trace(number) => page.say("There's no spill #{number}. The map has all that there are.")
     :books => reports.show_books(edit page, @game)
+    :contracts => contracts_view.show_all(edit page, @game)
     :timetable => guide.show_timetable(edit page, @game.seed, @game.day.number)
     :year => guide.show_year(edit page)
     :help => guide.show_help(edit page)
@@ -193,7 +194,7 @@ fn Session.prompt(self, edit page: Page) {
       Helper.all.map(helper => "{helper.title} {scramble.seconds_left(helper)}s").join(", "),
       "fold undo wait help",
     )
-    :over(_) => ("Closed", "books map trace quit")
+    :over(_) => ("Closed", "books contracts map trace quit")
   }
 
   page.gap()
