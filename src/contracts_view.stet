@@ -3,7 +3,7 @@ import ./contracts { Contract, Status }
 import ./game { DayReport, Game }
 import ./indignities { plea }
 import ./page { Ink, Page, baht, listed, some_of }
-import ./railway { Spill, Train }
+import ./railway { Spill, Town, Train }
 
 // Shows the contracts that the player can still do something about.
 pub fn show_current(edit page: Page, game: Game) {
@@ -24,6 +24,20 @@ pub fn show_current(edit page: Page, game: Game) {
       """)
     page.say(plea(offer))
   }
+}
+
+// Returns what the map says of a town's contracts.
+pub fn notes_for(game: Game, town: Town) -> List<Text> {
+  var notes = game.running().filter(contract => contract.town == town).map(contract => {
+    progress = progress_of(contract, game.market.spills)
+    "{title_of(contract)} is running until day {contract.last_day()}: {progress}."
+  })
+
+  if game.offer() is some(offer) and offer.town == town {
+    notes.push("{title_of(offer)} is on offer: {terms_of(offer)}.")
+  }
+
+  notes
 }
 
 pub fn show_all(edit page: Page, game: Game) {

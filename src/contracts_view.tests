@@ -319,3 +319,32 @@ test "no spill counts toward an offer that lapsed" {
   _ = session.reply("pile 1 mango 36; open; wait")
   expect not session.reply("contracts").has('#')
 }
+
+test "the map has offered and running contracts under their towns, which they don't mark as hit" {
+  var session = Session(3)
+  _ = session.plain_days(2)
+  _ = session.reply("sign; clear all; pile 2 durian 12; open; wait")
+  _ = session.plain_days(1)
+  map = session.reply("map")
+  expect says(map, """
+    ● Port Pardon ★★ Contract 2 is running until day 6: Port Pardon has 4 of 6 durians. #3 A craze
+    """)
+  expect map.count("Contract") == 2 and says(map, """
+    ○ Grand Terminus ★★★★★ Contract 3 is on offer: 6 squid by day 8, for ฿1,200 against a deposit of
+    ฿200.
+    """)
+
+  // The offer lapses, and the other is filled.
+  _ = session.reply("clear all; pile 1 durian 6; open; wait")
+  expect not session.reply("map").contains("Contract")
+}
+
+test "a trace names the contract that its spill counted toward" {
+  var signed = fourth_morning(), unsigned = fourth_morning("")
+  _ = signed.reply("pile 1 mango 36; open; wait")
+  expect says(signed.reply("trace 3"), "It counted toward contract 1.")
+  expect not signed.reply("trace 2").contains("contract")
+
+  _ = unsigned.reply("pile 1 mango 36; open; wait")
+  expect not unsigned.reply("trace 3").contains("contract")
+}

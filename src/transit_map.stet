@@ -1,6 +1,7 @@
 // The map of the line, with notes beside its stops. The player sees a spill's number as its place
 // in the market's list, counted from 1.
 import ./calendar { date_of, days_in_year }
+import ./contracts_view
 import ./crazes { craze_days, fans }
 import ./game { Game }
 import ./indignities { fashion, landing }
@@ -15,8 +16,9 @@ table line_ink(branch: Branch) -> Ink {
   :coast => :blue
 }
 
-// What's written at a stop: `badge` beside its name, and `lines` below.
-data Note { badge: Text = "", lines: List<Text> = [] }
+// What's written at a stop: `badge` beside its name, and `wants` and `lines` below. Only `lines`
+// say that the town was hit.
+data Note { badge: Text = "", wants: List<Text> = [], lines: List<Text> = [] }
 
 // Draws the line. With a train, only the track that it ran on is in color.
 fn draw_map(edit page: Page, train: Train?, origin: Note, note_at: fn(Town) -> Note) {
@@ -52,7 +54,7 @@ fn draw_map(edit page: Page, train: Train?, origin: Note, note_at: fn(Town) -> N
 
 fn draw_stop(edit page: Page, marker: Str, onward: Str, name: Str, note: Note) {
   page.line("{padded("  {marker}", track_width)}{name}  {note.badge}")
-  for text in note.lines {
+  for text in note.wants + note.lines {
     for index, row in wrapped(text, page_width - track_width - 4) {
       page.line("{padded("  {onward}", track_width)}{if index == 0 { "  " } else { "    " }}{row}")
     }
@@ -127,7 +129,8 @@ pub fn show_crazes(edit page: Page, game: Game) {
       lines.push(Ink.faint.paint("Got over {faded.map(index => "#{index + 1}").join(" ")}"))
     }
 
-    Note { badge: Ink.faint.paint("★".repeat(town.size.ceil_div(2))), lines }
+    wants = contracts_view.notes_for(game, town)
+    Note { badge: Ink.faint.paint("★".repeat(town.size.ceil_div(2))), wants, lines }
   })
 
   page.gap()
@@ -178,6 +181,12 @@ pub fn show_trace(edit page: Page, game: Game, index: Size) {
   })
 
   page.gap()
+  for contract in game.signed {
+    if contract.counted(spills).has(index) {
+      page.say("It counted toward contract {contract.number}.")
+    }
+  }
+
   visits = game.visits.filter(visit => visit.craze.spill == index)
   page.say(fashion(spill))
   if not visits.is_empty() {
