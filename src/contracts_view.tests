@@ -348,3 +348,19 @@ test "a trace names the contract that its spill counted toward" {
   _ = unsigned.reply("pile 1 mango 36; open; wait")
   expect not unsigned.reply("trace 3").contains("contract")
 }
+
+test "help explains how to take a contract, fill it and lose it" {
+  var session = Session(3)
+  expect says(
+    session.reply("help"),
+    each(
+      "sign take this morning's contract",
+      "contracts see every offer so far",
+      "timetable see the trains due",
+      "Sign before you open, or the offer lapses.",
+      "leave the goods in front of a train that calls there.",
+      "you get the fee and your deposit back, before that night's rent.",
+      "or you're evicted, you lose the deposit",
+    ),
+  )
+}

@@ -57,6 +57,31 @@ pub fn show_help(edit page: Page) {
     """)
   page.gap()
   page.say("Goods can go by their first letter, and ; joins commands: pile 1 m 24; open")
+  explain_contracts(edit page)
+}
+
+fn explain_contracts(edit page: Page) {
+  page.heading("Contracts")
+  page.say("""
+    On each odd day up to 21, a town sends for something, and gives you until three days later. Sign
+    before you open, or the offer lapses. Signing costs a deposit and can't be cancelled, and two
+    contracts may run at once. Orders, fees and deposits grow with the seasons, and Grand Terminus
+    pays double the fee.
+    """)
+  page.gap()
+  page.say("""
+    The only way to deliver is to leave the goods in front of a train that calls there. Whatever
+    lands on the town counts, by any number of trains, from the day you sign through the last day.
+    A train squashes some and shares the rest among its stops, so the morning says how many each
+    must take. Shoppers get to your piles first, so lay out more. The timetable says which train is
+    due, and the horn says how many will land.
+    """)
+  page.gap()
+  page.say("""
+    When enough have landed, you get the fee and your deposit back, before that night's rent. Extra
+    items earn nothing. If it's short after its last day's train, or you're evicted, you lose the
+    deposit and get nothing for the part that landed.
+    """)
 }
 
 // This isn't given the game, so it can't tell which train the horn was for.
