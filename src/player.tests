@@ -18,11 +18,16 @@ pub fn Turn.screen(self, command: Str) -> Text {
 
 pub fn Turn.ended_day(self) -> Bool { @before.phase is :horn(_, _) and @typed == "wait" }
 
-// Returns the game as the year ends.
-pub fn play_year(seed: Int, watch: fn(Turn)) -> Game {
+// Returns the game as the year ends. This player never signs a contract.
+pub fn play_year(seed: Int, watch: fn(Turn)) -> Game { play_year_signing(seed, false, watch) }
+
+pub fn play_year_signing(seed: Int, does_sign: Bool, watch: fn(Turn)) -> Game {
   var session = Session(seed), rng = random.new(seed)
   while session.game.phase == :morning {
-    for typed in plan_morning(session.game, edit rng) + plan_horn(edit rng) {
+    var lines = plan_morning(session.game, edit rng)
+    if does_sign { lines.append(plan_contracts(session.game, edit rng)) }
+    lines.push("open")
+    for typed in lines + plan_horn(edit rng) {
       before = session.game
       reply = session.respond(typed).text(false)
       watch(Turn { before, typed, reply, session })
@@ -57,7 +62,21 @@ fn plan_morning(game: Game, edit rng: random.Rng) -> List<Text> {
     })
   }
 
-  lines + ["open"]
+  lines
+}
+
+// Aims roughly, and sometimes at an offer that it didn't sign. The last stall is seldom folded.
+fn plan_contracts(game: Game, edit rng: random.Rng) -> List<Text> {
+  var lines = List<Text>(), targets = game.running()
+  if game.offer() is some(offer) { targets.push(offer) }
+  if rng.below(4) > 0 { lines.push("sign") }
+  for contract in targets {
+    if game.day.timetabled.stops().has(contract.town) or rng.below(6) == 0 {
+      lines.push("pile 5 {contract.good().one} {rng.between(12, 36)}")
+    }
+  }
+
+  lines
 }
 
 fn plan_horn(edit rng: random.Rng) -> List<Text> {

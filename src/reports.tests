@@ -1,4 +1,4 @@
-import ./player { Turn, between, flattened, number_in, play_year }
+import ./player { Turn, between, flattened, number_in, play_year, play_year_signing }
 
 // Lets the train through with nothing folded, and returns the day's report in one line.
 fn reckless_day(edit game: Game) -> Text {
@@ -103,6 +103,13 @@ fn Diary.read(edit self, reply: Str) {
   enter(edit @spoiled, between(text, "Spoiled overnight: ", "."))
   @enter_money("Rent", between(text, "You pay ", " in rent"))
   @enter_money("The shrine", between(text, "You leave ", " at the shrine"))
+  @enter_money("Deposits paid", between(text, "You sign contract ", ".")
+    .map(sentence => { "{sentence.cut_last(' ').1 else ""}" }))
+
+  for payment in text.split_text("is filled!").list()[1..] {
+    @enter_money("Contract fees", between(payment, "a fee of ", " "))
+    @enter_money("Deposits returned", between(payment, "your deposit of ", " back"))
+  }
 }
 
 fn printed_row(books: Str, heading: Str) -> List<Int> {
@@ -139,10 +146,11 @@ fn check_books(turn: Turn, diary: Diary) {
   }
 
   var cash = 1000
-  for heading in ["Sales to locals", "Sales to fans", "Stock and awnings", "Rent", "The shrine"] {
+  incomings = ["Sales to locals", "Sales to fans", "Contract fees", "Deposits returned"]
+  for heading in incomings[..] + ["Stock and awnings", "Rent", "The shrine", "Deposits paid"] {
     amount = diary.money.get(heading) else 0
     expect printed_row(books, heading) == [amount]
-    cash += if heading.starts_with("Sales") { amount } else { -amount }
+    cash += if incomings.has(heading) { amount } else { -amount }
   }
 
   expect printed_row(books, "Savings") == [1000]
@@ -152,7 +160,7 @@ fn check_books(turn: Turn, diary: Diary) {
 test "all year, the printed books are the sum of what the player was told" (seed: Int) {
   set_time_limit(120s)
   var diary = Diary {}
-  _ = play_year(seed, turn => {
+  _ = play_year_signing(seed, each(false, true), turn => {
     diary.read(turn.reply)
     if turn.before.market != turn.session.game.market { check_books(turn, diary) }
   })

@@ -1,4 +1,4 @@
-import ./player { Turn, between, flattened, number_in, play_year }
+import ./player { Turn, between, flattened, number_in, play_year, play_year_signing }
 
 fn idle_day(edit game: Game) {
   _ = game.play(:morning(:open))
@@ -250,25 +250,29 @@ test "on whatever day the player is evicted, the map is still true" (seed: Int) 
 test "all year, the map has every spill, and the fans that it promises turn up" (seed: Int) {
   set_time_limit(120s)
   var promises = List<Map<Int, Map<Int, Int>>>()
-  _ = play_year(seed, turn => if turn.ended_day() or turn.typed == "open" {
-    game = turn.session.game
-    screen = turn.screen("map")
-    check_line(screen, game)
-    if turn.ended_day() {
-      today = turn.before.day.number
-      came = Map.of(game.visits[turn.before.visits.size..], visit => {
-        (Int(visit.craze.spill), Int(visit.craze.fans))
-      })
+  _ = play_year_signing(
+    seed,
+    each(false, true),
+    turn => if turn.ended_day() or turn.typed == "open" {
+      game = turn.session.game
+      screen = turn.screen("map")
+      check_line(screen, game)
+      if turn.ended_day() {
+        today = turn.before.day.number
+        came = Map.of(game.visits[turn.before.visits.size..], visit => {
+          (Int(visit.craze.spill), Int(visit.craze.fans))
+        })
 
-      // The latest map has them all. Older ones only knew of older spills.
-      expect promises.last()?.get(today) == came or came.is_empty()
-      for promised in promises.filter_map(by_day => by_day.get(today)) {
-        expect promised.all((index, count) => came.get(index) == count)
+        // The latest map has them all. Older ones only knew of older spills.
+        expect promises.last()?.get(today) == came or came.is_empty()
+        for promised in promises.filter_map(by_day => by_day.get(today)) {
+          expect promised.all((index, count) => came.get(index) == count)
+        }
       }
-    }
 
-    promises.push(read_promises(screen, game.market.spills))
-  })
+      promises.push(read_promises(screen, game.market.spills))
+    },
+  )
 }
 
 fn check_trace(turn: Turn, index: Size) {
