@@ -86,6 +86,8 @@ pub fn Scramble.standing(self) -> List<Job> {
 
 // Counts the items of one kind that the train would take if it came now.
 pub fn Scramble.at_risk(self, good: Good) -> Size {
+  claim result == exposed(@stalls, @folded, good)
+
   left = after_train(@stalls, @folded)
   @stalls.sum(stall => stall.holding(good)) - left.sum(stall => stall.holding(good))
 }

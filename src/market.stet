@@ -3,7 +3,7 @@
 import ./calendar { DayNumber }
 import ./goods { Good, highest_price, kinds_of_goods }
 import ./purse { Expense, Purse, fees_limit, takings_limit }
-import ./railway { Spill, Train }
+import ./railway { Spill, Town, Train, landed_on }
 import ./stalls { Job, Shape, Stall, StallIndex, after_train, exposed, stall_count }
 
 // The books' page for one kind of goods.
@@ -186,6 +186,12 @@ pub fn Market.pass_train(edit self, train: Train, day: DayNumber, folded: [Job])
   claim @spills.size >= (old @spills).size and @spills[..(old @spills).size] == old @spills
   claim every spill in @spills[(old @spills).size..] { is_dropped_by(spill, train, day) }
 
+  // Each town gets just what the train is said to land there.
+  claim every town: Town, good: Good {
+    landed_on(@spills[(old @spills).size..], town, good)
+      == train.lands(town, good, exposed(old @stalls, folded, good))
+  }
+
   left = after_train(@stalls, folded)
   var accounts = @accounts, dropped = List<Spill>()
   for index, good in Good.all {
@@ -199,6 +205,14 @@ pub fn Market.pass_train(edit self, train: Train, day: DayNumber, folded: [Job])
     }
 
     invariant every spill in dropped { is_dropped_by(spill, train, day) }
+    invariant every town: Town, kind: Good {
+      landed_on(dropped, town, kind)
+        == if Int(kind) < index {
+          train.lands(town, kind, exposed(@stalls, folded, kind))
+        } else {
+          0
+        }
+    }
 
     swept = count_on(@stalls, good) - count_on(left, good)
     prove swept == exposed(@stalls, folded, good)

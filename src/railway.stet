@@ -46,6 +46,10 @@ pub type Haul = Int where 0 <= it <= stall_count * (largest_load + 1)
 // An accidental delivery of one kind of goods to one town.
 pub data Spill { day: DayNumber, train: Train, town: Town, good: Good, count: Haul }
 
+pub spec fn landed_on(spills: [Spill], town: Town, good: Good) -> Int {
+  spills.sum(spill => if spill.town == town and spill.good == good { spill.count } else { 0 })
+}
+
 // Returns how many of the items that a train hits go under its wheels. Awnings only flap.
 pub fn Train.squashes(self, good: Good, count: Size) -> Size {
   // Something always survives the trip.
@@ -65,6 +69,8 @@ pub fn Train.scatter(self, good: Good, count: Haul, day: DayNumber) -> List<Spil
       and @stops().has(spill.town)
   }
 
+  claim every town: Town { landed_on(result, town, good) == @share(town, count) }
+
   stops = @stops()
   var spills = List<Spill>(), aboard = count
   for at, town in stops {
@@ -79,18 +85,35 @@ pub fn Train.scatter(self, good: Good, count: Haul, day: DayNumber) -> List<Spil
   spills
 }
 
-// Returns how many land on a town, when the train takes this many items from the market.
-pub fn Train.lands(self, town: Town, good: Good, taken: Size) -> Size {
+// Returns how much of a load `scatter` drops on one town.
+fn Train.share(self, town: Town, count: Size) -> Size {
   stops = @stops()
   at = stops.find(town) else return 0
-  (taken - @squashes(good, taken) + at) / stops.size
+  (count + at) / stops.size
+}
+
+// Returns how many land on a town, when the train takes this many items from the market.
+pub fn Train.lands(self, town: Town, good: Good, taken: Size) -> Size {
+  @share(town, taken - @squashes(good, taken))
 }
 
 // Returns the fewest items that the train must take for `wanted` of them to land on a town, or none
 // if it doesn't call there.
 pub fn Train.must_take(self, town: Town, good: Good, wanted: Haul) -> Size? {
+  claim (result is not none) == @stops().has(town)
+
+  // That load is enough, as is any larger one, and no smaller one is.
+  claim if result is some(fewest) {
+    every load: Haul { (@lands(town, good, load) >= wanted) == (load >= fewest) }
+  }
+
   if not @stops().has(town) { return none }
   var taken: Size = 0
-  while @lands(town, good, taken) < wanted { taken += 1 }
+  while @lands(town, good, taken) < wanted {
+    invariant every fewer in 0..taken { @lands(town, good, fewer) < wanted }
+
+    taken += 1
+  }
+
   taken
 }
