@@ -3,7 +3,8 @@
 import ./calendar { Day, DayNumber, Season, season_of }
 import ./goods { Good, kinds_of_goods }
 import ./horn { Scramble }
-import ./railway { Spill, Town, Train }
+import ./railway { Haul, Spill, Town, Train }
+import ./rules
 
 pub const contracts_in_year = 11
 
@@ -34,6 +35,9 @@ pub fn Contract.new(seed: Int, number: ContractNumber) -> Contract {
 }
 
 pub fn offered_on(seed: Int, day: DayNumber) -> Contract? {
+  claim (result is not none) == (day % 2 == 1 and day <= 21)
+  claim if result is some(offer) { offer.first_day() == day }
+
   if day % 2 == 0 { return none }
   Contract(seed, try ContractNumber.of((day + 1) / 2))
 }
@@ -57,14 +61,18 @@ fn Contract.accepts(self, spill: Spill) -> Bool {
 
 // Counts the right goods that have reached the town in time, which may be more than it wanted.
 pub fn Contract.landed(self, spills: [Spill]) -> Int {
+  claim result == rules.arrived(self, spills)
+
   spills.sum(spill => if @accepts(spill) { spill.count } else { 0 })
 }
 
-pub fn Contract.lacking(self, spills: [Spill]) -> Size { max(@wanted() - @landed(spills), 0) }
+pub fn Contract.lacking(self, spills: [Spill]) -> Haul { max(@wanted() - @landed(spills), 0) }
 pub fn Contract.is_filled(self, spills: [Spill]) -> Bool { @landed(spills) >= @wanted() }
 
 // Returns the places in the list of the spills that counted. Once it's filled, no more do.
 pub fn Contract.counted(self, spills: [Spill]) -> List<Size> {
+  claim every index in result { index < spills.size }
+
   var counted = List<Size>()
   for index, spill in spills {
     if @accepts(spill) and not @is_filled(spills[..index]) { counted.push(index) }

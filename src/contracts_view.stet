@@ -3,7 +3,7 @@ import ./contracts { Contract, Status }
 import ./game { DayReport, Game }
 import ./indignities { plea }
 import ./page { Ink, Page, baht, listed, some_of }
-import ./railway { Spill, Town, Train }
+import ./railway { Haul, Spill, Town, Train }
 
 // Shows the contracts that the player can still do something about.
 pub fn show_current(edit page: Page, game: Game) {
@@ -125,7 +125,7 @@ fn progress_of(contract: Contract, spills: [Spill]) -> Text {
   "{contract.town.title} has {contract.landed(spills)} of {wanted}"
 }
 
-fn loads_for(contract: Contract, lacking: Size) -> Text {
+fn loads_for(contract: Contract, lacking: Haul) -> Text {
   loads = Train.all.filter_map(train => {
     "the {train.title} must take {try train.must_take(contract.town, contract.good(), lacking)}"
   })

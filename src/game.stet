@@ -7,6 +7,7 @@ import ./goods { Good }
 import ./helpers { Helper, Posts }
 import ./horn { CantFold, Scramble }
 import ./market { CantAfford, Market }
+import ./purse { fees_limit }
 import ./railway { Train }
 import ./rules
 import ./stalls { Job, Part, Shape, Stall, StallIndex, stall_count }
@@ -44,6 +45,15 @@ pub type Game {
   claim every planned in @plan { planned.count <= planned.shape.capacity }
   // Every fan who has come goes back to a spill on the map.
   claim every visit in @visits { rules.comes_from(visit.craze, @market.spills) }
+  // No contract is signed twice, or before it's offered.
+  claim rules.signed_in_turn(@signed, @day.number)
+  // Each signed contract has cost one deposit. It has paid once if the spills on the map filled it
+  // in time, and otherwise not at all.
+  claim @market.purse.deposits == rules.deposits_on(@signed)
+  claim @market.purse.deposits_returned == rules.deposits_earned(@signed, @market.spills)
+  claim @market.purse.fees == rules.fees_earned(@signed, @market.spills)
+  // Today's train is still to come, so nothing counts toward a contract from before it was signed.
+  claim @phase is :over(_) or every spill in @market.spills { spill.day < @day.number }
 
 pub type MorningMove =
   | buy(Good, Size)
@@ -104,6 +114,10 @@ pub fn Game.has_signed(self, contract: Contract) -> Bool {
 
 // Says how a contract stands, once it has been offered.
 pub fn Game.status(self, contract: Contract) -> Status {
+  // It's filled exactly when it has been paid for, and the year's end leaves nothing running.
+  claim (result == :filled) == (@has_signed(contract) and rules.is_earned(contract, @market.spills))
+  claim if @phase is :over(_) { result is :lapsed | :filled | :failed }
+
   if not @has_signed(contract) {
     is_its_morning = @phase == :morning and @day.number == contract.first_day()
     return if is_its_morning { :on_offer } else { :lapsed }
@@ -137,6 +151,14 @@ pub fn Game.play(edit self, move: Move) -> Outcome fails Refusal {
   claim if old @phase is :horn(train, scramble) and move != :horn(:wait) {
     @phase is :horn(same_train, now) and same_train == train and now.warning == scramble.warning
   }
+
+  // Signing works exactly when there's a new offer and the cash for it. Nothing else signs or
+  // cancels.
+  claim if move == :morning(:sign) {
+    succeeds == rules.can_sign(old self) and if succeeds { result is :signed(_) }
+  }
+
+  claim if succeeds and result is :signed(_) { move == :morning(:sign) }
 
   // Opening always sounds the horn, with the helpers where they were placed.
   claim if old @phase == :morning and move == :morning(:open) {
@@ -228,8 +250,11 @@ fn Game.apply_in_morning(edit self, move: MorningMove) -> Outcome {
   }
 
   claim if succeeds {
-    result is :arranged(_) | :prayed or (move == :open and result is :opened(_))
+    result is :arranged(_) | :prayed | :signed(_) or (move == :open and result is :opened(_))
   }
+
+  claim if succeeds { (move == :sign) == (result is :signed(_)) }
+  claim if move == :sign { succeeds == rules.can_sign(old self) }
 
   claim if move == :open {
     succeeds and @phase is :horn(_, scramble) and scramble.is_fresh(@posts)
@@ -359,6 +384,7 @@ fn Game.sign(edit self) -> Outcome {
   contract = offered_on(@seed, @day.number) else fail Refusal.no_offer
   if @has_signed(contract) { fail Refusal.already_signed(contract) }
   @market.pay(:deposit, contract.deposit())
+  proof rules.nothing_has_arrived(contract, @market.spills)
   @signed.push(contract)
   :signed(contract)
 }
@@ -407,6 +433,7 @@ fn Game.finish_day(edit self, train: Train, scramble: Scramble) -> DayReport {
   crazes = @crazes()
   running = @running()
   @market.pass_train(train, day.number, scramble.folded)
+  proof rules.train_settles(old self, old @signed, @market.spills)
   collect_fees(edit @market, running)
   prove @market.sold_worth() == before.sold_worth()
   visits = trade.serve_fans(edit @market, crazes)
@@ -432,7 +459,14 @@ fn Game.finish_day(edit self, train: Train, scramble: Scramble) -> DayReport {
 
 // `running` is from before the train, so none of these has been paid yet.
 fn collect_fees(edit market: Market, running: [Contract]) {
-  for contract in running {
+  proved require market.purse.fees + rules.fees_earned(running, market.spills) <= fees_limit
+  proved require market.purse.deposits_returned + rules.deposits_earned(running, market.spills)
+    <= market.purse.deposits
+  claim rules.collected(old market, market, running)
+
+  for turn, contract in running {
+    invariant rules.collected(old market, market, running[..turn])
+
     if contract.is_filled(market.spills) { market.collect(contract.fee(), contract.deposit()) }
   }
 }

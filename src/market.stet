@@ -74,6 +74,7 @@ pub fn Market.pay(edit self, expense: Expense, amount: Size) {
 }
 
 pub fn Market.collect(edit self, fee: Size, deposit: Size) {
+  require deposit <= fee
   require @purse.fees + fee <= fees_limit, @purse.deposits_returned + deposit <= @purse.deposits
 
   @purse.collect(fee, deposit)

@@ -33,11 +33,19 @@ pub type Purse {
   claim @takings <= takings_limit and @fees <= fees_limit
   // No deposit comes back that wasn't paid.
   claim @deposits_returned <= @deposits
+  // Each comes back with a larger fee, which keeps the deposits from overflowing too.
+  claim @deposits_returned <= @fees
 
 pub fn Purse.new() -> Purse { Purse {} }
 
 pub spec fn Purse.has_same_outgoings(self, other: Purse) -> Bool {
   @stock == other.stock and @rent == other.rent and @offerings == other.offerings
+}
+
+pub spec fn Purse.has_same_contracts(self, other: Purse) -> Bool {
+  @deposits == other.deposits
+    and @deposits_returned == other.deposits_returned
+    and @fees == other.fees
 }
 
 pub fn Purse.earn(edit self, amount: Size) {
@@ -50,7 +58,7 @@ pub fn Purse.earn(edit self, amount: Size) {
 
 // Takes in what a filled contract pays. Neither part is a sale.
 pub fn Purse.collect(edit self, fee: Size, deposit: Size) {
-  require @fees + fee <= fees_limit, @deposits_returned + deposit <= @deposits
+  require deposit <= fee, @fees + fee <= fees_limit, @deposits_returned + deposit <= @deposits
 
   @cash += fee + deposit
   @fees += fee

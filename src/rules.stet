@@ -1,13 +1,14 @@
 // The terms in which `Game.play` claims what each move does. None of this is built or run, and it's
 // kept apart from the code so that one slip can't change both.
 import ./calendar { Day, days_in_year }
+import ./contracts { Contract, offered_on }
 import ./crazes { Craze, crazes_on }
 import ./game { DayReport, Game, MorningMove, Outcome, Phase }
 import ./goods { Good, highest_price }
 import ./helpers { Helper }
 import ./horn { Scramble }
 import ./market { Account, Market, has_lost, is_dropped_by }
-import ./railway { Spill, Train }
+import ./railway { Spill, Train, landed_on }
 import ./stalls { Job, Part, Stall, StallIndex, after_train, exposed, largest_load, stall_count }
 import ./trade { Tally, Visit, queued_at, rotted_at_rates, sold_to, tallied }
 
@@ -124,6 +125,7 @@ pub spec fn accounts_for(before: Game, after: Game, outcome: Outcome) -> Bool {
   entered_in_books(before.market, after.market, outcome)
     and paid_for(before, after, outcome)
     and time_passed(before, after, outcome)
+    and signed_for(before, after, outcome)
 }
 
 // What was bought, sold or spoiled went in that column, and nothing else did.
@@ -161,14 +163,14 @@ pub proof fn bill_grows(day: Day, earlier: Tally, bought: Tally, good: Good, cou
   claim bill(day, bought) == bill(day, earlier) + count * day.cost(good) by { cases good }
 }
 
-// Only stock, the shrine and the night's rent cost anything, and each costs what it says.
+// Stock, the shrine and the night's rent each cost what they say. `Game` claims the deposits.
 spec fn paid_for(before: Game, after: Game, outcome: Outcome) -> Bool {
   (was, now) = (before.market.purse, after.market.purse)
   has_paid_rent = outcome is :day_ended(_) and after.phase != :over(:evicted)
   now.stock == was.stock + (if outcome is :arranged(bought) { bill(before.day, bought) } else { 0 })
     and now.offerings == was.offerings + (if outcome == :prayed { 60 } else { 0 })
     and now.rent == was.rent + (if has_paid_rent { before.day.season().rent } else { 0 })
-    and if outcome is :arranged(_) { now.takings == was.takings }
+    and if outcome is :arranged(_) | :signed(_) { now.takings == was.takings }
 }
 
 // Only the night moves the calendar on. A year ends early only if the rent can't be paid.
@@ -192,6 +194,8 @@ pub spec fn stocked(before: Game, after: Game, earlier: Tally, bought: Tally) ->
     and after.phase == before.phase
     and after.posts == before.posts
     and after.visits == before.visits
+    and after.signed == before.signed
+    and now.has_same_contracts(was)
     and after.market.spills == before.market.spills
     and now.takings == was.takings
     and now.rent == was.rent
@@ -223,4 +227,127 @@ pub spec fn sellouts(day: Int, phase: Phase) -> Int {
     :horn(_, _) => 2 * day - 1
     :over(_) => 2 * day
   }
+}
+
+pub spec fn can_sign(game: Game) -> Bool {
+  game.phase == :morning
+    and offered_on(game.seed, game.day.number) is some(offer)
+    and offer.deposit() <= game.market.purse.cash
+    and every contract in game.signed { contract.number != offer.number }
+}
+
+// Only the day's offer is ever signed, and no contract is ever dropped.
+spec fn signed_for(before: Game, after: Game, outcome: Outcome) -> Bool {
+  if outcome is not :signed(contract) { return after.signed == before.signed }
+  offered_on(before.seed, before.day.number) == contract
+    and after.signed == before.signed + [contract]
+}
+
+pub spec fn signed_in_turn(signed: [Contract], today: Int) -> Bool {
+  every turn, contract in signed { turn < contract.number and 2 * contract.number - 1 <= today }
+    and every later in 0..signed.size {
+      every earlier in 0..later { signed[earlier].number < signed[later].number }
+    }
+}
+
+// Counts its goods that landed on its town, on the day of the offer or the three after.
+pub spec fn arrived(contract: Contract, spills: [Spill]) -> Int {
+  opaque
+
+  claim result >= 0
+
+  spills.sum(spill => {
+    is_in_time = 0 <= spill.day - (2 * contract.number - 1) <= 3
+    if is_in_time and spill.town == contract.town and spill.good == contract.good() {
+      spill.count
+    } else {
+      0
+    }
+  })
+}
+
+pub spec fn is_earned(contract: Contract, spills: [Spill]) -> Bool {
+  arrived(contract, spills) >= contract.wanted()
+}
+
+pub spec fn deposits_on(contracts: [Contract]) -> Int {
+  contracts.sum(contract => contract.deposit())
+}
+
+pub spec fn deposits_earned(contracts: [Contract], spills: [Spill]) -> Int {
+  opaque
+
+  claim 0 <= result <= deposits_on(contracts)
+
+  contracts.sum(contract => if is_earned(contract, spills) { contract.deposit() } else { 0 })
+}
+
+pub spec fn fees_earned(contracts: [Contract], spills: [Spill]) -> Int {
+  opaque
+
+  claim 0 <= result <= 2400 * contracts.size
+
+  contracts.sum(contract => if is_earned(contract, spills) { contract.fee() } else { 0 })
+}
+
+// Those of these contracts that are filled have paid, and nothing else has changed.
+pub spec fn collected(before: Market, after: Market, contracts: [Contract]) -> Bool {
+  (was, now) = (before.purse, after.purse)
+  after.stalls == before.stalls
+    and after.accounts == before.accounts
+    and after.spills == before.spills
+    and now.has_same_outgoings(was)
+    and now.takings == was.takings
+    and now.deposits == was.deposits
+    and now.deposits_returned == was.deposits_returned + deposits_earned(contracts, before.spills)
+    and now.fees == was.fees + fees_earned(contracts, before.spills)
+}
+
+// A day's spills add to what has arrived for a contract only until its last day.
+pub proof fn arrivals_grow(contract: Contract, earlier: [Spill], later: [Spill], today: Int) {
+  require earlier.is_prefix_of(later), contract.first_day() <= today
+  require every spill in later[earlier.size..] { spill.day == today }
+  claim arrived(contract, later)
+    == arrived(contract, earlier)
+      + if today > contract.last_day() {
+        0
+      } else {
+        landed_on(later[earlier.size..], contract.town, contract.good())
+      }
+
+  claim arrived(contract, later) >= arrived(contract, earlier)
+}
+
+// What a train earns is earned by the contracts that were running when it came.
+pub proof fn train_settles(game: Game, contracts: [Contract], later: [Spill]) {
+  require game.phase is :horn(_, _), game.market.spills.is_prefix_of(later)
+  require every spill in later[game.market.spills.size..] { spill.day == game.day.number }
+  require every contract in contracts {
+    game.has_signed(contract) and contract.first_day() <= game.day.number
+  }
+
+  spec running = contracts.filter(contract => game.status(contract) == :running)
+  claim fees_earned(contracts, later)
+    == fees_earned(contracts, game.market.spills) + fees_earned(running, later)
+  claim deposits_earned(contracts, later)
+    == deposits_earned(contracts, game.market.spills) + deposits_earned(running, later)
+
+  if contracts.last() is some(last) {
+    arrivals_grow(last, game.market.spills, later, game.day.number)
+    train_settles(game, contracts[..contracts.size - 1], later)
+  }
+}
+
+pub proof fn nothing_has_arrived(contract: Contract, spills: [Spill]) {
+  require every spill in spills { spill.day < contract.first_day() }
+  claim arrived(contract, spills) == 0
+}
+
+// Every deposit is returned, lost or still held.
+pub proof fn deposits_add_up(game: Game) {
+  spec lost = game.signed.filter(contract => game.status(contract) == :failed)
+  claim game.market.purse.deposits
+    == game.market.purse.deposits_returned + deposits_on(lost) + deposits_on(game.running())
+
+  prove every contract in game.signed { game.has_signed(contract) }
 }

@@ -83,9 +83,11 @@ pub spec fn sold_to_locals(before: Market, after: Market, sold: Tally) -> Bool {
 }
 
 spec fn only_sales_differ(before: Market, after: Market) -> Bool {
-  after.purse.has_same_outgoings(before.purse) and every good: Good {
-    after.account(good) == Account { ..before.account(good), sold: after.account(good).sold }
-  }
+  after.purse.has_same_outgoings(before.purse)
+    and after.purse.has_same_contracts(before.purse)
+    and every good: Good {
+      after.account(good) == Account { ..before.account(good), sold: after.account(good).sold }
+    }
 }
 
 pub fn serve_locals(edit market: Market, day: Day, posts: Posts, session: Session) -> Tally {
