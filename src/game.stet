@@ -203,6 +203,11 @@ pub fn Game.play(edit self, move: Move) -> Outcome fails Refusal {
       and rules.day_ended(old self, self, train, scramble.folded, report)
   }
 
+  // What the horn says would land for a contract is what lands.
+  claim if old @phase is :horn(_, _) and move == :horn(:wait) {
+    rules.landed_as_forecast(old self, @market.spills)
+  }
+
   // The screens rely on an outcome to say where the game has got to.
   claim if succeeds and result is :opened(_) { @phase is :horn(_, _) }
   claim if succeeds and result is :day_ended(report) {
@@ -426,6 +431,7 @@ fn Game.finish_day(edit self, train: Train, scramble: Scramble) -> DayReport {
   proved require @phase == :horn(train, scramble)
   claim rules.day_ended(old self, self, train, scramble.folded, result)
   claim rules.accounts_for(old self, self, :day_ended(result))
+  claim rules.landed_as_forecast(old self, @market.spills)
   claim @posts == old @posts
 
   day = @day
@@ -433,8 +439,14 @@ fn Game.finish_day(edit self, train: Train, scramble: Scramble) -> DayReport {
   crazes = @crazes()
   running = @running()
   @market.pass_train(train, day.number, scramble.folded)
+  proof rules.forecasts_kept(old self, train, scramble, @market.spills)
   proof rules.train_settles(old self, old @signed, @market.spills)
+
+  // The next proof is slow without this.
+  prove rules.fees_earned(@signed, @market.spills) <= fees_limit
   collect_fees(edit @market, running)
+  spec settled = @market.purse
+  prove settled.deposits == before.purse.deposits
   prove @market.sold_worth() == before.sold_worth()
   visits = trade.serve_fans(edit @market, crazes)
   @visits.extend(visits)
@@ -444,6 +456,7 @@ fn Game.finish_day(edit self, train: Train, scramble: Scramble) -> DayReport {
   var rng = random.stream(@seed, days_in_year + day.number)
   spec at_dusk = @market
   spoiled = trade.rot_overnight(edit @market, day, edit rng)
+  prove @market.purse.has_same_contracts(settled)
   prove @market.sold_worth() == at_dusk.sold_worth()
   if pay_rent(edit @market, day) is some(ending) {
     @phase = :over(ending)
@@ -453,6 +466,9 @@ fn Game.finish_day(edit self, train: Train, scramble: Scramble) -> DayReport {
     @has_prayed = false
   }
 
+  // Taking the parts of `day_ended` one at a time keeps its proof short.
+  prove rules.train_passed(before, @market, train, day.number, scramble.folded)
+  prove rules.fans_came(old self, self, scramble.folded, visits)
   prove rules.night_passed(old self, at_dusk, @market)
   DayReport { day, train, before, contracts: running, visits, sold, spoiled }
 }
@@ -473,6 +489,8 @@ fn collect_fees(edit market: Market, running: [Contract]) {
 
 // Returns how the year ends, if it ends tonight.
 fn pay_rent(edit market: Market, day: Day) -> Ending? {
+  claim market.purse.has_same_contracts(old market.purse)
+
   market.pay(:rent, day.season().rent) catch _ { return :evicted }
   if day.number == days_in_year { :year_done } else { none }
 }

@@ -8,7 +8,7 @@ import ./goods { Good, highest_price }
 import ./helpers { Helper }
 import ./horn { Scramble }
 import ./market { Account, Market, has_lost, is_dropped_by }
-import ./railway { Spill, Train, landed_on }
+import ./railway { Spill, Town, Train, landed_on }
 import ./stalls { Job, Part, Stall, StallIndex, after_train, exposed, largest_load, stall_count }
 import ./trade { Tally, Visit, queued_at, rotted_at_rates, sold_to, tallied }
 
@@ -82,6 +82,15 @@ pub spec fn day_ended(
     and any dusk: Market { night_passed(before, dusk, after.market) }
 }
 
+// Each running contract got just what was forecast for it, as the player stood back for the train.
+pub spec fn landed_as_forecast(before: Game, spills: [Spill]) -> Bool {
+  opaque
+  before.phase is :horn(train, scramble) and every contract in before.running() {
+    arrived(contract, spills)
+      == arrived(contract, before.market.spills) + contract.forecast(train, scramble)
+  }
+}
+
 // Nothing spoiled until dusk, when the train and the shoppers had gone. Then each place lost that
 // day's percentage for it, by the awnings that were left, and nothing else happened to the goods.
 pub spec fn night_passed(before: Game, dusk: Market, after: Market) -> Bool {
@@ -99,14 +108,20 @@ pub spec fn night_passed(before: Game, dusk: Market, after: Market) -> Bool {
 }
 
 // The fans were those of the day's crazes, and they queued for what the train had spared.
-spec fn fans_came(before: Game, after: Game, folded: [Job], visits: [Visit]) -> Bool {
+pub spec fn fans_came(before: Game, after: Game, folded: [Job], visits: [Visit]) -> Bool {
   visits.map(visit => visit.craze) == crazes_on(before.market.spills, before.day.number)
     and queued_at(visits, after_train(before.market.stalls, folded))
     and after.visits == before.visits + visits
 }
 
 // The train took all that was in its way and nothing else, and spilled only at its own stops.
-spec fn train_passed(before: Market, after: Market, train: Train, day: Int, folded: [Job]) -> Bool {
+pub spec fn train_passed(
+  before: Market,
+  after: Market,
+  train: Train,
+  day: Int,
+  folded: [Job],
+) -> Bool {
   every good: Good {
     has_lost(before.account(good), after.account(good), exposed(before.stalls, folded, good))
   }
@@ -244,6 +259,10 @@ spec fn signed_for(before: Game, after: Game, outcome: Outcome) -> Bool {
 }
 
 pub spec fn signed_in_turn(signed: [Contract], today: Int) -> Bool {
+  opaque
+
+  claim if result { signed.size <= 11 }
+
   every turn, contract in signed { turn < contract.number and 2 * contract.number - 1 <= today }
     and every later in 0..signed.size {
       every earlier in 0..later { signed[earlier].number < signed[later].number }
@@ -271,6 +290,7 @@ pub spec fn is_earned(contract: Contract, spills: [Spill]) -> Bool {
 }
 
 pub spec fn deposits_on(contracts: [Contract]) -> Int {
+  opaque
   contracts.sum(contract => contract.deposit())
 }
 
@@ -316,6 +336,24 @@ pub proof fn arrivals_grow(contract: Contract, earlier: [Spill], later: [Spill],
       }
 
   claim arrived(contract, later) >= arrived(contract, earlier)
+}
+
+pub proof fn forecasts_kept(game: Game, train: Train, scramble: Scramble, later: [Spill]) {
+  require game.phase == :horn(train, scramble), game.market.spills.is_prefix_of(later)
+  require every spill in later[game.market.spills.size..] { spill.day == game.day.number }
+  require every town: Town, good: Good {
+    landed_on(later[game.market.spills.size..], town, good)
+      == train.lands(town, good, exposed(game.market.stalls, scramble.folded, good))
+  }
+
+  claim landed_as_forecast(game, later)
+
+  prove every contract in game.running() {
+    arrived(contract, later)
+      == arrived(contract, game.market.spills) + contract.forecast(train, scramble)
+  } by {
+    arrivals_grow(contract, game.market.spills, later, game.day.number)
+  }
 }
 
 // What a train earns is earned by the contracts that were running when it came.
