@@ -387,5 +387,15 @@ pub proof fn deposits_add_up(game: Game) {
   claim game.market.purse.deposits
     == game.market.purse.deposits_returned + deposits_on(lost) + deposits_on(game.running())
 
-  prove every contract in game.signed { game.has_signed(contract) }
+  deposits_split(game, game.signed)
+}
+
+proof fn deposits_split(game: Game, contracts: [Contract]) {
+  require every contract in contracts { game.has_signed(contract) }
+  claim deposits_on(contracts)
+    == deposits_earned(contracts, game.market.spills)
+      + deposits_on(contracts.filter(contract => game.status(contract) == :failed))
+      + deposits_on(contracts.filter(contract => game.status(contract) == :running))
+
+  if not contracts.is_empty() { deposits_split(game, contracts[..contracts.size - 1]) }
 }
