@@ -3,7 +3,8 @@
 You run five stalls on a working railway for a year of 24 market days. Buy stock, lay it out, place
 your three helpers and open. When the horn sounds, fold what you can. Baskets pass under the train,
 while piles and awnings leave with it, and towns develop a taste for whatever hits them. Their
-people ride in later and pay double.
+people ride in later and pay double. Towns also offer contracts, which you can only fill by leaving
+goods in front of the right train.
 
       ●     Port Pardon  dd ccc a
       ┃       #6 2 durians lodged somewhere in the sailors' reading room. The
@@ -29,16 +30,24 @@ terminal, and `--color always` or `--color off` overrides that. A first day migh
 After that, `restock` refills the stalls, and `help` lists the rest. A year is played in one sitting,
 and isn't saved. If you `quit` early, you're told its seed, so that you can start it again.
 
+There's a new contract on each odd day up to 21. `sign` takes it and pays its deposit, `timetable`
+gives the trains that are due, and `contracts` lists the offers so far. With `--seed 3`, this earns
+฿600 from Royal Spa:
+
+    sign; open; wait; open; wait; open; wait
+    pile 1 mango 36; open
+    wait
+
 ## What's proved
 These hold for any seed and any moves. Most are claims on `Game.play`, in the terms of
 src/rules.stet.
 - **The books.** Every item bought is counted once: as sold, spoiled, squashed, delivered, or in
   stock. What a move reports as bought, sold or rotted goes in that column, and nothing else does.
   What's counted as delivered equals the spills on record.
-- **The money.** Cash is your savings plus takings, less stock, rent and offerings. After every
-  move, the takings are the sold column at the usual prices, and as much again for what fans bought.
-  Stock costs the day's price, and you're evicted only if you can't pay the rent. A refused move
-  changes nothing.
+- **The money.** Cash is your savings plus takings, fees and returned deposits, less stock, rent,
+  offerings and deposits paid. After every move, the takings are the sold column at the usual
+  prices, and as much again for what fans bought. Stock costs the day's price, and you're evicted
+  only if you can't pay the rent, even with that day's fees. A refused move changes nothing.
 - **The stalls.** If it's accepted, a `pile`, `basket`, `clear`, `awning` or `furl` gives its stall
   the shape, goods, count or awning that you asked for, and leaves the other stalls alone.
 - **The horn.** Its count is the day's train's, less what that's early by, and doesn't change. An
@@ -58,16 +67,25 @@ src/rules.stet.
   up or down to a whole item. It's that day's covered rate in the store and under an awning that the
   train left, and its bare rate on any other stall, pile or basket. That the morning prints those
   two rates is only tested.
+- **Signing** works exactly when it's morning, the day has an offer that you haven't signed, and you
+  have its deposit. It takes that offer. No other move signs a contract, and none cancels one.
+- **Contracts.** After every move, each signed contract has cost one deposit. It has paid its fee
+  and returned that deposit once if enough of its goods were spilled on its town, on the day of the
+  offer or the three after, and otherwise not at all. Nothing else pays a fee. Every deposit is
+  returned, lost or still held, and none is held once the year has ended.
+- **Aiming.** The forecast for a running contract, as you wait for the train, is what lands. The
+  load that a train "must take" lands enough, as does any larger one, and no smaller one does. That
+  the screens print these numbers, and that the horn's last word is up to date, is only tested.
 - **No crash.** Whatever is typed, no index is out of range, no sum overflows and nothing panics.
 
 ## Where the proofs stop
 - The rules are proved of moves and their reports. Reading a line into moves, and printing the
   screens, are proved only not to panic. A `fold` of several stalls is several moves.
 - They take the game's own word for how long a walk or a job takes, how many fans a spill draws,
-  where a train stops, the day's prices, rent, train and rates of rot, and the layout that `restock`
-  goes back to.
-- Opening, folding, undoing and waiting are proved to be accepted. That the other morning moves are
-  accepted, and buy or take from the store the right amount, is only tested.
+  where a train stops, the day's prices, rent, train and rates of rot, the layout that `restock`
+  goes back to, and each contract's town, goods, count, fee and deposit.
+- Signing, opening, folding, undoing and waiting are proved to be accepted. That the other morning
+  moves are accepted, and buy or take from the store the right amount, is only tested.
 - The proofs rely on what Stet's libraries claim. Running out of memory, a failed terminal or Ctrl-C
   still ends the game, and loses the year.
 
@@ -81,6 +99,13 @@ A random player (src/player.tests) types whole years, and the tests read its scr
 - Each night, the store and every stall lose the percentage that the morning printed for that place.
 - The horn's printed count, its table and the prompt agree with a separate model, for every helper,
   on piles and awnings, and the train takes what that model leaves standing.
+- When it signs contracts, a plain model (src/contract_years.tests) agrees with the terms, the money,
+  the day's reports, `contracts`, `look`, the map, the traces and the year's end, on which spills
+  counted and when a contract lapses or fails. Those screens fit the page.
+- What the horn last printed for a contract is what lands, even after `fold 5; wait` on one line.
+- `timetable` gives the trains that are due, and never the express that replaces one.
+- When it never signs, a dozen years end with the cash and the number of spills that they had before
+  there were contracts.
 
 Generated morning commands go to the game and to a plain model (src/morning.tests), which have to
 agree on the stalls, the store, the helpers and the cash, through days of trade and restocks.
@@ -89,5 +114,6 @@ Chosen examples cover the rest:
 - Reading commands, and that a row of awnings is bought whole or not at all.
 - That the track in color is the train's route.
 - How many locals and fans come, how much is squashed, the rates of rot, prices and the calendar.
+- The trains that an offer names, and the towns' pleas.
 - That the morning's table fits the page when its figures are large, and that `quit` gives the seed.
 - That spilling on purpose beats folding everything you can, which beats keeping to baskets.
