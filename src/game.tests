@@ -199,7 +199,9 @@ fn Game.check_report(self, at_horn: Market, saved: [Job], report: DayReport) {
   }
 
   rent = if @phase == :over(:evicted) { 0 } else { report.day.season().rent }
-  expect @market.purse.cash == at_horn.purse.cash + takings - rent
+  filled_today = report.contracts.filter(contract => contract.is_filled(@market.spills))
+  earned = filled_today.sum(contract => contract.fee() + contract.deposit())
+  expect @market.purse.cash == at_horn.purse.cash + takings + earned - rent
   for visit in report.visits {
     spill = at_horn.spills[visit.craze.spill]
     expect spill.town == visit.craze.town and spill.good == visit.craze.good
@@ -211,4 +213,13 @@ test "however it's played, each day's report is what happened" (seed: Int, days:
   for orders in days {
     if game.phase == :morning { game.check_day(orders) }
   }
+}
+
+test "the report is what happened on a day that fills a contract" {
+  var game = Game(0)
+  game.arrange([:sign])
+  for _ in 0..3 { game.idle_day() }
+  layout: [(Shape, Good, Load, Bool); stall_count] = [(:basket, :mango, 0, false); stall_count]
+  game.check_day(Orders { layout, morning: [:lay(2, :pile, :mango, 31)], horn: [] })
+  expect game.market.purse.fees == 600 and game.market.purse.cash == 887
 }
