@@ -1,17 +1,20 @@
 # Notes
 
 ## Open questions about the spec
-None.
+- **May a red flag save a full market?** The spec says that there's never time to fold everything
+  (rule 5), and the flag's ticket doesn't lift that. But ten more seconds can be enough: five small
+  piles and five awnings can be folded in as few as 25. So rule 5 stands, and in just those cases
+  the `flag` is refused, at no cost. The owner may prefer to let it through.
 
 ## What must always hold
 1. Everything I bought is sold, spoiled, squashed, delivered by accident or still in stock, and the
    books say which.
 2. Every craze goes back to a spill of mine that I can find on the map, and every spill starts one.
 3. The horn is honest. Whatever fits in its count gets folded, however early the train is, and
-   nothing else does.
+   nothing else does. That goes for the longer count after a flag too.
 4. The train never touches a flat basket or anything I folded, and takes every other pile and awning.
-5. There's never time to fold a full market of five piles and five awnings. A cautious market can be
-   saved whole.
+5. There's never time to fold a full market of five piles and five awnings, even with a flag. A
+   cautious market can be saved whole.
 6. My cash adds up, and an order that's refused costs me nothing.
 7. What rots overnight, in the store and on each stall, is the percentage that the morning showed
    for that place, rounded up or down to a whole item.
@@ -19,6 +22,8 @@ None.
    time. Every deposit is returned, lost or still held.
 9. What the horn last said would land for a contract is what lands.
 10. If I never sign, contracts make no difference to the year that a seed and my moves give.
+11. Each flag that I wave costs one fine, and one that's refused costs nothing.
+12. If I never wave the flag, it makes no difference to the year that a seed and my moves give.
 
 ## Other rules
 The game's own `help` and `year` give the commands, helpers, rents, festivals and trains.
@@ -73,7 +78,7 @@ The game's own `help` and `year` give the commands, helpers, rents, festivals an
   For each they name every train that calls at its town, due or not, with the fewest items that it
   must take to finish the job in one go. `look` does so at the horn too.
 - The horn says how many items will land for each running contract, extras included. After `open`,
-  `fold` or `undo` it says so once, at the end of the line or before a `wait` on that line.
+  `fold`, `undo` or `flag` it says so once, at the end of the line or before a `wait` on that line.
 - The day's report says what counted, and what was paid or lost. `contracts` lists every offer so
   far, as on offer, lapsed, running, filled or failed, with the spills that counted.
 - `timetable` gives the timetabled train and its stops for today and the next three days, up to day
@@ -82,3 +87,19 @@ The game's own `help` and `year` give the commands, helpers, rents, festivals an
   stop. `trace` names the contract that a spill counted toward, even if it went on to fail.
 - `books` has lines for deposits paid, deposits returned and fees. The year's end, or an eviction,
   says how many contracts were signed and filled.
+
+## The red flag
+- At the horn, `flag` adds 10 seconds to the count, for all three helpers, and costs a fine of ฿100
+  on the spot. `books` has a line for fines.
+- There's one flag a season: days 1 to 8, 9 to 16 and 17 to 24. An unused one doesn't carry over.
+  While it's unused, the horn says so, with its cost, and so does `look` at the horn.
+- It may be waved before or after orders. What's folded stays folded, and each helper carries on
+  from where they stand. `undo` takes back the orders, but not the flag, its seconds or its fine.
+- The driver has his say, and the new count is given at once. The table of seconds follows at the
+  end of the line, as it does after a `fold`.
+- The train, its stops, what it squashes and the day's shoppers are the same as without it.
+- It's refused, for the first of these that applies, if it isn't the horn, this season's is used,
+  it would make time for a full market, or the fine can't be paid. A refused flag is still yours.
+- It would make time for a full market if five piles and five awnings were standing at the horn, and
+  some orders could fold all ten in the longer count. Orders so far don't matter, as `undo` is free.
+- A fine may leave too little for that night's rent.
