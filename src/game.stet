@@ -32,8 +32,11 @@ pub type Game {
   // Every contract that the player has signed, oldest first.
   pub readonly signed: List<Contract> = [],
 }
-  // The helpers are folding the stalls that the train will really meet.
-  claim if @phase is :horn(_, scramble) { scramble.stalls == @market.stalls }
+  // The helpers are folding the stalls that the train will really meet, from where they were
+  // placed.
+  claim if @phase is :horn(_, scramble) {
+    scramble.stalls == @market.stalls and scramble.posts == @posts
+  }
   // The horn is for the day's real train, and its count allows for how early that is.
   claim if @phase is :horn(train, scramble) {
     train == @day.train(@has_prayed) and scramble.warning == train.warning - @day.seconds_short
@@ -420,7 +423,8 @@ fn Game.apply_at_horn(edit self, train: Train, take scramble: Scramble, move: Ho
       :folded(helper, job)
     }
     :undo => {
-      @phase = :horn(train, Scramble(scramble.warning, scramble.stalls, @posts))
+      scramble.undo()
+      @phase = :horn(train, scramble)
       :undone
     }
     :wait => :day_ended(@finish_day(train, scramble))

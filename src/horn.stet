@@ -1,27 +1,35 @@
 // The seconds between the horn and the train. The helpers work at the same time, so each has the
 // whole count to spend.
+import ./full_market
 import ./goods { Good }
 import ./helpers { Helper, Posts, helper_count, quickest_job }
 import ./stalls { Job, Part, Stall, StallIndex, after_train, exposed, stall_count }
 
 pub const longest_warning = 17
 
+// What the driver adds to the count by braking for a red flag.
+pub const braking_seconds = 10
+
 pub type Warning = Int where 0 <= it <= longest_warning
+pub type Count = Int where 0 <= it <= longest_warning + braking_seconds
 
 pub data Worker { at: StallIndex, seconds_spent: Size = 0 }
 
 pub type Scramble {
-  // The count that the horn gave. This is the only record of when the train comes.
-  pub readonly warning: Warning,
+  // The count that the horn gave, and any braking. This is the only record of when the train comes.
+  pub readonly warning: Count,
   pub readonly stalls: [Stall; stall_count],
+  pub readonly posts: Posts,
   pub readonly workers: [Worker; helper_count],
   pub readonly folded: List<Job> = [],
 }
   // Nobody is still working when the train arrives.
   claim every worker in @workers { worker.seconds_spent <= @warning }
   claim @folded.size <= @workers.sum(worker => worker.seconds_spent / quickest_job)
-  // A full market has ten things to fold, and there's never time for more than six.
-  claim @folded.size <= 6
+  // A full market has ten things to fold. There's never time for them all, or for more than six
+  // unless the driver brakes.
+  claim any job: Job { not @folded.has(job) }
+  claim if @warning <= longest_warning { @folded.size <= 6 }
   // Only what was in the train's way gets folded, and only once.
   claim every job in @folded { @stalls[job.at].has(job.part) and @folded.count_of(job) == 1 }
 
@@ -60,8 +68,27 @@ pub fn Scramble.new(warning: Warning, stalls: [Stall; stall_count], posts: Posts
   claim every helper: Helper { result.seconds_left(helper) == warning }
   claim result.is_fresh(posts) and result.stalls == stalls
 
-  workers = [Worker { at: posts[0] }, Worker { at: posts[1] }, Worker { at: posts[2] }]
-  Scramble { warning, stalls, workers }
+  Scramble { warning, stalls, posts, workers: workers_at(posts) }
+}
+
+fn workers_at(posts: Posts) -> [Worker; helper_count] {
+  [Worker { at: posts[0] }, Worker { at: posts[1] }, Worker { at: posts[2] }]
+}
+
+// Takes back every order, and leaves the count as it is.
+pub fn Scramble.undo(edit self) {
+  self = Scramble { ..self, workers: workers_at(@posts), folded: [] }
+}
+
+// Lengthens the count, unless that would make time for a full market. It goes by the posts and not
+// by the orders so far, since those can be undone.
+pub fn Scramble.brake(edit self) -> Bool {
+  require @warning <= longest_warning
+
+  longer = @warning + braking_seconds
+  if full_market.can_be_saved(@stalls, @posts, longer) { return false }
+  @warning = longer
+  true
 }
 
 pub fn Scramble.is_standing(self, job: Job) -> Bool {

@@ -46,3 +46,25 @@ test "whatever the orders, something is left standing" (orders: List<(Helper, Jo
 
   expect not scramble.standing().is_empty()
 }
+
+test "braking gives everyone ten more seconds from where they stand, and undo keeps them" {
+  var scramble = full_market(16)
+  job = Job { at: 3, part: :pile }
+  scramble.fold(:chai, job)
+  expect scramble.brake()
+  expect Helper.all.map(helper => scramble.seconds_left(helper)) == [26, 26, 17]
+  expect scramble.folded == [job] and scramble.places() == [0, 2, 3]
+
+  scramble.undo()
+  expect Helper.all.map(helper => scramble.seconds_left(helper)) == [26, 26, 26]
+  expect scramble.folded == [] and scramble.places() == [0, 2, 4]
+}
+
+test "the driver won't make time for a full market, however much has been wasted" {
+  stalls = [Stall { shape: :pile, count: 1, has_awning: true }; stall_count]
+  var scramble = Scramble(15, stalls, [2, 0, 4]), earlier = Scramble(14, stalls, [2, 0, 4])
+  scramble.fold(:noi, Job { at: 4, part: :awning })
+  before = scramble
+  expect not scramble.brake() and scramble == before
+  expect earlier.brake() and earlier.warning == 24
+}
