@@ -18,6 +18,7 @@ pub table Verb | usage: Str        | purpose: Str {
   open         | "open"            | "trade until the horn"
   fold         | "fold 1 3"        | "save piles, or else awnings (or: fold lek 3 awning)"
   undo         | "undo"            | "take back all your orders since the horn"
+  flag         | "flag"            | "make the driver brake, for a fine (once a season)"
   wait         | "wait"            | "stand back for the train"
   look         | "look"            | "see the market again"
   map          | "map"             | "see the line, and its crazes"
@@ -83,6 +84,7 @@ fn parse_sentence(verb: Verb, words: [Str]) -> List<Command> {
     (:open, []) => [:play(:morning(:open))]
     (:fold, _) => parse_fold(words)
     (:undo, []) => [:play(:horn(:undo))]
+    (:flag, []) => [:play(:horn(:flag))]
     (:wait, []) => [:play(:horn(:wait))]
     (:look, []) => [:look]
     (:map, []) => [:map]

@@ -1,11 +1,11 @@
 // A year at the market, as a value that moves change. Nothing here reads or prints.
 import random
-import ./calendar { Day, DayNumber, days_in_year }
+import ./calendar { Day, DayNumber, days_in_year, season_of }
 import ./contracts { Contract, Status, offered_on }
 import ./crazes { Craze, crazes_on }
 import ./goods { Good }
 import ./helpers { Helper, Posts }
-import ./horn { CantFold, Scramble }
+import ./horn { CantFold, Count, Scramble }
 import ./market { CantAfford, Market }
 import ./purse { fees_limit }
 import ./railway { Train }
@@ -14,6 +14,7 @@ import ./stalls { Job, Part, Shape, Stall, StallIndex, stall_count }
 import ./trade { Tally, Visit }
 
 pub const offering = 60
+pub const fine = 100
 
 pub type Ending = year_done | evicted
 pub type Phase = morning | horn(Train, Scramble) | over(Ending)
@@ -31,15 +32,20 @@ pub type Game {
   pub readonly visits: List<Visit> = [],
   // Every contract that the player has signed, oldest first.
   pub readonly signed: List<Contract> = [],
+  // The days on which the player has waved a red flag, oldest first.
+  pub readonly flagged: List<DayNumber> = [],
 }
   // The helpers are folding the stalls that the train will really meet, from where they were
   // placed.
   claim if @phase is :horn(_, scramble) {
     scramble.stalls == @market.stalls and scramble.posts == @posts
   }
-  // The horn is for the day's real train, and its count allows for how early that is.
+  // The horn is for the day's real train, and its count allows for how early that is, and for a
+  // flag.
   claim if @phase is :horn(train, scramble) {
-    train == @day.train(@has_prayed) and scramble.warning == train.warning - @day.seconds_short
+    braking = if @flagged.has(@day.number) { 10 } else { 0 }
+    train == @day.train(@has_prayed)
+      and scramble.warning == train.warning - @day.seconds_short + braking
   }
   // The takings are the sold column at its usual prices, and as much again for what fans bought.
   claim @market.purse.takings == @market.sold_worth() + trade.usual_worth(@visits)
@@ -70,7 +76,7 @@ pub type MorningMove =
   | sign
   | open
 
-pub type HornMove = fold(Helper?, StallIndex, Part?) | undo | wait
+pub type HornMove = fold(Helper?, StallIndex, Part?) | undo | flag | wait
 pub type Move = morning(MorningMove) | horn(HornMove)
 
 pub type Refusal =
@@ -83,6 +89,9 @@ pub type Refusal =
   | already_signed(Contract)
   | cant_fold(CantFold)
   | nothing_to_fold(StallIndex)
+  | flag_is_used
+  | would_save_full_market
+  | cant_pay_fine
   | not_until_horn
   | not_after_horn
   | year_is_over
@@ -105,6 +114,7 @@ pub type Outcome =
   | opened(Tally)  // This holds what was sold before the horn.
   | folded(Helper, Job)
   | undone
+  | flagged(Count)  // This holds the new count.
   | day_ended(DayReport)
 
 pub fn Game.new(seed: Int) -> Game { Game { seed, day: Day(seed, 1), market: Market() } }
@@ -146,13 +156,20 @@ pub fn Game.running(self) -> List<Contract> {
   @signed.filter(contract => @status(contract) == :running)
 }
 
+// Says whether this season's flag is still unused.
+pub fn Game.has_flag(self) -> Bool { not @flagged.any(day => season_of(day) == @day.season()) }
+
 pub fn Game.play(edit self, move: Move) -> Outcome fails Refusal {
   // A move that's refused costs nothing.
   claim if fails { identical(self, old self) }
 
-  // Once the horn has sounded, the train and its count are fixed, and it waits for the player.
+  // Once the horn has sounded, the train is fixed, and it waits for the player. Only a flag changes
+  // its count.
   claim if old @phase is :horn(train, scramble) and move != :horn(:wait) {
-    @phase is :horn(same_train, now) and same_train == train and now.warning == scramble.warning
+    braking = if succeeds and move == :horn(:flag) { 10 } else { 0 }
+    @phase is :horn(same_train, now)
+      and same_train == train
+      and now.warning == scramble.warning + braking
   }
 
   // Signing works exactly when there's a new offer and the cash for it. Nothing else signs or
@@ -194,8 +211,8 @@ pub fn Game.play(edit self, move: Move) -> Outcome fails Refusal {
     succeeds and result == :undone and @phase is :horn(_, scramble) and scramble.is_fresh(@posts)
   }
 
-  // Until the train comes, only the helpers' work changes.
-  claim if old @phase is :horn(_, _) and move != :horn(:wait) {
+  // An order or an undo changes only the helpers' work.
+  claim if old @phase is :horn(_, _) and move != :horn(:wait) and move != :horn(:flag) {
     identical(self, Game { ..old self, phase: @phase })
   }
 
@@ -427,8 +444,20 @@ fn Game.apply_at_horn(edit self, train: Train, take scramble: Scramble, move: Ho
       @phase = :horn(train, scramble)
       :undone
     }
+    :flag => @wave_flag(train, scramble)
     :wait => :day_ended(@finish_day(train, scramble))
   }
+}
+
+fn Game.wave_flag(edit self, train: Train, take scramble: Scramble) -> Outcome {
+  proved require @phase == :horn(train, scramble)
+
+  if not @has_flag() { fail Refusal.flag_is_used }
+  if not scramble.brake() { fail Refusal.would_save_full_market }
+  @market.pay(:fine, fine) catch _ { fail Refusal.cant_pay_fine }
+  @flagged.push(@day.number)
+  @phase = :horn(train, scramble)
+  :flagged(scramble.warning)
 }
 
 fn Game.finish_day(edit self, train: Train, scramble: Scramble) -> DayReport {

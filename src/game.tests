@@ -160,12 +160,13 @@ fn Game.check_day(edit self, orders: Orders) {
 
   for move in orders.morning + [:open] { _ = @attempt(:morning(move)) }
   at_horn = @market
-  var saved = List<Job>()
+  var saved = List<Job>(), fines = 0
   for move in orders.horn + [:wait] {
     match @attempt(:horn(move)) {
       some(:folded(_, job)) => saved.push(job)
       some(:undone) => saved.clear()
-      some(:day_ended(report)) => return @check_report(at_horn, saved, report)
+      some(:flagged(_)) => fines += 100
+      some(:day_ended(report)) => return @check_report(at_horn, saved, fines, report)
       else => {}
     }
   }
@@ -173,7 +174,7 @@ fn Game.check_day(edit self, orders: Orders) {
   panic("waiting always ends the day")
 }
 
-fn Game.check_report(self, at_horn: Market, saved: [Job], report: DayReport) {
+fn Game.check_report(self, at_horn: Market, saved: [Job], fines: Int, report: DayReport) {
   var taken = List<Good>()
   for at, stall in at_horn.stalls {
     if stall.shape == :pile and not saved.has(Job { at, part: :pile }) {
@@ -201,7 +202,7 @@ fn Game.check_report(self, at_horn: Market, saved: [Job], report: DayReport) {
   rent = if @phase == :over(:evicted) { 0 } else { report.day.season().rent }
   filled_today = report.contracts.filter(contract => contract.is_filled(@market.spills))
   earned = filled_today.sum(contract => contract.fee() + contract.deposit())
-  expect @market.purse.cash == at_horn.purse.cash + takings + earned - rent
+  expect @market.purse.cash == at_horn.purse.cash + takings + earned - fines - rent
   for visit in report.visits {
     spill = at_horn.spills[visit.craze.spill]
     expect spill.town == visit.craze.town and spill.good == visit.craze.good

@@ -1,5 +1,7 @@
 // What happens where a spill lands, and what the town does about it. The lines are picked by the
-// spill alone, so tracing one later tells the same story. The towns' pleas are here too.
+// spill alone, so tracing one later tells the same story. The towns' pleas are here too, and
+// what the driver thinks of a red flag.
+import ./calendar { Season }
 import ./contracts { Contract }
 import ./goods { Good }
 import ./page { name_of, some_of }
@@ -151,6 +153,13 @@ table reason(good: Good) -> Str {
   :garland  => "WHO is stuck in the turnstile, and is being passed off as a statue"
   :umbrella => "WHO is to give a speech, and spits"
   :awning   => "WHO has taken up sunbathing, all over"
+}
+
+// There's one flag a season, so he never repeats himself.
+pub table drivers_view(season: Season) -> Str {
+  :heat      => "Four hundred tons I've just slowed down, for a greengrocer! I've run over turnips with more sense."
+  :monsoon   => "On wet rails! My tea is in my lap, and it's better company than you are."
+  :festivals => "I have a brass band in the front carriage, and they're all in the tuba now. Happy holidays, you menace."
 }
 
 // Counting by stop keeps one train from telling the same joke twice.

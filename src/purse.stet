@@ -9,7 +9,7 @@ pub const takings_limit = 1_000_000
 // Nor is this, which is more than a year's contracts can pay.
 pub const fees_limit = 30_000
 
-pub type Expense = stock | rent | offering | deposit
+pub type Expense = stock | rent | offering | deposit | fine
 
 pub type Purse {
   pub readonly cash: Size = starting_cash,
@@ -20,6 +20,7 @@ pub type Purse {
   pub readonly deposits: Size = 0,
   pub readonly deposits_returned: Size = 0,
   pub readonly fees: Size = 0,
+  pub readonly fines: Size = 0,
 }
   claim @cash
     == starting_cash
@@ -30,6 +31,7 @@ pub type Purse {
       - @rent
       - @offerings
       - @deposits
+      - @fines
   claim @takings <= takings_limit and @fees <= fees_limit
   // No deposit comes back that wasn't paid.
   claim @deposits_returned <= @deposits
@@ -39,7 +41,10 @@ pub type Purse {
 pub fn Purse.new() -> Purse { Purse {} }
 
 pub spec fn Purse.has_same_outgoings(self, other: Purse) -> Bool {
-  @stock == other.stock and @rent == other.rent and @offerings == other.offerings
+  @stock == other.stock
+    and @rent == other.rent
+    and @offerings == other.offerings
+    and @fines == other.fines
 }
 
 pub spec fn Purse.has_same_contracts(self, other: Purse) -> Bool {
@@ -77,6 +82,7 @@ pub fn Purse.pay(edit self, expense: Expense, amount: Size) -> Bool {
     :rent => @rent += amount
     :offering => @offerings += amount
     :deposit => @deposits += amount
+    :fine => @fines += amount
   }
 
   true

@@ -129,6 +129,7 @@ pub fn show_books(edit page: Page, game: Game) {
     ["Stock and awnings", "", baht(purse.stock)],
     ["Rent", "", baht(purse.rent)],
     ["The shrine", "", baht(purse.offerings)],
+    ["Fines", "", baht(purse.fines)],
     ["Deposits paid", "", baht(purse.deposits)],
     [Ink.bold.paint("Cash"), Ink.bold.paint(baht(purse.cash))],
   ])

@@ -2,10 +2,11 @@
 import printf
 import ./commands { Command, Misread, parse }
 import ./contracts_view
-import ./game { Game, Outcome, Refusal }
+import ./game { Game, Outcome, Refusal, fine }
 import ./goods { Good }
 import ./guide
 import ./helpers { Helper }
+import ./indignities
 import ./market_view { describe }
 import ./page { Ink, Page, baht, listed }
 import ./reports { itemized }
@@ -155,6 +156,13 @@ fn Session.narrate(self, outcome: Outcome, spent: Int, edit page: Page, edit pen
       )
     }
     :undone => page.say("Everyone goes back to where they were, muttering.")
+    :flagged(count) => {
+      page.say("""
+        You wave the red flag, and the driver brakes. "{indignities.drivers_view(@game.day.season())}"
+        """)
+      page.say("The railway fines you {baht(spent)}, which leaves {baht(@game.market.purse.cash)}.")
+      page.say("The count is now {Ink.alarm.paint("{count} seconds")}.")
+    }
     :day_ended(report) => {
       reports.show_day(edit page, report, @game.market)
       @show_scene(edit page)
@@ -234,6 +242,12 @@ fn explain_refusal(refusal: Refusal) -> Text {
       "{helper.title} hasn't time for the {job.part.name} at stall {job.at + 1}."
     }
     :nothing_to_fold(at) => "Nothing at stall {at + 1} is in the train's way."
+    :flag_is_used => "You've used this season's flag, and there's only one a season."
+    :would_save_full_market => """
+      The driver looks the other way. Braking would give you time for all five piles and all five
+      awnings, and nobody saves a full market. You keep your flag, and there's no fine.
+      """
+    :cant_pay_fine => "You can't pay the {baht(fine)} fine, so the flag stays in your pocket."
     :not_until_horn => "There's no train yet. When the stalls are ready, open."
     :not_after_horn => "Not now, there's a train coming! You can fold, undo or wait."
     :year_is_over => "The market is closed for good. You can still see the books and the map."

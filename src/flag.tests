@@ -1,0 +1,159 @@
+// Waves the red flag by typing, and reads the screens. All of these years are --seed 3.
+import ./page { page_width, width_of }
+import ./player { flattened }
+import ./session { Session }
+
+fn Session.reply(edit self, line: Str) -> Text {
+  screen = @respond(line).text(false)
+  for row in screen.lines() { expect width_of(row) <= page_width }
+  flattened(screen)
+}
+
+fn Session.cash(self) -> Int { @game.market.purse.cash }
+
+// Expects the line to be refused for this reason, and to change nothing.
+fn Session.expect_refusal(edit self, line: Str, reason: Str) {
+  before = @game
+  expect @reply(line).starts_with(reason) and @game == before
+}
+
+const plain_morning = "pile 1 mango 26; pile 3 egg 24; pile 5 chili 20; open"
+
+fn Session.plain_days(edit self, count: Int) {
+  for _ in 0..count {
+    for line in [plain_morning, "fold 1 3 5", "wait"] { _ = @reply(line) }
+  }
+}
+
+fn Session.idle_days(edit self, count: Int) {
+  for _ in 0..count { _ = @reply("open; wait") }
+}
+
+test "a flag saves three piles from an express that's an hour early" {
+  var session = Session(3)
+  session.plain_days(13)
+  horn = session.reply(plain_morning)
+  expect horn.contains("HOOOOOOORN! 8 seconds") and horn.contains("express, 60 minutes early")
+  expect session.reply("fold 1").contains("hasn't time") and session.cash() == 2669
+
+  waved = session.reply("flag")
+  expect waved.starts_with("You wave the red flag, and the driver brakes. \"On wet rails!")
+  expect waved.contains("fines you ฿100, which leaves ฿2,569. The count is now 18 seconds.")
+  expect waved.contains("seconds left 18 18 18") and session.cash() == 2569
+  expect session.reply("look").starts_with("HOOOOOOORN! 18 seconds")
+  expect session.reply("fold 1 3 5").contains("[Noi 7s, Lek 5s, Chai 9s]")
+  expect session.reply("wait").contains("Nothing is lost")
+}
+
+test "a flag keeps what's folded, and undo keeps the flag's seconds and its fine" {
+  var session = Session(3)
+  _ = session.reply(plain_morning)
+  expect session.reply("fold 1 3 5").contains("[Noi 7s, Lek 7s, Chai 9s]")
+  var unflagged = copy session
+  expect unflagged.reply("wait").contains("[Day 2, ฿1,252]")
+
+  waved = session.reply("flag")
+  expect waved.contains("[Noi 17s, Lek 17s, Chai 19s]") and waved.count(" folded") == 3
+  undone = session.reply("undo")
+  expect undone.contains("[Noi 26s, Lek 26s, Chai 26s]") and undone.count(" folded") == 0
+  session.expect_refusal("flag", "You've used this season's flag")
+  _ = session.reply("fold 1 3 5")
+  expect session.reply("wait").contains("[Day 2, ฿1,152]")
+}
+
+test "a flag makes time for four piles and three awnings" {
+  var session = Session(3)
+  _ = session.reply("pile 1 mango 26; pile 2 egg 24; basket 3 squid 6; pile 4 durian 6")
+  waved = session.reply("pile 5 chili 20; awning 1 3 5; open; flag")
+  expect waved.contains("The count is now 26 seconds.") and session.cash() == 865
+  folded = session.reply(
+    "fold noi 1; fold noi 1; fold lek 2; fold lek 3; fold chai 5; fold chai 5; fold chai 4"
+  )
+  expect folded.count("folds away") == 7 and folded.contains("[Noi 11s, Lek 8s, Chai 3s]")
+  expect session.reply("wait").contains("Nothing is lost")
+}
+
+test "there's one flag a season, and each costs one fine" {
+  var session = Session(3), unflagged = Session(3)
+  for day in 1..=24 {
+    _ = session.reply(plain_morning)
+    if day is 8 | 9 | 17 { expect session.reply("flag").contains("the driver brakes") }
+    if day == 16 {
+      session.expect_refusal("flag", "You've used this season's flag")
+    }
+
+    for line in ["fold 1 3 5", "wait"] { _ = session.reply(line) }
+  }
+
+  expect session.game.phase == :over(:year_done) and session.cash() == 3379
+  expect session.reply("books").contains("Fines ฿300 ")
+  session.expect_refusal("flag", "The market is closed")
+  unflagged.plain_days(24)
+  expect unflagged.cash() == 3679 and unflagged.reply("books").contains("Fines ฿0 ")
+}
+
+test "an unused flag doesn't carry over" {
+  var session = Session(3)
+  session.plain_days(8)
+  expect session.reply("{plain_morning}; flag; fold 1 3 5; wait").contains("the driver brakes")
+  _ = session.reply(plain_morning)
+  session.expect_refusal("flag", "You've used this season's flag")
+}
+
+test "the last ฿100 pays the fine, and then not the rent" {
+  var session = Session(3)
+  session.idle_days(6)
+  expect session.cash() == 100
+  session.expect_refusal("flag", "There's no train yet.")
+  waved = session.reply("open; flag")
+  expect waved.contains("HOOOOOOORN! 13 seconds") and waved.contains("The count is now 23 seconds.")
+  expect session.cash() == 0 and session.reply("wait").contains("Evicted")
+}
+
+test "a flag is refused if the fine can't be paid" {
+  var session = Session(3)
+  session.idle_days(6)
+  _ = session.reply("buy 1 egg; open")
+  session.expect_refusal("flag", "You can't pay the ฿100 fine")
+  expect session.reply("look").starts_with("HOOOOOOORN! 13 seconds") and session.cash() == 96
+}
+
+test "after a flag, the horn says again what will land, and it does" {
+  var session = Session(3)
+  _ = session.reply("sign")
+  session.idle_days(3)
+  forecast = "If you wait now, 6 mangoes will land for contract 1"
+  horn = session.reply("pile 1 mango 36; open")
+  expect horn.contains("HOOOOOOORN! 12 seconds") and horn.contains(forecast)
+
+  var hasty = copy session
+  expect hasty.reply("flag; wait").contains(forecast)
+  waved = session.reply("flag")
+  expect waved.contains("The count is now 22 seconds.") and waved.contains(forecast)
+  report = session.reply("wait")
+  expect report.contains("Contract 1 is filled!") and report.contains("[Day 5, ฿792]")
+}
+
+// Awnings sell to nobody but fans, so these piles are still there at the horn.
+const easy_market =
+  "pile 1 a 1; pile 2 a 1; pile 3 a 1; pile 4 a 1; pile 5 a 1; awning all; place noi 3; place lek 1"
+
+test "a flag that would make time for a full market is refused, before or after orders" {
+  var session = Session(3)
+  _ = session.reply("{easy_market}; open; {each("", "fold noi 1")}")
+  session.expect_refusal("flag", "The driver looks the other way.")
+  expect session.game.has_flag()
+}
+
+test "a full market gets its flag if something must still be left" {
+  var session = Session(3)
+  waved = session.reply("{easy_market}; pile 1 a 4; pile 2 a 4; place noi 1; open; flag")
+  expect waved.contains("The count is now 26 seconds.")
+}
+
+test "a market that's one awning short of full can be saved whole" {
+  var session = Session(3)
+  _ = session.reply("{easy_market}; furl 4; open; flag")
+  expect session.reply("fold lek 1 1 2 2; fold noi 3 3 4; fold chai 5 5").count("folds away") == 9
+  expect session.reply("wait").contains("Nothing is lost")
+}
