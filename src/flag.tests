@@ -157,3 +157,27 @@ test "a market that's one awning short of full can be saved whole" {
   expect session.reply("fold lek 1 1 2 2; fold noi 3 3 4; fold chai 5 5").count("folds away") == 9
   expect session.reply("wait").contains("Nothing is lost")
 }
+
+test "the horn says when you still have the flag, and what it costs" {
+  var session = Session(3)
+  reminder = "You still have this season's red flag: 10 more seconds, for a fine of ฿100."
+  expect session.reply(plain_morning).contains(reminder)
+    and session.reply("look").contains(reminder)
+  expect not session.reply("flag; look; fold 1 3 5; wait").contains(reminder)
+  session.plain_days(6)
+  expect not session.reply("{plain_morning}; fold 1 3 5; wait").contains(reminder)
+  expect session.game.day.number == 9 and session.reply(plain_morning).contains(reminder)
+}
+
+test "help explains the flag" {
+  var session = Session(3)
+  expect session.reply("help").contains(
+    each(
+      "flag make the driver brake, for a fine (once a season)",
+      "That adds 10 seconds for every helper, and the railway fines you ฿100 on the spot.",
+      "Undo takes back your orders, but not the flag, its seconds or its fine.",
+      "one flag a season (days 1 to 8, 9 to 16 and 17 to 24), and it doesn't carry over.",
+      "The driver won't brake if that would give you time for all five piles and all five awnings.",
+    )
+  )
+}

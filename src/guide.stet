@@ -2,7 +2,9 @@
 import ./calendar { Day, DayNumber, Festival, Season, date_of, days_in_season, days_in_year }
 import ./commands { Verb }
 import ./crazes { craze_days }
+import ./game { fine }
 import ./helpers { Helper }
+import ./horn { braking_seconds }
 import ./market_view { stops_of }
 import ./page { Ink, Page, baht, name_of, padded }
 import ./railway { Train }
@@ -57,7 +59,24 @@ pub fn show_help(edit page: Page) {
     """)
   page.gap()
   page.say("Goods can go by their first letter, and ; joins commands: pile 1 m 24; open")
+  explain_flag(edit page)
   explain_contracts(edit page)
+}
+
+fn explain_flag(edit page: Page) {
+  page.heading("The red flag")
+  page.say("""
+    Wave it at the horn, before or after your orders, and the driver brakes. That adds
+    {braking_seconds} seconds for every helper, and the railway fines you {baht(fine)} on the spot.
+    It's still the same train, and it squashes as much as ever. Undo takes back your orders, but not
+    the flag, its seconds or its fine.
+    """)
+  page.gap()
+  page.say("""
+    You get one flag a season (days 1 to 8, 9 to 16 and 17 to 24), and it doesn't carry over. The
+    driver won't brake if that would give you time for all five piles and all five awnings. A flag
+    that's refused costs nothing.
+    """)
 }
 
 fn explain_contracts(edit page: Page) {

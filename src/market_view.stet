@@ -2,10 +2,10 @@
 import ./calendar { date_of, days_in_year }
 import ./contracts_view
 import ./crazes { fan_price, fans_of }
-import ./game { Game }
+import ./game { Game, fine }
 import ./goods { Good }
 import ./helpers { Helper, Posts }
-import ./horn { Scramble }
+import ./horn { Scramble, braking_seconds }
 import ./page { Ink, Page, baht, centered, glyphs, listed, name_of, some_of }
 import ./railway { Train }
 import ./stalls { Job, Stall, StallIndex, stall_count }
@@ -153,6 +153,12 @@ pub fn announce_horn(edit page: Page, game: Game, train: Train, scramble: Scramb
   }
 
   page.say("{swap}It's the {Ink.bold.paint(train.title)}, {timing}, for {stops_of(train)}.")
+  if game.has_flag() {
+    page.say("""
+      You still have this season's red {Ink.bold.paint("flag")}: {braking_seconds} more seconds, for a
+      fine of {baht(fine)}.
+      """)
+  }
 }
 
 pub fn show_scramble(edit page: Page, scramble: Scramble) {
