@@ -4,7 +4,7 @@ import ./calendar { Day }
 import ./game { Game }
 import ./goods { Good }
 import ./page { baht, listed, page_width, width_of }
-import ./player { Turn, between, flattened, number_in, play_year_signing }
+import ./player { Turn, between, flattened, number_in, play_year_as }
 import ./railway { Town }
 
 data Deal {
@@ -137,7 +137,7 @@ fn check_ending(turn: Turn, deals: [Deal]) {
 test "all year, contracts pay, fail and are shown as the model says" (seed: Int) {
   set_time_limit(120s)
   var deals: List<Deal> = [Deal(seed, 1)]
-  _ = play_year_signing(seed, true, turn => {
+  _ = play_year_as(seed, :signing, turn => {
     follow(edit deals, turn)
     check_money(turn.session.game, deals)
     if turn.typed is "sign" | "open" or turn.ended_day() {
@@ -175,7 +175,7 @@ fn check_forecasts(turn: Turn, said: Str, line: Str) {
 test "all year, what the horn last said would land is what lands" (seed: Int) {
   set_time_limit(120s)
   var said = ""
-  _ = play_year_signing(seed, true, turn => {
+  _ = play_year_as(seed, each(:signing, :flagging), turn => {
     said = if turn.typed == "open" { turn.reply } else { said + "\n" + turn.reply }
     if turn.session.game.phase is :horn(_, _) and not turn.session.game.running().is_empty() {
       for line in ["wait", "fold 5; wait", "undo; wait"] { check_forecasts(turn, said, line) }
@@ -186,7 +186,7 @@ test "all year, what the horn last said would land is what lands" (seed: Int) {
 test "the player fills contracts, in one go and in several, and fails them both ways" {
   var seen = Set<Text>()
   for seed in 0..12 {
-    _ = play_year_signing(seed, true, turn => {
+    _ = play_year_as(seed, :signing, turn => {
       report = flattened(turn.reply)
       for words in ["is filled!", "is out of time", "goes down with"] {
         if report.contains(words) { seen.add(words) }

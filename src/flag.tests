@@ -1,6 +1,6 @@
-// Waves the red flag by typing, and reads the screens. All of these years are --seed 3.
+// Waves the red flag by typing, and reads the screens. The chosen years are --seed 3.
 import ./page { page_width, width_of }
-import ./player { flattened }
+import ./player { flattened, play_year_as }
 import ./session { Session }
 
 fn Session.reply(edit self, line: Str) -> Text {
@@ -180,4 +180,34 @@ test "help explains the flag" {
       "The driver won't brake if that would give you time for all five piles and all five awnings.",
     )
   )
+}
+
+test "all year, a flag works once a season, and changes neither train nor shoppers" (seed: Int) {
+  set_time_limit(120s)
+  var seasons_used = List<Int>()
+  _ = play_year_as(seed, :flagging, turn => {
+    (before, after) = (turn.before, turn.session.game)
+    season = (before.day.number - 1) / 8
+    if turn.typed == "open" {
+      expect turn.reply.contains("You still have") == not seasons_used.has(season)
+    }
+
+    if turn.typed != "flag" { return }
+    for row in turn.reply.lines() { expect width_of(row) <= page_width }
+
+    // This player's full markets are far too large to be saved.
+    if seasons_used.has(season) or before.market.purse.cash < 100 {
+      expect after == before
+      return
+    }
+
+    seasons_used.push(season)
+    expect after.market.purse.cash == before.market.purse.cash - 100
+    var flagged = copy after, unflagged = copy before
+    :day_ended(report) = flagged.play(:horn(:wait)) else panic("waiting ends the day")
+    :day_ended(usual) = unflagged.play(:horn(:wait)) else panic("waiting ends the day")
+    expect report.train == usual.train and flagged.visits == unflagged.visits
+    expect flagged.market.accounts == unflagged.market.accounts
+    expect flagged.market.spills == unflagged.market.spills
+  })
 }

@@ -1,6 +1,6 @@
 import ./game { MorningMove }
 import ./page { padded }
-import ./player { Turn, between, flattened, number_in, play_year }
+import ./player { Turn, between, flattened, number_in, play_year, play_year_as }
 import ./railway { Town }
 import ./stalls { Part }
 
@@ -155,7 +155,7 @@ fn Stopwatch.check_losses(self, turn: Turn) {
 test "all year, what fits in the printed count is folded, and the rest is taken" (seed: Int) {
   set_time_limit(120s)
   var at_horn = Stopwatch(Game(seed), 0), watch = copy at_horn, announced = ""
-  _ = play_year(seed, turn => {
+  _ = play_year_as(seed, each(:plain, :flagging), turn => {
     if turn.typed == "open" {
       text = flattened(turn.reply)
       count = between(text, "HOOOOOOORN! ", " ") else panic("the horn gives a count")
@@ -164,6 +164,10 @@ test "all year, what fits in the printed count is folded, and the rest is taken"
       watch = copy at_horn
     } else if turn.typed == "undo" {
       watch = copy at_horn
+    } else if turn.reply.contains("the driver brakes") {
+      at_horn.left = at_horn.left.map(seconds => seconds + 10)
+      watch.left = watch.left.map(seconds => seconds + 10)
+      expect turn.reply.contains("The count is now {at_horn.left[0]} seconds.")
     } else if turn.typed.starts_with("fold") {
       watch.follow(turn.typed, turn.reply)
     } else if turn.ended_day() {
@@ -172,7 +176,12 @@ test "all year, what fits in the printed count is folded, and the rest is taken"
     }
 
     if turn.session.game.phase is :horn(_, _) {
-      is_refused = turn.typed.starts_with("fold") and not turn.reply.contains("folds away")
+      is_refused = if turn.typed == "flag" {
+        not turn.reply.contains("the driver brakes")
+      } else {
+        turn.typed.starts_with("fold") and not turn.reply.contains("folds away")
+      }
+
       watch.check_screen(if is_refused { turn.screen("look") } else { turn.reply })
     }
   })

@@ -18,16 +18,24 @@ pub fn Turn.screen(self, command: Str) -> Text {
 
 pub fn Turn.ended_day(self) -> Bool { @before.phase is :horn(_, _) and @typed == "wait" }
 
-// Returns the game as the year ends. This player never signs a contract.
-pub fn play_year(seed: Int, watch: fn(Turn)) -> Game { play_year_signing(seed, false, watch) }
+pub table Habit | does_sign: Bool | does_flag: Bool {
+  plain         | false           | false
+  signing       | true            | false
+  flagging      | true            | true
+}
 
-pub fn play_year_signing(seed: Int, does_sign: Bool, watch: fn(Turn)) -> Game {
+// Returns the game as the year ends. This player never signs a contract or waves the flag.
+pub fn play_year(seed: Int, watch: fn(Turn)) -> Game { play_year_as(seed, :plain, watch) }
+
+pub fn play_year_as(seed: Int, habit: Habit, watch: fn(Turn)) -> Game {
   var session = Session(seed), rng = random.new(seed)
   while session.game.phase == :morning {
     var lines = plan_morning(session.game, edit rng)
-    if does_sign { lines.append(plan_contracts(session.game, edit rng)) }
+    if habit.does_sign { lines.append(plan_contracts(session.game, edit rng)) }
     lines.push("open")
-    for typed in lines + plan_horn(edit rng) {
+    var orders = plan_horn(edit rng)
+    if habit.does_flag and rng.below(3) == 0 { orders.insert(rng.below(orders.size), "flag") }
+    for typed in lines + orders {
       before = session.game
       reply = session.respond(typed).text(false)
       watch(Turn { before, typed, reply, session })
@@ -110,7 +118,22 @@ test "the player sees years out, and gets evicted too" {
   expect endings.has(:over(:evicted))
 }
 
-// These figures were taken before there were contracts.
+test "the player waves flags in every season, and has them refused too" {
+  var waved = Set<Int>(), refused = 0
+  for seed in 0..12 {
+    _ = play_year_as(seed, :flagging, turn => if turn.typed == "flag" {
+      if turn.session.game == turn.before {
+        refused += 1
+      } else {
+        waved.add(Int(turn.before.day.season()))
+      }
+    })
+  }
+
+  expect waved.size == 3 and refused > 0
+}
+
+// These figures were taken before there were contracts or flags.
 test "a player who never signs has the same years as ever" {
   years = List.filled_by(12, seed => play_year(seed, _ => {}))
   expect years.map(game => game.market.purse.cash)

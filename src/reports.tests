@@ -1,4 +1,4 @@
-import ./player { Turn, between, flattened, number_in, play_year, play_year_signing }
+import ./player { Habit, Turn, between, flattened, number_in, play_year, play_year_as }
 
 // Lets the train through with nothing folded, and returns the day's report in one line.
 fn reckless_day(edit game: Game) -> Text {
@@ -103,6 +103,7 @@ fn Diary.read(edit self, reply: Str) {
   enter(edit @spoiled, between(text, "Spoiled overnight: ", "."))
   @enter_money("Rent", between(text, "You pay ", " in rent"))
   @enter_money("The shrine", between(text, "You leave ", " at the shrine"))
+  @enter_money("Fines", between(text, "The railway fines you ", ", which"))
   @enter_money("Deposits paid", between(text, "You sign contract ", ".")
     .map(sentence => { "{sentence.cut_last(' ').1 else ""}" }))
 
@@ -147,7 +148,8 @@ fn check_books(turn: Turn, diary: Diary) {
 
   var cash = 1000
   incomings = ["Sales to locals", "Sales to fans", "Contract fees", "Deposits returned"]
-  for heading in incomings[..] + ["Stock and awnings", "Rent", "The shrine", "Deposits paid"] {
+  for heading in incomings[..]
+      + ["Stock and awnings", "Rent", "The shrine", "Fines", "Deposits paid"] {
     amount = diary.money.get(heading) else 0
     expect printed_row(books, heading) == [amount]
     cash += if incomings.has(heading) { amount } else { -amount }
@@ -160,7 +162,7 @@ fn check_books(turn: Turn, diary: Diary) {
 test "all year, the printed books are the sum of what the player was told" (seed: Int) {
   set_time_limit(120s)
   var diary = Diary {}
-  _ = play_year_signing(seed, each(false, true), turn => {
+  _ = play_year_as(seed, each(Habit.all), turn => {
     diary.read(turn.reply)
     if turn.before.market != turn.session.game.market { check_books(turn, diary) }
   })

@@ -1,4 +1,4 @@
-import ./player { Turn, between, flattened, number_in, play_year, play_year_signing }
+import ./player { Turn, between, flattened, number_in, play_year, play_year_as }
 
 fn idle_day(edit game: Game) {
   _ = game.play(:morning(:open))
@@ -250,9 +250,9 @@ test "on whatever day the player is evicted, the map is still true" (seed: Int) 
 test "all year, the map has every spill, and the fans that it promises turn up" (seed: Int) {
   set_time_limit(120s)
   var promises = List<Map<Int, Map<Int, Int>>>()
-  _ = play_year_signing(
+  _ = play_year_as(
     seed,
-    each(false, true),
+    each(:plain, :signing),
     turn => if turn.ended_day() or turn.typed == "open" {
       game = turn.session.game
       screen = turn.screen("map")
