@@ -61,6 +61,10 @@ pub type Game {
   claim @market.purse.deposits == rules.deposits_on(@signed)
   claim @market.purse.deposits_returned == rules.deposits_earned(@signed, @market.spills)
   claim @market.purse.fees == rules.fees_earned(@signed, @market.spills)
+  // There's at most one flag a season, and each has cost one fine.
+  claim rules.flagged_in_turn(@flagged, @day.number)
+  claim @market.purse.fines == 100 * @flagged.size
+  claim if @phase == :morning { not @flagged.has(@day.number) }
   // Today's train is still to come, so nothing counts toward a contract from before it was signed.
   claim @phase is :over(_) or every spill in @market.spills { spill.day < @day.number }
 
@@ -211,6 +215,14 @@ pub fn Game.play(edit self, move: Move) -> Outcome fails Refusal {
     succeeds and result == :undone and @phase is :horn(_, scramble) and scramble.is_fresh(@posts)
   }
 
+  // A flag works exactly when it's the horn, this season's is unused, the fine can be paid, and a
+  // full market still couldn't be saved. It changes nothing but the count and the cash.
+  claim if move == :horn(:flag) {
+    succeeds == rules.can_flag(old self) and if succeeds { rules.braked(old self, self, result) }
+  }
+
+  claim if move != :horn(:flag) { @flagged == old @flagged }
+
   // An order or an undo changes only the helpers' work.
   claim if old @phase is :horn(_, _) and move != :horn(:wait) and move != :horn(:flag) {
     identical(self, Game { ..old self, phase: @phase })
@@ -279,6 +291,7 @@ fn Game.apply_in_morning(edit self, move: MorningMove) -> Outcome {
   }
 
   claim if succeeds { (move == :sign) == (result is :signed(_)) }
+  claim if succeeds { @flagged == old @flagged }
   claim if move == :sign { succeeds == rules.can_sign(old self) }
 
   claim if move == :open {
@@ -417,6 +430,7 @@ fn Game.sign(edit self) -> Outcome {
 fn Game.open(edit self) -> Outcome {
   proved require @phase == :morning
 
+  prove @market.purse.takings <= 2 * days_in_year * rules.richest_sellout
   sold = trade.serve_locals(edit @market, @day, @posts, :before_train)
   train = @day.train(@has_prayed)
   @phase = :horn(train, Scramble(@day.warning(train), @market.stalls, @posts))
@@ -465,7 +479,7 @@ fn Game.finish_day(edit self, train: Train, scramble: Scramble) -> DayReport {
   claim rules.day_ended(old self, self, train, scramble.folded, result)
   claim rules.accounts_for(old self, self, :day_ended(result))
   claim rules.landed_as_forecast(old self, @market.spills)
-  claim @posts == old @posts
+  claim @posts == old @posts and @flagged == old @flagged
 
   day = @day
   before = @market
@@ -479,7 +493,7 @@ fn Game.finish_day(edit self, train: Train, scramble: Scramble) -> DayReport {
   prove rules.fees_earned(@signed, @market.spills) <= fees_limit
   collect_fees(edit @market, running)
   spec settled = @market.purse
-  prove settled.deposits == before.purse.deposits
+  prove settled.deposits == before.purse.deposits and settled.fines == before.purse.fines
   prove @market.sold_worth() == before.sold_worth()
   visits = trade.serve_fans(edit @market, crazes)
   @visits.extend(visits)
@@ -490,6 +504,7 @@ fn Game.finish_day(edit self, train: Train, scramble: Scramble) -> DayReport {
   spec at_dusk = @market
   spoiled = trade.rot_overnight(edit @market, day, edit rng)
   prove @market.purse.has_same_contracts(settled)
+  prove @market.purse.fines == before.purse.fines
   prove @market.sold_worth() == at_dusk.sold_worth()
   if pay_rent(edit @market, day) is some(ending) {
     @phase = :over(ending)
@@ -523,6 +538,7 @@ fn collect_fees(edit market: Market, running: [Contract]) {
 // Returns how the year ends, if it ends tonight.
 fn pay_rent(edit market: Market, day: Day) -> Ending? {
   claim market.purse.has_same_contracts(old market.purse)
+  claim market.purse.fines == old market.purse.fines
 
   market.pay(:rent, day.season().rent) catch _ { return :evicted }
   if day.number == days_in_year { :year_done } else { none }

@@ -1,6 +1,6 @@
 // The seconds between the horn and the train. The helpers work at the same time, so each has the
 // whole count to spend.
-import ./full_market
+import ./full_market { Share, has_spent, has_time_for_all, is_everything, is_shared_out }
 import ./goods { Good }
 import ./helpers { Helper, Posts, helper_count, quickest_job }
 import ./stalls { Job, Part, Stall, StallIndex, after_train, exposed, stall_count }
@@ -22,14 +22,30 @@ pub type Scramble {
   pub readonly posts: Posts,
   pub readonly workers: [Worker; helper_count],
   pub readonly folded: List<Job> = [],
+  // Which helper did which jobs. Only the proof needs it, but a proof-only field would lose `==`.
+  shares: [Share; helper_count] = [0, 0, 0],
 }
   // Nobody is still working when the train arrives.
   claim every worker in @workers { worker.seconds_spent <= @warning }
   claim @folded.size <= @workers.sum(worker => worker.seconds_spent / quickest_job)
   // A full market has ten things to fold. There's never time for them all, or for more than six
   // unless the driver brakes.
-  claim any job: Job { not @folded.has(job) }
+  claim not is_everything(@folded)
   claim if @warning <= longest_warning { @folded.size <= 6 }
+  // That's because the count is too short for the best orders, and nobody does better than those.
+  claim not has_time_for_all(@stalls, @posts, @warning)
+  claim is_shared_out(@folded, @shares)
+  claim every helper: Helper {
+    worker = @workers[Int(helper)]
+    has_spent(
+      helper,
+      @posts[Int(helper)],
+      @shares[Int(helper)],
+      @stalls,
+      worker.at,
+      worker.seconds_spent,
+    )
+  }
   // Only what was in the train's way gets folded, and only once.
   claim every job in @folded { @stalls[job.at].has(job.part) and @folded.count_of(job) == 1 }
 
@@ -68,6 +84,8 @@ pub fn Scramble.new(warning: Warning, stalls: [Stall; stall_count], posts: Posts
   claim every helper: Helper { result.seconds_left(helper) == warning }
   claim result.is_fresh(posts) and result.stalls == stalls
 
+  proof full_market.too_short_for_all(stalls, posts, warning)
+  proof full_market.nothing_takes_no_time(stalls)
   Scramble { warning, stalls, posts, workers: workers_at(posts) }
 }
 
@@ -77,13 +95,22 @@ fn workers_at(posts: Posts) -> [Worker; helper_count] {
 
 // Takes back every order, and leaves the count as it is.
 pub fn Scramble.undo(edit self) {
-  self = Scramble { ..self, workers: workers_at(@posts), folded: [] }
+  claim @is_fresh(@posts)
+    and @warning == old @warning
+    and @stalls == old @stalls
+    and @posts == old @posts
+
+  proof full_market.nothing_takes_no_time(@stalls)
+  self = Scramble { warning: @warning, stalls: @stalls, posts: @posts, workers: workers_at(@posts) }
 }
 
 // Lengthens the count, unless that would make time for a full market. It goes by the posts and not
 // by the orders so far, since those can be undone.
 pub fn Scramble.brake(edit self) -> Bool {
   require @warning <= longest_warning
+  claim result == not has_time_for_all(old @stalls, old @posts, old @warning + 10)
+  claim identical(self, Scramble { ..old self, warning: @warning })
+  claim @warning == old @warning + if result { 10 } else { 0 }
 
   longer = @warning + braking_seconds
   if full_market.can_be_saved(@stalls, @posts, longer) { return false }
@@ -166,7 +193,7 @@ pub fn Scramble.fold(edit self, helper: Helper, job: Job) {
     }
   }
 
-  claim @warning == old @warning and @stalls == old @stalls
+  claim @warning == old @warning and @stalls == old @stalls and @posts == old @posts
 
   // The same again, without relying on the code's own sums.
   claim succeeds == (old self).can_fold(helper, job)
@@ -175,8 +202,28 @@ pub fn Scramble.fold(edit self, helper: Helper, job: Job) {
   if not @is_standing(job) { fail CantFold.not_standing(job) }
   if not @has_time(helper, job) { fail CantFold.no_time(helper, job) }
   seconds_spent = @workers[Int(helper)].seconds_spent + @seconds_needed(helper, job)
+  spec who = Int(helper)
+  proof full_market.one_more_job(
+    helper,
+    @posts[who],
+    @shares[who],
+    @stalls,
+    @workers[who].at,
+    @workers[who].seconds_spent,
+    job,
+  )
   @workers[Int(helper)] = Worker { at: job.at, seconds_spent }
   @folded.push(job)
+  @shares[Int(helper)] = full_market.with_job(@shares[Int(helper)], job)
+  proof full_market.something_is_left(
+    @stalls,
+    @posts,
+    @warning,
+    @folded,
+    @shares,
+    [@workers[0].at, @workers[1].at, @workers[2].at],
+    [@workers[0].seconds_spent, @workers[1].seconds_spent, @workers[2].seconds_spent],
+  )
 }
 
 // When the player is shown that nothing is standing, the train has nothing to take.

@@ -1,8 +1,9 @@
 // The terms in which `Game.play` claims what each move does. None of this is built or run, and it's
 // kept apart from the code so that one slip can't change both.
-import ./calendar { Day, days_in_year }
+import ./calendar { Day, DayNumber, days_in_year }
 import ./contracts { Contract, offered_on }
 import ./crazes { Craze, crazes_on }
+import ./full_market { has_time_for_all }
 import ./game { DayReport, Game, MorningMove, Outcome, Phase }
 import ./goods { Good, highest_price }
 import ./helpers { Helper }
@@ -63,6 +64,38 @@ pub spec fn obeyed(
     and done == job
     and (named is none or named == helper)
     and after.follows(before, helper, job)
+}
+
+pub spec fn can_flag(game: Game) -> Bool {
+  game.phase is :horn(_, scramble)
+    and game.market.purse.cash >= 100
+    and not has_time_for_all(game.market.stalls, game.posts, scramble.warning + 10)
+    and every day in game.flagged { (day - 1) / 8 != (game.day.number - 1) / 8 }
+}
+
+// The count grew by ten seconds, the player is told the new one, and the fine was paid. The
+// helpers, their work and all else are as they were.
+pub spec fn braked(before: Game, after: Game, outcome: Outcome) -> Bool {
+  before.phase is :horn(_, was)
+    and after.phase is :horn(_, now)
+    and now.warning == was.warning + 10
+    and outcome == :flagged(now.warning)
+    and now.folded == was.folded
+    and now.workers == was.workers
+    and after.flagged == before.flagged + [before.day.number]
+    and after.market.purse.cash == before.market.purse.cash - 100
+    and after.market.stalls == before.market.stalls
+    and after.market.accounts == before.market.accounts
+    and after.plan == before.plan
+    and after.has_prayed == before.has_prayed
+    and after.seed == before.seed
+}
+
+// Each flag is from a later season than the one before, and none is from the future.
+pub spec fn flagged_in_turn(flagged: [DayNumber], today: Int) -> Bool {
+  every day in flagged { day <= today } and every later in 0..flagged.size {
+    every earlier in 0..later { (flagged[earlier] - 1) / 8 < (flagged[later] - 1) / 8 }
+  }
 }
 
 // Compares the game as the player stood back for the train with the game that night.
@@ -178,14 +211,15 @@ pub proof fn bill_grows(day: Day, earlier: Tally, bought: Tally, good: Good, cou
   claim bill(day, bought) == bill(day, earlier) + count * day.cost(good) by { cases good }
 }
 
-// Stock, the shrine and the night's rent each cost what they say. `Game` claims the deposits.
+// Stock, the shrine, a flag and the rent each cost what they say. `Game` claims the deposits.
 spec fn paid_for(before: Game, after: Game, outcome: Outcome) -> Bool {
   (was, now) = (before.market.purse, after.market.purse)
   has_paid_rent = outcome is :day_ended(_) and after.phase != :over(:evicted)
   now.stock == was.stock + (if outcome is :arranged(bought) { bill(before.day, bought) } else { 0 })
     and now.offerings == was.offerings + (if outcome == :prayed { 60 } else { 0 })
+    and now.fines == was.fines + (if outcome is :flagged(_) { 100 } else { 0 })
     and now.rent == was.rent + (if has_paid_rent { before.day.season().rent } else { 0 })
-    and if outcome is :arranged(_) | :signed(_) { now.takings == was.takings }
+    and if outcome is :arranged(_) | :signed(_) | :flagged(_) { now.takings == was.takings }
 }
 
 // Only the night moves the calendar on. A year ends early only if the rent can't be paid.
@@ -210,11 +244,13 @@ pub spec fn stocked(before: Game, after: Game, earlier: Tally, bought: Tally) ->
     and after.posts == before.posts
     and after.visits == before.visits
     and after.signed == before.signed
+    and after.flagged == before.flagged
     and now.has_same_contracts(was)
     and after.market.spills == before.market.spills
     and now.takings == was.takings
     and now.rent == was.rent
     and now.offerings == was.offerings
+    and now.fines == was.fines
     and now.stock == was.stock + bill(before.day, bought) - bill(before.day, earlier)
     and every good: Good {
       (page, later) = (before.market.account(good), after.market.account(good))

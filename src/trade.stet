@@ -225,6 +225,7 @@ spec fn is_untouched(before: Market, after: Market, good: Good) -> Bool {
 }
 
 pub fn rot_overnight(edit market: Market, day: Day, edit rng: random.Rng) -> Tally {
+  claim market.sold_worth() == (old market).sold_worth()
   claim only_dwindled(old market, market) and rotted(old market, market, result)
   claim every good: Good { rotted_at_rates(old market, market, day, good) }
 
