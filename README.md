@@ -38,6 +38,9 @@ gives the trains that are due, and `contracts` lists the offers so far. With `--
     pile 1 mango 36; open
     wait
 
+Once a season, `flag` at the horn makes the driver brake. That adds 10 seconds to the count, for a
+fine of ฿100. He won't do it if you'd then have time for all five piles and all five awnings.
+
 ## What's proved
 These hold for any seed and any moves. Most are claims on `Game.play`, in the terms of
 src/rules.stet.
@@ -45,17 +48,22 @@ src/rules.stet.
   stock. What a move reports as bought, sold or rotted goes in that column, and nothing else does.
   What's counted as delivered equals the spills on record.
 - **The money.** Cash is your savings plus takings, fees and returned deposits, less stock, rent,
-  offerings and deposits paid. After every move, the takings are the sold column at the usual
+  offerings, fines and deposits paid. After every move, the takings are the sold column at the usual
   prices, and as much again for what fans bought. Stock costs the day's price, and you're evicted
   only if you can't pay the rent, even with that day's fees. A refused move changes nothing.
 - **The stalls.** If it's accepted, a `pile`, `basket`, `clear`, `awning` or `furl` gives its stall
   the shape, goods, count or awning that you asked for, and leaves the other stalls alone.
-- **The horn.** Its count is the day's train's, less what that's early by, and doesn't change. An
-  order is carried out exactly when the thing is standing, and the walk and the job fit in the
-  seconds left to the helper you named, or to any helper if you named none. At most six things are
-  folded, out of a full market's ten.
+- **The horn.** Its count is the day's train's, less what that's early by, and only a flag changes it.
+  An order is carried out exactly when the thing is standing, and the walk and the job fit in the
+  seconds left to the helper you named, or to any helper if you named none. A full market's ten things
+  are never all folded, with or without a flag. Without one, at most six are.
+- **The flag** works exactly when it's the horn, this season's is unused, you can pay the fine, and
+  the game's search finds no way to save a full market in the longer count. It adds 10 seconds, and
+  leaves the train, the goods, the helpers and their work as they were. Each flag costs one fine of
+  ฿100, and nothing else is fined. That the search finds a way only when some orders really would
+  save everything is only tested.
 - **Undo** always works at the horn. It leaves nothing folded, and each helper where you placed them
-  with the whole count and no more.
+  with the whole count and no more. A flag's seconds and its fine stay.
 - **The train** comes when you wait for it, and is the one that the horn was for. It takes every
   pile and awning that you didn't fold, and nothing else. Of each kind of goods that it takes, some
   reach a town. It spills only at its own stops, and nothing else spills anything.
@@ -84,8 +92,8 @@ src/rules.stet.
 - They take the game's own word for how long a walk or a job takes, how many fans a spill draws,
   where a train stops, the day's prices, rent, train and rates of rot, the layout that `restock`
   goes back to, and each contract's town, goods, count, fee and deposit.
-- Signing, opening, folding, undoing and waiting are proved to be accepted. That the other morning
-  moves are accepted, and buy or take from the store the right amount, is only tested.
+- Signing, opening, folding, undoing, flagging and waiting are proved to be accepted. That the other
+  morning moves are accepted, and buy or take from the store the right amount, is only tested.
 - The proofs rely on what Stet's libraries claim. Running out of memory, a failed terminal or Ctrl-C
   still ends the game, and loses the year.
 
@@ -98,14 +106,19 @@ A random player (src/player.tests) types whole years, and the tests read its scr
   reports credit fans and the best advertisement to the right spills.
 - Each night, the store and every stall lose the percentage that the morning printed for that place.
 - The horn's printed count, its table and the prompt agree with a separate model, for every helper,
-  on piles and awnings, and the train takes what that model leaves standing.
+  on piles and awnings, before and after a flag, and the train takes what that model leaves standing.
+- The horn mentions the flag exactly while it's unused. Waiting straight after a flag gives the
+  sales, spills and fans that waiting without it would have.
 - When it signs contracts, a plain model (src/contract_years.tests) agrees with the terms, the money,
   the day's reports, `contracts`, `look`, the map, the traces and the year's end, on which spills
   counted and when a contract lapses or fails. Those screens fit the page.
 - What the horn last printed for a contract is what lands, even after `fold 5; wait` on one line.
 - `timetable` gives the trains that are due, and never the express that replaces one.
-- When it never signs, a dozen years end with the cash and the number of spills that they had before
-  there were contracts.
+- When it never signs or flags, a dozen years end with the cash and the number of spills that they
+  had before there were contracts or flags.
+
+The search for a way to save a full market agrees with a model that tries every order of jobs
+(src/full_market.tests).
 
 Generated morning commands go to the game and to a plain model (src/morning.tests), which have to
 agree on the stalls, the store, the helpers and the cash, through days of trade and restocks.
@@ -115,5 +128,6 @@ Chosen examples cover the rest:
 - That the track in color is the train's route.
 - How many locals and fans come, how much is squashed, the rates of rot, prices and the calendar.
 - The trains that an offer names, and the towns' pleas.
+- What the driver says, the reasons given for a refused flag, and `help` on it.
 - That the morning's table fits the page when its figures are large, and that `quit` gives the seed.
 - That spilling on purpose beats folding everything you can, which beats keeping to baskets.
