@@ -327,6 +327,16 @@ pub proof fn something_is_left(
   claim not is_everything(folded)
 
   if is_everything(folded) {
+    // These two steps keep the proof quick.
+    prove every job: Job { folded.has(job) } by {
+      cases job.at
+      cases job.part
+    }
+
+    prove every job: Job {
+      holds(shares[2], job) == not (holds(shares[0], job) or holds(shares[1], job))
+    }
+
     same_jobs(shares[2], left_over(shares[0], shares[1]))
     no_round_is_quicker(:noi, posts[0], shares[0], stalls, places[0], spent[0])
     no_round_is_quicker(:lek, posts[1], shares[1], stalls, places[1], spent[1])

@@ -1,10 +1,10 @@
-import arrays
-
 // Larger piles than this are seldom saved, so they'd test little.
 type SmallPile = Int where 1 <= it <= 13
 
 fn full_of(counts: [Int; stall_count]) -> [Stall; stall_count] {
-  arrays.map(counts, count => Stall { shape: :pile, count, has_awning: true })
+  var stalls = [Stall { shape: :pile, has_awning: true }; stall_count]
+  for at, count in counts { stalls[at].count = count }
+  stalls
 }
 
 test "the easiest full market takes 25 seconds" {
@@ -77,5 +77,5 @@ test "whatever the piles, it agrees with trying every order" (
   piles: [SmallPile; stall_count],
   posts: Posts,
 ) {
-  check_against_model(arrays.map(piles, count => Int(count)), posts)
+  check_against_model([piles[0], piles[1], piles[2], piles[3], piles[4]], posts)
 }
