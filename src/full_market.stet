@@ -43,6 +43,7 @@ fn least_seconds(
 
   var work = 0, left = post, right = post
   for at in 0..stall_count {
+    // All three allow for the stalls before this one.
     invariant work == work_before(helper, share, stalls, at)
     invariant left == (if left_end(post, share) < at { left_end(post, share) } else { post })
     invariant post <= right <= right_end(post, share)
@@ -196,11 +197,6 @@ pub spec fn is_shared_out(folded: [Job], shares: [Share; helper_count]) -> Bool 
   }
 }
 
-pub proof fn nothing_takes_no_time(stalls: [Stall; stall_count]) {
-  claim is_shared_out([], [0, 0, 0])
-  claim every helper: Helper, post: StallIndex { has_spent(helper, post, 0, stalls, post, 0) }
-}
-
 pub proof fn one_more_job(
   helper: Helper,
   post: StallIndex,
@@ -214,9 +210,7 @@ pub proof fn one_more_job(
 
   spec needed =
     helper.seconds_to_walk(at, job.at) + helper.seconds_to_fold(stalls[job.at], job.part)
-  claim has_spent(helper, post, with_job(share, job), stalls, job.at, seconds + needed) by {
-    cases helper
-  }
+  claim has_spent(helper, post, with_job(share, job), stalls, job.at, seconds + needed)
 
   prove left_end(post, with_job(share, job)) == min(left_end(post, share), job.at)
   prove right_end(post, with_job(share, job)) == max(right_end(post, share), job.at)
@@ -227,9 +221,7 @@ pub proof fn one_more_job(
   }
 
   prove work_in(helper, with_job(share, job), stalls)
-      == work_in(helper, share, stalls) + helper.seconds_to_fold(stalls[job.at], job.part) by {
-    cases job.at
-  }
+    == work_in(helper, share, stalls) + helper.seconds_to_fold(stalls[job.at], job.part)
 }
 
 proof fn no_round_is_quicker(
@@ -252,8 +244,6 @@ proof fn same_jobs(one: Share, other: Share) {
     includes(one, Job { at, part: :pile }) == includes(other, Job { at, part: :pile })
       and includes(one, Job { at, part: :awning }) == includes(other, Job { at, part: :awning })
   }
-
-  prove every bit in 0..10 { (one & (u16(1) << bit)) == (other & (u16(1) << bit)) } by { cases bit }
 }
 
 // Ten jobs take three helpers at least 20 seconds, without any walking.
@@ -268,6 +258,7 @@ pub proof fn too_short_for_all(stalls: [Stall; stall_count], posts: Posts, secon
           + quickest_round(:chai, posts[2], left_over(nois, leks), stalls)
         >= 2 * stall_count * quickest_job
     } by {
+      // Each helper takes at least six seconds a job, and every job is somebody's.
       no_job_is_quicker(:noi, posts[0], nois, stalls)
       no_job_is_quicker(:lek, posts[1], leks, stalls)
       no_job_is_quicker(:chai, posts[2], left_over(nois, leks), stalls)
@@ -303,8 +294,6 @@ proof fn no_job_is_quicker(
   prove every at: StallIndex {
     work_at(helper, share, stalls[at], at) >= quickest_job * jobs_at(share, at)
   }
-
-  prove work_in(helper, share, stalls) >= quickest_job * size_of(share)
 }
 
 // If everything has been folded within a count, then `can_be_saved` would have said so.

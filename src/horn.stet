@@ -85,7 +85,6 @@ pub fn Scramble.new(warning: Warning, stalls: [Stall; stall_count], posts: Posts
   claim result.is_fresh(posts) and result.stalls == stalls
 
   proof full_market.too_short_for_all(stalls, posts, warning)
-  proof full_market.nothing_takes_no_time(stalls)
   Scramble { warning, stalls, posts, workers: workers_at(posts) }
 }
 
@@ -100,7 +99,6 @@ pub fn Scramble.undo(edit self) {
     and @stalls == old @stalls
     and @posts == old @posts
 
-  proof full_market.nothing_takes_no_time(@stalls)
   self = Scramble { warning: @warning, stalls: @stalls, posts: @posts, workers: workers_at(@posts) }
 }
 
