@@ -42,57 +42,61 @@ Once a season, `flag` at the horn makes the driver brake. That adds 10 seconds t
 fine of ฿100. He won't do it if you'd then have time for all five piles and all five awnings.
 
 ## What's proved
-These hold for any seed and any moves. Most are claims on `Game.play`, in the terms of
-src/rules.stet.
+These hold for any seed and any moves. They're proved of the game's own numbers. That a typed line
+becomes the right moves, and that the screens and the map show those numbers, is only tested. Most
+of the rules are claims on `Game.play`, in the terms of src/rules.stet.
 - **The books.** Every item bought is counted once: as sold, spoiled, squashed, delivered, or in
   stock. What a move reports as bought, sold or rotted goes in that column, and nothing else does.
   What's counted as delivered equals the spills on record.
 - **The money.** Cash is your savings plus takings, fees and returned deposits, less stock, rent,
-  offerings, fines and deposits paid. After every move, the takings are the sold column at the usual
-  prices, and as much again for what fans bought. Stock costs the day's price, and you're evicted
-  only if you can't pay the rent, even with that day's fees. A refused move changes nothing.
+  offerings, fines and deposits paid. Each item sold brings in its usual price, or double from a fan.
+  Stock costs the day's price, and you're evicted only if you can't pay the rent, even with that
+  day's fees.
+- **A refused move** changes nothing. `fold 1 2 3` is three moves, so those before a refused one stay
+  done.
 - **The stalls.** If it's accepted, a `pile`, `basket`, `clear`, `awning` or `furl` gives its stall
   the shape, goods, count or awning that you asked for, and leaves the other stalls alone.
-- **The horn.** Its count is the day's train's, less what that's early by, and only a flag changes it.
-  An order is carried out exactly when the thing is standing, and the walk and the job fit in the
-  seconds left to the helper you named, or to any helper if you named none. A full market's ten things
-  are never all folded, with or without a flag. Without one, at most six are.
-- **The flag** works exactly when it's the horn, this season's is unused, you can pay the fine, and
-  the game's search finds no way to save a full market in the longer count. It adds 10 seconds, and
-  leaves the train, the goods, the helpers and their work as they were. Each flag costs one fine of
-  ฿100, and nothing else is fined. That the search finds a way only when some orders really would
-  save everything is only tested.
+- **The horn** counts the train's usual seconds of warning, or up to four fewer if it's early. Only a
+  flag changes the count. A pile or awning that you order folded is folded exactly when it's still
+  standing and the helper you named has time for the walk and the job. If you name nobody, any
+  helper with the time will do.
+- **A full market** is five piles and five awnings, all still standing at the horn. It's never all
+  folded, even with a flag. Without one, at most six things are.
+- **The flag** works exactly when it's the horn, this season's is unused and you can pay the fine,
+  except that a full market may be refused. Tests, not proofs, show that this happens just when the
+  flag would let you save it whole. A flag adds 10 seconds, and leaves the train, the goods, the
+  helpers and their work as they were. Each costs one fine of ฿100, and nothing else is fined.
 - **Undo** always works at the horn. It leaves nothing folded, and each helper where you placed them
   with the whole count and no more. A flag's seconds and its fine stay.
 - **The train** comes when you wait for it, and is the one that the horn was for. It takes every
   pile and awning that you didn't fold, and nothing else. Of each kind of goods that it takes, some
   reach a town. It spills only at its own stops, and nothing else spills anything.
 - **Crazes.** Every craze comes from an earlier spill of those goods on that town, and every spill
-  is one craze for the next four market days. No later spill changes its numbers.
+  starts one craze, for the next four market days. No later spill changes how many fans it brings.
 - **Fans** are exactly those of the day's crazes. Oldest craze first, each fan buys one item at
   double price, for as long as the stalls have any that the train spared.
 - **Rot.** Overnight, the store and each stall lose a percentage of what they held at dusk, rounded
-  up or down to a whole item. It's that day's covered rate in the store and under an awning that the
-  train left, and its bare rate on any other stall, pile or basket. That the morning prints those
-  two rates is only tested.
+  up or down to a whole item. The day has one rate for goods in the store or under an awning that
+  the train left, and another for goods on any other stall, in a pile or a basket.
 - **Signing** works exactly when it's morning, the day has an offer that you haven't signed, and you
   have its deposit. It takes that offer. No other move signs a contract, and none cancels one.
 - **Contracts.** After every move, each signed contract has cost one deposit. It has paid its fee
   and returned that deposit once if enough of its goods were spilled on its town, on the day of the
   offer or the three after, and otherwise not at all. Nothing else pays a fee. Every deposit is
   returned, lost or still held, and none is held once the year has ended.
-- **Aiming.** The forecast for a running contract, as you wait for the train, is what lands. The
-  load that a train "must take" lands enough, as does any larger one, and no smaller one does. That
-  the screens print these numbers, and that the horn's last word is up to date, is only tested.
+- **Aiming.** What's forecast for a running contract at the moment you `wait` is what lands. The load
+  that a train "must take" lands enough, as does any larger one, and no smaller one does.
 - **No crash.** Whatever is typed, no index is out of range, no sum overflows and nothing panics.
 
 ## Where the proofs stop
-- The rules are proved of moves and their reports. Reading a line into moves, and printing the
-  screens, are proved only not to panic. A `fold` of several stalls is several moves.
-- They take the game's own word for how long a walk or a job takes, how many fans a spill draws,
-  where a train stops, the day's prices, rent, train and rates of rot, the layout that `restock`
-  goes back to, and each contract's town, goods, count, fee and deposit.
-- Signing, opening, folding, undoing, flagging and waiting are proved to be accepted. That the other
+- The proofs take the game's own word for its figures:
+  - each day's prices, rent, train and rates of rot, and how long a walk or a job takes
+  - where a train stops, how much it squashes, and how it shares the rest among its stops
+  - how many locals come, and how many fans a spill draws
+  - each contract's town, goods, count, fee and deposit.
+- They don't say that an offering makes the express likelier, that an order which names nobody goes
+  to whoever would finish first, or that `restock` remembers your last layout.
+- They say when `sign`, `open`, `fold`, `undo`, `flag` and `wait` must be accepted. That the other
   morning moves are accepted, and buy or take from the store the right amount, is only tested.
 - The proofs rely on what Stet's libraries claim. Running out of memory, a failed terminal or Ctrl-C
   still ends the game, and loses the year.
