@@ -42,3 +42,35 @@ These all agree with NOTES.md, but could hurt or surprise a player. The examples
 3. **The end of input (Ctrl-D) ends a year at once, without giving its seed.** `quit` gives it. A
    year isn't saved, so one that began with no `--seed` can't even be started again. Should the seed
    be shown at the start, which would cover Ctrl-C and a closed terminal too?
+
+## 2027-01-06: a second look, at trade, spills and the terminal (9af6658)
+**No bug found.**
+
+### What was tried
+- 600 years (14,240 days) in the built program, against a separate model that took its figures from
+  the source and read only the screens. It agreed exactly on 119,509 morning edits, including
+  restocks and refusals, on the size and town of 32,064 spills, on the fans of fresh and repeated
+  crazes, and on each offer's "must take". Sales to locals and rot stayed within what luck allows.
+  No line was over 78 columns, and each year replayed in color gave the same text.
+- The odds in those years: 33% of trains were early, and the express replaced 15% of locals and
+  freights, or 50% after an offering.
+- A pseudo-terminal: resizing, stopping and resuming, an arrow key, backspace, Ctrl-D within a line,
+  `NO_COLOR`, `TERM=dumb`, and five minutes' silence at the horn.
+- Bad options, replaying a random year by its printed seed, input from a non-blocking pipe, a last
+  line with no newline, and the game piped into itself.
+
+### For the owner to decide
+None of these breaks a stated rule, but each can cost a player money. The three above are still open.
+
+1. **Some contracts can't be filled by any moves.** With `--seed 19`, `sign` on day 5 and `pray` on
+   days 5 to 8. The express never comes, so the ฿200 deposit and ฿240 of offerings are lost. Over
+   seeds 0 to 9,999 (by `stet eval`), no train can reach the town for 3% of contract 3, 7% of
+   contract 6 and 17% of contract 9, which has two festivals in its four days. For the others it's
+   under 4%. Is that the gamble you want? `help` doesn't warn that no train may come.
+2. **The morning's table says that awnings sell for ฿40, but nobody ever pays that.** Only fans buy
+   them, at ฿80. NOTES.md says so, and `help` doesn't. With `--seed 3`, `basket 1 awning 12` costs
+   ฿324 and sells nothing, and "~0 shoppers" appears only after paying. Should the table show a dash?
+3. **A morning's spending can't be taken back.** With `--seed 3`, mistype `pile 1 durian 3` as
+   `pile 1 durian 36`, and ฿828 of the ฿1,000 is gone. `undo` answers "There's no train yet", and
+   typing the right count refunds nothing. `pray` also takes its ฿60 before any screen has given the
+   price. Should `undo` work in the morning, and `help` give the offering's price?
