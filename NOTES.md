@@ -1,10 +1,7 @@
 # Notes
 
 ## Open questions about the spec
-- **May a red flag save a full market?** The spec says that there's never time to fold everything
-  (rule 5), and the flag's ticket doesn't lift that. But ten more seconds can be enough: five small
-  piles and five awnings can be folded in as few as 25. So rule 5 stands, and in just those cases
-  the `flag` is refused, at no cost. The owner may prefer to let it through.
+None.
 
 ## What must always hold
 1. Everything I bought is sold, spoiled, squashed, delivered by accident or still in stock, and the
@@ -14,7 +11,8 @@
    nothing else does. That goes for the longer count after a flag too.
 4. The train never touches a flat basket or anything I folded, and takes every other pile and awning.
 5. There's never time to fold a full market of five piles and five awnings, even with a flag. A
-   cautious market can be saved whole.
+   market is full by what's standing at the horn, so a cautious one can be saved whole, as can one
+   where a pile has sold out.
 6. My cash adds up, and an order that's refused costs me nothing.
 7. What rots overnight, in the store and on each stall, is the percentage that the morning showed
    for that place, rounded up or down to a whole item.
@@ -37,6 +35,7 @@ The game's own `help` and `year` give the commands, helpers, rents, festivals an
 - A pile is too tall until its last item has gone. It's folded whole or not at all.
 - Laying out, raising an awning and restocking buy whatever the store lacks. A restock or a row of
   awnings that can't all be afforded is refused whole.
+- A morning's spending is final. `undo` is only for the horn.
 - Half of a day's locals come before the train, and fewer if it's early. Fans come after it, buy one
   item each before the locals do, and only from stalls. Older crazes are served first.
 - Only the best seller among a stall's helpers counts. Stalls with the same goods share shoppers.
@@ -73,7 +72,7 @@ The game's own `help` and `year` give the commands, helpers, rents, festivals an
   rent. Extra items earn nothing, and a later spill doesn't count toward a filled contract. A fee
   isn't a sale, and titles go by cash.
 - A contract that's short after its last day's train, or at an eviction, fails. The deposit is lost,
-  and part of a delivery earns nothing.
+  and part of a delivery earns nothing. That goes for one that no moves could have filled, too.
 - The morning and `look` give the offer's terms, and each running contract's progress and last day.
   For each they name every train that calls at its town, due or not, with the fewest items that it
   must take to finish the job in one go. `look` does so at the horn too.
