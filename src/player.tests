@@ -141,3 +141,12 @@ test "a player who never signs has the same years as ever" {
   expect years.map(game => game.market.spills.size)
     == [22, 72, 35, 54, 60, 36, 25, 35, 22, 66, 85, 62]
 }
+
+// A change to what the screens say mustn't change these.
+test "a player who signs and waves flags has the same years as ever" {
+  years = List.filled_by(12, seed => play_year_as(seed, :flagging, _ => {}))
+  expect years.map(game => game.market.purse.cash)
+    == [797, 4437, 1608, 8305, 4441, 192, 292, 222, 93, 1278, 95, 1021]
+  expect years.map(game => game.market.spills.size)
+    == [49, 116, 32, 93, 96, 56, 39, 31, 95, 117, 6, 84]
+}
