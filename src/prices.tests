@@ -1,6 +1,10 @@
 // Compares the prices on the screens with the money that changes hands.
-import ./player { between, flattened }
+import ./calendar { Day }
+import ./goods { Good }
+import ./market { Market }
+import ./player { between, flattened, play_year }
 import ./session { Session }
+import ./trade
 
 fn Session.reply(edit self, line: Str) -> Text { @respond(line).text(false) }
 
@@ -19,4 +23,26 @@ test "the table has no price for awnings but the fans'" {
 
   report = flattened(session.reply("basket 1 awning 12; open; wait"))
   expect report.contains("You sell 3 for ฿240.") and report.contains("[Day 3, ฿583]")
+}
+
+// Returns what the day's locals pay for one item, on a pile under an awning, with Noi to sell it.
+fn takings_for_one(good: Good, day: Day) -> Int {
+  var market = Market()
+  for needed in [good, :awning] { market.buy(needed, 1, day.cost(needed)) }
+  market.lay(0, good, :pile, 1)
+  market.raise_awning(0)
+  for half in trade.Session.all { _ = trade.serve_locals(edit market, day, [0, 2, 4], half) }
+  market.purse.takings
+}
+
+test "all year, goods sell for what locals really pay, and have a dash if none will" (seed: Int) {
+  set_time_limit(120s)
+  _ = play_year(seed, turn => if turn.session.game.phase == :morning {
+    morning = turn.screen("look")
+    for good in Good.all {
+      paid = takings_for_one(good, turn.session.game.day)
+      expect between(row_for(morning, good.many), " ", " ")
+        == if paid > 0 { "฿{paid}" } else { "-" }
+    }
+  })
 }
