@@ -22,6 +22,7 @@ None.
 10. If I never sign, contracts make no difference to the year that a seed and my moves give.
 11. Each flag that I wave costs one fine, and one that's refused costs nothing.
 12. If I never wave the flag, it makes no difference to the year that a seed and my moves give.
+13. Every price under "sells" is one that locals really pay.
 
 ## Other rules
 The game's own `help` and `year` give the commands, helpers, rents, festivals and trains.
@@ -50,7 +51,8 @@ The game's own `help` and `year` give the commands, helpers, rents, festivals an
   ages. Umbrellas and awnings keep.
 - The morning's table gives both of tonight's rates in full, even when they're equal: in the store
   or under an awning, and on a stall with no awning. It fits the page's 78 columns.
-- Only fans buy awnings, and only from a pile or a basket.
+- Only fans buy awnings, at ฿80, and only from a pile or a basket. `help` says so, and the morning's
+  table has a dash for them under "sells".
 - The map promises fans only for days that can still be played, so none after an eviction.
 - Stock that's left at the end of the year doesn't count toward the final title.
 - A line with a typing mistake does nothing. A refused move skips the rest of its line.

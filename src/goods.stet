@@ -1,9 +1,9 @@
 // What can be bought, sold and lost to a train.
 
 // `cost` is the wholesaler's usual price, and `price` is what a local pays, both in baht.
-// `shoppers` is how many locals want one on an ordinary day. `rot` is the percentage that spoils in
-// a mild night, and `softness` the percentage that bursts when a train hits a pile. `impact` is how
-// well a town remembers being hit by one.
+// `shoppers` is how many locals want one on an ordinary day, and if none do, `price` only sets what
+// a fan pays. `rot` is the percentage that spoils in a mild night, and `softness` the percentage
+// that bursts when a train hits a pile. `impact` is how well a town remembers being hit by one.
 pub table Good | one: Str | many: Str | cost: Size | price: Size | shoppers: Size | rot: Size
     | softness: Size | impact: Size {
   mango    | "mango"    | "mangoes"   | 7  | 15 | 14 | 12 | 25 | 4

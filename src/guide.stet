@@ -1,7 +1,7 @@
 // The pages that explain the game.
 import ./calendar { Day, DayNumber, Festival, Season, date_of, days_in_season, days_in_year }
 import ./commands { Verb }
-import ./crazes { craze_days }
+import ./crazes { craze_days, fan_price }
 import ./game { fine }
 import ./helpers { Helper }
 import ./horn { braking_seconds }
@@ -55,7 +55,8 @@ pub fn show_help(edit page: Page) {
   page.say("""
     A town develops a taste for whatever hits it. For the next {craze_days} market days its people
     ride in on the train, and pay double if it's on a stall. Big towns and smelly goods make the
-    most fans, and the same joke twice makes fewer.
+    most fans, and the same joke twice makes fewer. Only fans buy awnings, at
+    {baht(fan_price(:awning))}, from a pile or a basket.
     """)
   page.gap()
   page.say("Goods can go by their first letter, and ; joins commands: pile 1 m 24; open")

@@ -60,7 +60,7 @@ fn show_prices(edit page: Page, game: Game) {
     rows.push([
       name_of(good),
       if cost * 100 <= good.cost * 85 { Ink.green.paint("cheap {baht(cost)}") } else { baht(cost) },
-      baht(good.price),
+      if good.shoppers > 0 { baht(good.price) } else { "-" },
       if stored > 0 { "{stored}" } else { "-" },
       "{game.day.covered_rot(good)}%",
       "{game.day.bare_rot(good)}%",

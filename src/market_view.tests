@@ -236,8 +236,9 @@ fn check_morning(screen: Str, game: Game) {
     row = between(screen, "\n  {good.many} ", "\n") else panic("all goods have a price")
     stored = game.market.account(good).stored
     in_store = if stored == 0 { "-" } else { "{stored}" }
+    sells = if good == :awning { "-" } else { "฿{good.price}" }
     expect flattened(row.cut_last('%').0).trim_prefix("cheap ")
-      == "฿{day.cost(good)} ฿{good.price} {in_store} {day.covered_rot(good)}% {day.bare_rot(good)}"
+      == "฿{day.cost(good)} {sells} {in_store} {day.covered_rot(good)}% {day.bare_rot(good)}"
   }
 }
 

@@ -25,6 +25,12 @@ test "the table has no price for awnings but the fans'" {
   expect report.contains("You sell 3 for ฿240.") and report.contains("[Day 3, ฿583]")
 }
 
+test "help says who buys awnings" {
+  var session = Session(3)
+  expect flattened(session.reply("help"))
+    .contains("Only fans buy awnings, at ฿80, from a pile or a basket.")
+}
+
 // Returns what the day's locals pay for one item, on a pile under an awning, with Noi to sell it.
 fn takings_for_one(good: Good, day: Day) -> Int {
   var market = Market()

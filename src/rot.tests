@@ -44,7 +44,7 @@ test "a scorching morning heads each rate with its place, and look shows the sam
         chilies    cheap ฿3    ฿10         -            6%          26%          -
         garlands         ฿7    ฿18         -           42%          62%          -
         umbrellas       ฿14    ฿30         -            0%           0%          -
-        awnings         ฿23    ฿40         -            0%           0%          -
+        awnings         ฿23      -         -            0%           0%          -
       """)
 }
 
