@@ -169,6 +169,55 @@ test "the horn says when you still have the flag, and what it costs" {
   expect session.game.day.number == 9 and session.reply(plain_morning).contains(reminder)
 }
 
+const offer = "10 more seconds, for a fine of ฿100"
+
+// With 4 durians the flag would save it whole, and with 16 it wouldn't.
+fn full_market(durians: Int) -> Text {
+  "pile 1 mango 26; pile 2 egg 24; pile 3 squid 8; pile 4 durian {durians}; pile 5 chili 16; "
+    + "awning all"
+}
+
+test "the horn says that the driver won't brake for a full market that could be saved" {
+  var session = Session(3)
+  for line in ["{full_market(4)}; open", "look"] {
+    horn = session.reply(line)
+    expect not horn.contains(offer) and horn.ends_with("] fold undo wait help")
+    expect horn.contains(
+      "You still have this season's red flag, but it won't work today: the driver won't brake for "
+        + "this full market, as you'd have time for all five piles and all five awnings."
+    )
+  }
+
+  session.expect_refusal("flag", "The driver looks the other way.")
+}
+
+test "the horn offers the flag to a full market that couldn't be saved, until it's waved" {
+  var session = Session(3)
+  horn = session.reply("{full_market(16)}; open")
+  expect horn.contains(offer) and horn.ends_with("] fold undo flag wait help")
+
+  waved = session.reply("flag")
+  expect waved.contains("which leaves ฿763. The count is now 26 seconds.")
+  expect waved.ends_with("] fold undo wait help") and not session.reply("look").contains("flag")
+  session.expect_refusal("clear 1", "Not now, there's a train coming! You can fold, undo or wait.")
+}
+
+test "the horn offers the flag to a player with ฿100, and not to one with ฿96" {
+  var enough = Session(3)
+  enough.idle_days(6)
+  var short = copy enough
+  offered = enough.reply("open")
+  expect offered.contains(offer) and offered.ends_with("] fold undo flag wait help")
+  expect enough.reply("clear 1").contains("You can fold, undo, flag or wait.")
+
+  withheld = short.reply("buy 1 egg; open")
+  expect not withheld.contains(offer) and withheld.ends_with("] fold undo wait help")
+  expect withheld.contains(
+    "You still have this season's red flag, but it won't work today: you can't pay the ฿100 fine."
+  )
+  expect short.reply("clear 1").contains("You can fold, undo or wait.")
+}
+
 test "help explains the flag" {
   var session = Session(3)
   expect session.reply("help").contains(
