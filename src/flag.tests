@@ -1,6 +1,6 @@
 // Waves the red flag by typing, and reads the screens. The chosen years are --seed 3.
 import ./page { page_width, width_of }
-import ./player { flattened, play_year_as }
+import ./player { between, flattened, play_year_as }
 import ./session { Session }
 
 fn Session.reply(edit self, line: Str) -> Text {
@@ -258,5 +258,52 @@ test "all year, a flag works once a season, and changes neither train nor shoppe
     expect report.train == usual.train and flagged.visits == unflagged.visits
     expect flagged.market.accounts == unflagged.market.accounts
     expect flagged.market.spills == unflagged.market.spills
+  })
+}
+
+// Waves the flag in a copy of the game, and expects the horn to have foretold what came of it.
+// `reply` is the answer to the last line, which was `typed`.
+fn check_offer(session: Session, typed: Str, reply: Str) {
+  var trial = copy session
+  look = trial.reply("look")
+  advice = trial.reply("clear 1")
+  answer = trial.reply("flag")
+  works = trial.game != session.game
+
+  expect between(advice, "You can ", ".")
+    == if works { "fold, undo, flag or wait" } else { "fold, undo or wait" }
+  for screen in [reply, look] {
+    expect screen.ends_with(
+      if works { "] fold undo flag wait help" } else { "] fold undo wait help" }
+    )
+  }
+
+  horn = if typed == "open" { reply } else { look }
+  expect horn.contains(offer) == works
+  expect horn.contains("You still have") == not answer.starts_with("You've used")
+  expect horn.contains("won't brake") == answer.starts_with("The driver looks the other way.")
+  expect horn.contains("can't pay") == answer.starts_with("You can't pay")
+}
+
+test "the horn offers the flag exactly when it works, for any mix of reasons to refuse it" {
+  set_time_limit(120s)
+  var session = Session(each(0..4))
+  _ = session.reply(each("open; wait", "open; flag; wait"))
+  _ = session.reply(easy_market)
+  _ = session.reply(each("", "furl 4", "pile 1 a 4; pile 2 a 4; place noi 1"))
+
+  // This many eggs leave just enough for the fine.
+  eggs = (session.cash() - 100) / session.game.day.cost(:egg)
+  _ = session.reply("buy {each(eggs, eggs + 1)} eggs")
+  for typed in ["open", "fold 3", "undo", "flag", "undo"] {
+    reply = session.reply(typed)
+    check_offer(session, typed, reply)
+  }
+}
+
+test "all year, the horn offers the flag exactly when it works" (seed: Int) {
+  set_time_limit(120s)
+  _ = play_year_as(seed, :flagging, turn => if turn.session.game.phase is :horn(_, _) {
+    check_offer(turn.session, turn.typed, flattened(turn.reply))
   })
 }
