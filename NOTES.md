@@ -23,6 +23,7 @@ None.
 11. Each flag that I wave costs one fine, and one that's refused costs nothing.
 12. If I never wave the flag, it makes no difference to the year that a seed and my moves give.
 13. Every price under "sells" is one that locals really pay.
+14. The horn offers me the flag exactly when waving it would work.
 
 ## Other rules
 The game's own `help` and `year` give the commands, helpers, rents, festivals and trains.
@@ -93,7 +94,9 @@ The game's own `help` and `year` give the commands, helpers, rents, festivals an
 - At the horn, `flag` adds 10 seconds to the count, for all three helpers, and costs a fine of ฿100
   on the spot. `books` has a line for fines.
 - There's one flag a season: days 1 to 8, 9 to 16 and 17 to 24. An unused one doesn't carry over.
-  While it's unused, the horn says so, with its cost, and so does `look` at the horn.
+- When it would work, the horn and `look` at the horn offer it, with its cost, and the prompt and the
+  answer to a morning move list `flag`. If it's unused but would be refused, the horn and `look` say
+  that it's still yours, and give the reason that `flag` would. Once it's used, they say nothing.
 - It may be waved before or after orders. What's folded stays folded, and each helper carries on
   from where they stand. `undo` takes back the orders, but not the flag, its seconds or its fine.
 - The driver has his say, and the new count is given at once. The table of seconds follows at the

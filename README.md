@@ -39,7 +39,8 @@ gives the trains that are due, and `contracts` lists the offers so far. With `--
     wait
 
 Once a season, `flag` at the horn makes the driver brake. That adds 10 seconds to the count, for a
-fine of ฿100. He won't do it if you'd then have time for all five piles and all five awnings.
+fine of ฿100. He won't do it if you'd then have time for all five piles and all five awnings. The horn
+says whether an unused flag would work, and if not, why.
 
 ## What's proved
 These hold for any seed and any moves. They're proved of the game's own numbers. That a typed line
@@ -112,7 +113,8 @@ A random player (src/player.tests) types whole years, and the tests read its scr
 - Each night, the store and every stall lose the percentage that the morning printed for that place.
 - The horn's printed count, its table and the prompt agree with a separate model, for every helper,
   on piles and awnings, before and after a flag, and the train takes what that model leaves standing.
-- The horn mentions the flag exactly while it's unused. Waiting straight after a flag gives the
+- The horn and its prompt offer the flag exactly when waving it works. For an unused one that
+  wouldn't, the horn gives the reason that `flag` does. Waiting straight after a flag gives the
   sales, spills and fans that waiting without it would have.
 - When it signs contracts, a plain model (src/contract_years.tests) agrees with the terms, the money,
   the day's reports, `contracts`, `look`, the map, the traces and the year's end, on which spills

@@ -163,6 +163,16 @@ pub fn Game.running(self) -> List<Contract> {
 // Says whether this season's flag is still unused.
 pub fn Game.has_flag(self) -> Bool { not @flagged.any(day => season_of(day) == @day.season()) }
 
+// Returns why a flag would be refused now, or none if it would work. It waves one in a copy of the
+// game, so that the screens can't have a different rule.
+pub fn Game.flag_refusal(self) -> Refusal? {
+  claim (result is none) == rules.can_flag(self)
+
+  var trial = copy self
+  _ = trial.play(:horn(:flag)) catch refusal { return refusal }
+  none
+}
+
 pub fn Game.play(edit self, move: Move) -> Outcome fails Refusal {
   // A move that's refused costs nothing.
   claim if fails { identical(self, old self) }

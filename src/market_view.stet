@@ -153,11 +153,21 @@ pub fn announce_horn(edit page: Page, game: Game, train: Train, scramble: Scramb
   }
 
   page.say("{swap}It's the {Ink.bold.paint(train.title)}, {timing}, for {stops_of(train)}.")
-  if game.has_flag() {
-    page.say("""
-      You still have this season's red {Ink.bold.paint("flag")}: {braking_seconds} more seconds, for a
-      fine of {baht(fine)}.
+  mention_flag(edit page, game)
+}
+
+fn mention_flag(edit page: Page, game: Game) {
+  unused = "You still have this season's red {Ink.bold.paint("flag")}"
+  match game.flag_refusal() {
+    none => page.say("{unused}: {braking_seconds} more seconds, for a fine of {baht(fine)}.")
+    some(:would_save_full_market) => page.say("""
+      {unused}, but it won't work today: the driver won't brake for this full market, as you'd have
+      time for all five piles and all five awnings.
       """)
+    some(:cant_pay_fine) => {
+      page.say("{unused}, but it won't work today: you can't pay the {baht(fine)} fine.")
+    }
+    some(_) => {}  // At the horn, the only other reason is that it's used.
   }
 }
 

@@ -57,7 +57,7 @@ pub fn Session.respond(edit self, line: Str) -> Page {
 
     @obey(command, edit page, edit pending) catch refusal {
       pending.show_purchases(edit page)
-      page.say(Ink.red.paint(explain_refusal(refusal)))
+      page.say(Ink.red.paint(explain_refusal(refusal, @game)))
       if index + 1 < commands.size { page.say("The rest of that line was skipped.") }
       break
     }
@@ -200,7 +200,7 @@ fn Session.prompt(self, edit page: Page) {
     )
     :horn(_, scramble) => (
       Helper.all.map(helper => "{helper.title} {scramble.seconds_left(helper)}s").join(", "),
-      "fold undo wait help",
+      if @game.flag_refusal() is none { "fold undo flag wait help" } else { "fold undo wait help" },
     )
     :over(_) => ("Closed", "books contracts map trace quit")
   }
@@ -227,7 +227,7 @@ fn explain_misread(misread: Misread) -> Text {
   }
 }
 
-fn explain_refusal(refusal: Refusal) -> Text {
+fn explain_refusal(refusal: Refusal, game: Game) -> Text {
   match refusal {
     :cant_afford => "You can't afford that, and nobody gives credit to a stall on a railway."
     :too_many(shape) => "A {shape.name} holds {shape.capacity} at most."
@@ -249,7 +249,10 @@ fn explain_refusal(refusal: Refusal) -> Text {
       """
     :cant_pay_fine => "You can't pay the {baht(fine)} fine, so the flag stays in your pocket."
     :not_until_horn => "There's no train yet. When the stalls are ready, open."
-    :not_after_horn => "Not now, there's a train coming! You can fold, undo or wait."
+    :not_after_horn => {
+      moves = if game.flag_refusal() is none { "fold, undo, flag" } else { "fold, undo" }
+      "Not now, there's a train coming! You can {moves} or wait."
+    }
     :year_is_over => "The market is closed for good. You can still see the books and the map."
   }
 }

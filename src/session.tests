@@ -111,8 +111,8 @@ test "a mistyped word is quoted back, and can't send codes to the terminal" {
 test "the prompt counts down each helper's seconds" {
   var session = Session(1)
   expect session.reply("awning 3; open")
-    .ends_with("[Noi 14s, Lek 14s, Chai 14s] fold undo wait help")
-  expect session.reply("fold 3").ends_with("[Noi 14s, Lek 8s, Chai 14s] fold undo wait help")
+    .ends_with("[Noi 14s, Lek 14s, Chai 14s] fold undo flag wait help")
+  expect session.reply("fold 3").ends_with("[Noi 14s, Lek 8s, Chai 14s] fold undo flag wait help")
 }
 
 test "a line's purchases are reported together, even if it ends in a refusal" {
