@@ -1,4 +1,4 @@
-// Plays for contracts by typing, and reads the screens. All of these years are --seed 3.
+// Plays for contracts by typing, and reads the screens. Most of these years are --seed 3.
 import ./player { flattened }
 import ./session { Session }
 
@@ -347,6 +347,44 @@ test "a trace names the contract that its spill counted toward" {
 
   _ = unsigned.reply("pile 1 mango 36; open; wait")
   expect not unsigned.reply("trace 3").contains("contract")
+}
+
+fn warning_by(last_day: Int) -> Text {
+  "Warning: no timetabled train calls at Grand Terminus by day {last_day}. Only an unscheduled "
+    + "express could fill it, and none may come, even with offerings."
+}
+
+test "a contract that no train is due for warns each morning, and its deposit is still lost" {
+  var session = Session(19)
+  expect says(session.plain_days(4), "the express must take 12. {warning_by(8)}")
+  expect says(session.reply("sign; pray; look"), warning_by(8))
+  for _ in 6..=8 {
+    expect says(session.plain_days(1), warning_by(8))
+    expect says(session.reply("pray; look"), warning_by(8))
+  }
+
+  ending = session.plain_days(1)
+  expect says(ending, "Contract 3 is out of time") and says(ending, "[Day 9, ฿2,161]")
+}
+
+test "the warning begins on the morning after the last timetabled train" {
+  var session = Session(22)
+  expect not session.plain_days(4).contains("Warning")
+  expect not session.reply("sign; look").contains("Warning")
+  expect says(session.plain_days(1), warning_by(8))
+}
+
+test "each contract's warning goes by the timetable to its last day, and not by what will come" {
+  var session = Session(3)
+  for _ in 0..15 { expect not session.plain_days(1).contains("Warning") }
+  expect says(session.plain_days(1), warning_by(20))
+  _ = session.reply("sign")
+  expect says(session.plain_days(1), warning_by(20))
+
+  (running, some(offer)) = session.plain_days(1).cut_text("Contract 10 is on offer: Grand Terminus")
+    else panic("day 19 has an offer")
+  expect says(running, "The express comes through") and says(running, warning_by(20))
+  expect not offer.contains("Warning")
 }
 
 test "help explains how to take a contract, fill it and lose it" {
