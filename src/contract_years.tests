@@ -5,7 +5,7 @@ import ./game { Game }
 import ./goods { Good }
 import ./page { baht, listed, page_width, width_of }
 import ./player { Turn, between, flattened, number_in, play_year_as }
-import ./railway { Town }
+import ./railway { Town, Train }
 
 data Deal {
   number: Int,
@@ -150,6 +150,34 @@ test "all year, contracts pay, fail and are shown as the model says" (seed: Int)
     }
 
     if turn.session.game.phase is :over(_) { check_ending(turn, deals) }
+  })
+}
+
+// Expects a morning to warn of just the contracts whose towns the timetable doesn't reach in time.
+fn check_warnings(morning: Str, timetable: Str, deals: [Deal]) {
+  for deal in deals.filter(deal => deal.status is "on offer" | "running") {
+    is_due = timetable.cut_text("Day {deal.last_day + 1} ").0.contains(deal.town.title)
+    told = between(morning, "Contract {deal.number} is {deal.status}", "\n\n")
+      else panic("the morning has contract {deal.number}")
+    expect between(flattened(told), "Warning: no timetabled train calls at ", ".")
+      == if is_due { none } else { "{deal.town.title} by day {deal.last_day}" }
+
+    // The warning goes on to say that an express could fill it.
+    expect is_due or Train.express.stops().has(deal.town)
+  }
+}
+
+test "all year, the morning warns of exactly the contracts that no train is due for" (seed: Int) {
+  set_time_limit(120s)
+  var deals: List<Deal> = [Deal(seed, 1)]
+  _ = play_year_as(seed, :signing, turn => {
+    follow(edit deals, turn)
+    if turn.session.game.phase == :morning {
+      morning = if turn.ended_day() { turn.reply } else { turn.screen("look") }
+      check_warnings(morning, turn.screen("timetable"), deals)
+    } else if turn.typed == "open" {
+      expect not (turn.reply + turn.screen("look")).contains("Warning")
+    }
   })
 }
 
