@@ -79,6 +79,10 @@ The game's own `help` and `year` give the commands, helpers, rents, festivals an
 - The morning and `look` give the offer's terms, and each running contract's progress and last day.
   For each they name every train that calls at its town, due or not, with the fewest items that it
   must take to finish the job in one go. `look` does so at the horn too.
+- The morning, and `look` before you open, warn of each offered or running contract whose town has no
+  timetabled train from today through its last day: only an unscheduled express could fill it, and
+  none may come, even with offerings. That goes by the timetable alone, and never by what will come.
+  `help` adds that the express may replace a train that was due.
 - The horn says how many items will land for each running contract, extras included. After `open`,
   `fold`, `undo` or `flag` it says so once, at the end of the line or before a `wait` on that line.
 - The day's report says what counted, and what was paid or lost. `contracts` lists every offer so

@@ -38,6 +38,8 @@ gives the trains that are due, and `contracts` lists the offers so far. With `--
     pile 1 mango 36; open
     wait
 
+A contract may get no train at all. The morning warns you when none is timetabled.
+
 Once a season, `flag` at the horn makes the driver brake. That adds 10 seconds to the count, for a
 fine of ฿100. He won't do it if you'd then have time for all five piles and all five awnings. The horn
 says whether an unused flag would work, and if not, why.
@@ -121,8 +123,9 @@ A random player (src/player.tests) types whole years, and the tests read its scr
   counted and when a contract lapses or fails. Those screens fit the page.
 - What the horn last printed for a contract is what lands, even after `fold 5; wait` on one line.
 - `timetable` gives the trains that are due, and never the express that replaces one.
+- The morning warns of exactly the contracts whose towns `timetable` doesn't reach in time.
 - When it never signs or flags, a dozen years end with the cash and the number of spills that they
-  had before there were contracts or flags.
+  had before there were contracts or flags. A dozen in which it does both end as recorded too.
 
 The search for a way to save a full market agrees with a model that tries every order of jobs
 (src/full_market.tests).

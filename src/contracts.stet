@@ -55,6 +55,16 @@ pub fn Contract.fee(self) -> Size {
   @terms().fee * if @town == :terminus { 2 } else { 1 }
 }
 
+// Says whether a timetabled train calls at its town, from today through its last day. It doesn't
+// look at what will really come, as that would give away the express.
+pub fn Contract.has_train_due(self, seed: Int, today: DayNumber) -> Bool {
+  for day in today..=@last_day() {
+    if Day(seed, day).timetabled.stops().has(@town) { return true }
+  }
+
+  false
+}
+
 fn Contract.accepts(self, spill: Spill) -> Bool {
   spill.town == @town and spill.good == @good() and @first_day() <= spill.day <= @last_day()
 }

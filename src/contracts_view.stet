@@ -14,6 +14,7 @@ pub fn show_current(edit page: Page, game: Game) {
       {title_of(contract)} is running: {progress_of(contract, spills)}, and wants the rest by day
       {contract.last_day()}. {loads_for(contract, contract.lacking(spills))}
       """)
+    warn_of_no_train(edit page, game, contract)
   }
 
   if game.offer() is some(offer) {
@@ -22,8 +23,19 @@ pub fn show_current(edit page: Page, game: Game) {
       {title_of(offer)} is on offer: {offer.town.title} wants {terms_of(offer)}. To take it,
       {Ink.bold.paint("sign")} before you open. {loads_for(offer, offer.wanted())}
       """)
+    warn_of_no_train(edit page, game, offer)
     page.say(plea(offer))
   }
+}
+
+// This is only for the morning, since at the horn the express may already be here.
+fn warn_of_no_train(edit page: Page, game: Game, contract: Contract) {
+  if game.phase != :morning or contract.has_train_due(game.seed, game.day.number) { return }
+  page.say("""
+    {Ink.alarm.paint("Warning:")} no timetabled train calls at {contract.town.title} by day
+    {contract.last_day()}. Only an unscheduled express could fill it, and none may come, even with
+    offerings.
+    """)
 }
 
 // Returns what the map says of a town's contracts.

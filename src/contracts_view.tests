@@ -397,6 +397,8 @@ test "help explains how to take a contract, fill it and lose it" {
       "timetable see the trains due",
       "Sign before you open, or the offer lapses.",
       "leave the goods in front of a train that calls there.",
+      "A contract may get no train at all.",
+      "the express may also replace the one that you were counting on.",
       "you get the fee and your deposit back, before that night's rent.",
       "or you're evicted, you lose the deposit",
     ),

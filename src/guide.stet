@@ -98,6 +98,11 @@ fn explain_contracts(edit page: Page) {
     """)
   page.gap()
   page.say("""
+    A contract may get no train at all. The morning warns you when none is timetabled, but the
+    express may also replace the one that you were counting on.
+    """)
+  page.gap()
+  page.say("""
     When enough have landed, you get the fee and your deposit back, before that night's rent. Extra
     items earn nothing. If it's short after its last day's train, or you're evicted, you lose the
     deposit and get nothing for the part that landed.
