@@ -54,6 +54,16 @@ test "quitting a random year names a seed that plays it again" with scenarios {
   })
 }
 
+test "with no input at all, the seed is given on the opening screen and at the end" with scenarios {
+  with_game(() => {
+    run = run_command("--seed 3")
+    (opening, some(rest)) = run.stdout.cut_text("[Day 1, ฿1,000]") else panic("there's a prompt")
+    expect opening.contains("\nTo play this year again, start with --seed 3\n")
+    expect rest.ends_with(" help\nTo play this year again, start with --seed 3\n")
+    expect run.exit_code == 0
+  })
+}
+
 test "a bad option exits with 2, and bad bytes are just a bad command" with scenarios {
   with_game(() => {
     expect run_command("--seed soon").exit_code == 2
