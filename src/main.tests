@@ -64,6 +64,24 @@ test "with no input at all, the seed is given on the opening screen and at the e
   })
 }
 
+test "however a game stops, it gives the seed that replays it, first and last" with scenarios {
+  set_time_limit(120s)
+  plain_day = "pile 1 mango 26; pile 3 egg 24; pile 5 chili 20; open\nfold 1 3 5\nwait\n"
+  options = each("", "--seed 3")
+  played = each("", "open\n", "open; wait;", "open; wait\n".repeat(7), plain_day.repeat(24))
+  input = played + each("", "quit\n")
+  with_game(() => {
+    run = run_command(options, input: input)
+    [opening, year, last] = run.stdout.split_text("To play this year again, start with ").list()
+      else panic("the seed is given twice")
+    expect not opening.contains("[Day 1") and year.lines()[0] == last.lines()[0]
+    expect run.exit_code == 0 and run_command(last.lines()[0], input: input) == run
+
+    // Nothing follows the seed, unless it was the year's end that gave it.
+    expect (last.lines().size > 1) == last.contains("[Closed]")
+  })
+}
+
 test "a bad option exits with 2, and bad bytes are just a bad command" with scenarios {
   with_game(() => {
     expect run_command("--seed soon").exit_code == 2

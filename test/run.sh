@@ -29,3 +29,9 @@ awk '
 # A very long line is refused like any other mistake.
 { head -c 1000000 /dev/zero | tr '\0' x; echo; echo quit; } | "$PROGRAM" > long
 grep -q 'Mind the gap' long
+
+# Input that can't be read ends the year too, so the seed is given again.
+status=0
+"$PROGRAM" --seed 7 < . > unread 2> complaint || status=$?
+[ "$status" = 1 ]
+[ "$(tail -n 1 unread)" = 'To play this year again, start with --seed 7' ]
