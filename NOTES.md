@@ -28,8 +28,8 @@ None.
 ## Other rules
 The game's own `help` and `year` give the commands, helpers, rents, festivals and trains.
 - The year starts with ฿1,000. There's no credit, and a night when the rent can't be paid ends it.
-- A year isn't saved, and the game writes no files. Its seed is printed when it ends, or on a `quit`
-  before then.
+- A year isn't saved, and the game writes no files. Its seed is on the opening screen. It's given
+  once more when the year ends, or before then on a `quit` or if the input ends or can't be read.
 - The horn counts game seconds, which the helpers spend. Nobody is timed while they read or type.
 - Awnings are goods like any other. They're in the books, and a town that's hit by one wants one.
 - Goods stay on their stalls overnight. Folded things go back up after the train, and helpers go

@@ -28,7 +28,8 @@ terminal, and `--color always` or `--color off` overrides that. A first day migh
     books
 
 After that, `restock` refills the stalls, and `help` lists the rest. A year is played in one sitting,
-and isn't saved. If you `quit` early, you're told its seed, so that you can start it again.
+and isn't saved. The opening screen gives its seed, so that you can start it again. You're told it
+once more if you `quit` early or the input ends.
 
 There's a new contract on each odd day up to 21. `sign` takes it and pays its deposit, `timetable`
 gives the trains that are due, and `contracts` lists the offers so far. With `--seed 3`, this earns
@@ -139,5 +140,6 @@ Chosen examples cover the rest:
 - How many locals and fans come, how much is squashed, the rates of rot, prices and the calendar.
 - The trains that an offer names, and the towns' pleas.
 - What the driver says, the reasons given for a refused flag, and `help` on it.
-- That the morning's table fits the page when its figures are large, and that `quit` gives the seed.
+- That the morning's table fits the page when its figures are large.
+- That the seed is given at the start and when the game stops, and plays the same year again.
 - That spilling on purpose beats folding everything you can, which beats keeping to baskets.

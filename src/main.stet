@@ -25,14 +25,26 @@ fn wants_color(coloring: Coloring) -> Bool {
   }
 }
 
+fn print_farewell(session: Session, has_color: Bool) {
+  if session.farewell() is some(page) { Console.print(page.text(has_color)) }
+}
+
 fn main() -> u8 {
   options = cli.read<Options>("mangoes") catch e { return cli.report(e) }
   has_color = wants_color(options.color)
   var session = Session(options.seed else Random.below(1_000_000)), input = io.stdin()
   Console.print(session.welcome().text(has_color))
   while not session.has_quit {
-    typed = input.read_line() catch e { return io.report(1, "mangoes: {e}") }
-    line = typed else break
+    typed = input.read_line() catch e {
+      print_farewell(session, has_color)
+      return io.report(1, "mangoes: {e}")
+    }
+
+    line = typed else {
+      print_farewell(session, has_color)
+      break
+    }
+
     Console.print(session.respond(line.utf8_lossy()).text(has_color))
   }
 

@@ -34,7 +34,7 @@ test "a seed gives the same year again" with scenarios {
     input = "pile 1 squid 30; open; wait\nrestock; open; wait\n"
     first = run_command("--seed 5", input: input)
     expect first.exit_code == 0 and first == run_command("--seed 5", input: input)
-    expect first != run_command("--seed 6", input: input)
+    expect first.stdout != run_command("--seed 6", input: input).stdout.replace("seed 6", "seed 5")
   })
 }
 
@@ -49,7 +49,7 @@ test "nothing is read after quit" with scenarios {
 test "quitting a random year names a seed that plays it again" with scenarios {
   with_game(() => {
     first = run_command("", input: "quit\n")
-    options = first.stdout.cut_text("start with ").1 else panic("quitting names the seed")
+    options = first.stdout.split_text("start with ").last() else panic("quitting names the seed")
     expect run_command(options.trim(), input: "quit\n") == first
   })
 }

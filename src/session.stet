@@ -39,8 +39,18 @@ pub fn Session.new(seed: Int) -> Session { Session { game: Game(seed) } }
 pub fn Session.welcome(self) -> Page {
   var page = Page()
   guide.show_welcome(edit page)
+  page.gap()
+  reports.show_seed(edit page, @game)
   @show_scene(edit page)
   @prompt(edit page)
+  page
+}
+
+// Returns what to say if the input stops without a quit. A year that's over has given its seed.
+pub fn Session.farewell(self) -> Page? {
+  if @game.phase is :over(_) { return none }
+  var page = Page()
+  reports.show_seed(edit page, @game)
   page
 }
 
