@@ -52,3 +52,29 @@ test "all year, goods sell for what locals really pay, and have a dash if none w
     }
   })
 }
+
+test "the morning gives an offering's price beside the odds, until you've prayed" {
+  var session = Session(3)
+  expect flattened(each(session.welcome().text(false), session.reply("look"))).contains(
+    "There's a 15% chance of the express instead. If you pray, an offering costs ฿60 and makes "
+      + "that 50%."
+  )
+  expect session.reply("pray").contains("[Day 1, ฿940]")
+  expect flattened(session.reply("look"))
+    .contains("There's a 50% chance of the express instead. Contract 1")
+}
+
+test "there's no price for an offering when a festival special or the express is due" {
+  var session = Session(3), mornings: List<Text> = [session.welcome().text(false)]
+  for _ in 1..=24 {
+    _ = session.reply("pile 1 mango 26; pile 3 egg 24; pile 5 chili 20; open; fold 1 3 5")
+    mornings.push(session.reply("wait"))
+  }
+
+  for (day, train) in [(4, "festival special"), (8, "express")] {
+    morning = flattened(mornings[day - 1])
+    expect morning.contains("The {train} is due") and not morning.contains("offering")
+  }
+
+  expect session.game.phase == :over(:year_done) and session.game.market.purse.cash == 3679
+}
