@@ -2,7 +2,7 @@
 import ./calendar { Day }
 import ./goods { Good }
 import ./market { Market }
-import ./player { between, flattened, play_year }
+import ./player { Turn, between, flattened, number_in, play_year, play_year_as }
 import ./session { Session }
 import ./trade
 
@@ -77,4 +77,40 @@ test "there's no price for an offering when a festival special or the express is
   }
 
   expect session.game.phase == :over(:year_done) and session.game.market.purse.cash == 3679
+}
+
+fn price_after(screen: Str, words: Str) -> Int? {
+  between(flattened(screen), "{words} ", " ").map(price => number_in(price))
+}
+
+// Returns what the day's screens said that a move would cost, if they said.
+fn quoted_price(turn: Turn, morning: Str, horn: Str) -> Int? {
+  match turn.typed {
+    "pray" => price_after(morning, "an offering costs")
+    "sign" => price_after(try morning.cut_text("is on offer").1, "a deposit of")
+    "flag" => price_after(horn, "a fine of")
+    "wait" => price_after(morning, "The rent is")
+    else => Good.all.sum(good => {
+      bought =
+        turn.session.game.market.account(good).bought - turn.before.market.account(good).bought
+      bought * number_in(row_for(morning, good.many).cut(' ').0)
+    })
+  }
+}
+
+test "all year, a move takes no money but the price that the screen gave for it" (seed: Int) {
+  set_time_limit(120s)
+  var morning = Session(seed).welcome().text(false), horn = ""
+  _ = play_year_as(seed, :flagging, turn => {
+    (was, now) = (turn.before.market.purse, turn.session.game.market.purse)
+    earned = now.takings
+      + now.fees
+      + now.deposits_returned
+      - (was.takings + was.fees + was.deposits_returned)
+    spent = was.cash + earned - now.cash
+    if spent != 0 { expect quoted_price(turn, morning, horn) == spent }
+
+    if turn.session.game.phase == :morning { morning = turn.screen("look") }
+    if turn.typed == "open" { horn = turn.reply }
+  })
 }
