@@ -37,13 +37,14 @@ The game's own `help` and `year` give the commands, helpers, rents, festivals an
 - A pile is too tall until its last item has gone. It's folded whole or not at all.
 - Laying out, raising an awning and restocking buy whatever the store lacks. A restock or a row of
   awnings that can't all be afforded is refused whole.
-- A morning's spending is final. `undo` is only for the horn.
+- A morning's spending is final, as `help` says. `undo` is only for the horn.
 - Half of a day's locals come before the train, and fewer if it's early. Fans come after it, buy one
   item each before the locals do, and only from stalls. Older crazes are served first.
 - Only the best seller among a stall's helpers counts. Stalls with the same goods share shoppers.
 - A third of trains are 30 to 60 minutes early, and give 2 to 4 seconds less warning.
 - The express replaces a local or the freight 15% of the time, or 50% after a ฿60 offering. It never
-  replaces a festival special.
+  replaces a festival special. The morning gives the offering's price and the 50% just where it gives
+  the 15%, and `help` gives the price too.
 - Part of what a train takes is squashed, but never all. The rest is shared among its stops.
 - A craze grows with the square root of the spill. It's divided by one more than the number of times
   that those goods hit that town in the previous eight market days, and always has at least one fan.

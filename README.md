@@ -113,6 +113,7 @@ A random player (src/player.tests) types whole years, and the tests read its scr
 - The prices, rent, cash, stalls' labels and train's stops on screen are the game's own, and the
   reports credit fans and the best advertisement to the right spills.
 - Each price under "sells" is what that day's locals pay, and goods that they won't buy have a dash.
+- Whatever a move costs, that day's screens had given the price.
 - Each night, the store and every stall lose the percentage that the morning printed for that place.
 - The horn's printed count, its table and the prompt agree with a separate model, for every helper,
   on piles and awnings, before and after a flag, and the train takes what that model leaves standing.

@@ -2,7 +2,7 @@
 import ./calendar { Day, DayNumber, Festival, Season, date_of, days_in_season, days_in_year }
 import ./commands { Verb }
 import ./crazes { craze_days, fan_price }
-import ./game { fine }
+import ./game { fine, offering }
 import ./helpers { Helper }
 import ./horn { braking_seconds }
 import ./market_view { stops_of }
@@ -57,6 +57,11 @@ pub fn show_help(edit page: Page) {
     ride in on the train, and pay double if it's on a stall. Big towns and smelly goods make the
     most fans, and the same joke twice makes fewer. Only fans buy awnings, at
     {baht(fan_price(:awning))}, from a pile or a basket.
+    """)
+  page.gap()
+  page.say("""
+    An offering costs {baht(offering)}, and lasts for that day. What you spend in the morning can't
+    be taken back, as undo is only for the horn.
     """)
   page.gap()
   page.say("Goods can go by their first letter, and ; joins commands: pile 1 m 24; open")

@@ -2,7 +2,7 @@
 import ./calendar { date_of, days_in_year }
 import ./contracts_view
 import ./crazes { fan_price, fans_of }
-import ./game { Game, fine }
+import ./game { Game, fine, offering }
 import ./goods { Good }
 import ./helpers { Helper, Posts }
 import ./horn { Scramble, braking_seconds }
@@ -41,7 +41,13 @@ pub fn timetable(game: Game) -> Text {
     {train.warning} seconds' warning.
     """
   chance = game.day.express_chance(game.has_prayed)
-  if 0 < chance < 100 { "{due} There's a {chance}% chance of the express instead." } else { due }
+  if chance is 0 | 100 { return due }
+  odds = "{due} There's a {chance}% chance of the express instead."
+  if game.has_prayed { return odds }
+  """
+    {odds} If you {Ink.bold.paint("pray")}, an offering costs {baht(offering)} and makes that
+    {game.day.express_chance(true)}%.
+    """
 }
 
 pub fn stops_of(train: Train) -> Text { listed(train.stops().map(town => "{town.title}")) }

@@ -231,6 +231,7 @@ fn check_morning(screen: Str, game: Game) {
   chance = if game.has_prayed { "50" } else { "15" }
   expect between(text, "warning. There's a ", "% chance of the express")
     == if day.timetabled is :express | :special { none } else { chance }
+  expect text.contains("an offering costs ฿60") == text.contains("a 15% chance")
 
   for good in Good.all {
     row = between(screen, "\n  {good.many} ", "\n") else panic("all goods have a price")

@@ -25,10 +25,15 @@ test "the table has no price for awnings but the fans'" {
   expect report.contains("You sell 3 for ฿240.") and report.contains("[Day 3, ฿583]")
 }
 
-test "help says who buys awnings" {
+test "help says who buys awnings, what an offering costs, and that spending is final" {
   var session = Session(3)
-  expect flattened(session.reply("help"))
-    .contains("Only fans buy awnings, at ฿80, from a pile or a basket.")
+  expect flattened(session.reply("help")).contains(
+    each(
+      "Only fans buy awnings, at ฿80, from a pile or a basket.",
+      "An offering costs ฿60,",
+      "What you spend in the morning can't be taken back",
+    )
+  )
 }
 
 // Returns what the day's locals pay for one item, on a pile under an awning, with Noi to sell it.
