@@ -1,5 +1,7 @@
 # Reviews
 
+The owner has answered the six questions in the two reviews of 2027-01-06. NOTES.md has the rules.
+
 ## 2027-01-06: after the red flag (bb11c1f)
 **No bug found.**
 
