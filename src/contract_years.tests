@@ -1,11 +1,13 @@
-// Follows whole years of contracts with a plain model, written from the ticket, and compares it
-// with the screens. The model counts each spill as it lands, where the game looks back at the list.
+// Follows whole years of contracts with a plain model, written from `help` and NOTES.md, and
+// compares it with the screens. The model counts each spill as it lands, where the game looks
+// back at the list.
 import ./calendar { Day }
 import ./game { Game }
 import ./goods { Good }
-import ./page { baht, listed, page_width, width_of }
-import ./player { Turn, between, flattened, number_in, play_year_as }
+import ./page { baht, listed }
+import ./player { Turn, play_year_as }
 import ./railway { Town, Train }
+import ./screens { between, check_width, flattened, number_in }
 
 data Deal {
   number: Int,
@@ -144,9 +146,7 @@ test "all year, contracts pay, fail and are shown as the model says" (seed: Int)
       screens = ["contracts", "look", "map"].map(command => turn.screen(command))
       check_list(screens[0], deals)
       check_current(flattened(screens[1]), flattened(screens[2]), deals)
-      for screen in screens + [turn.reply] {
-        for line in screen.lines() { expect width_of(line) <= page_width }
-      }
+      for screen in screens + [turn.reply] { check_width(screen) }
     }
 
     if turn.session.game.phase is :over(_) { check_ending(turn, deals) }

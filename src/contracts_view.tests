@@ -1,5 +1,5 @@
 // Plays for contracts by typing, and reads the screens. Most of these years are --seed 3.
-import ./player { flattened }
+import ./screens { flattened, says }
 import ./session { Session }
 
 fn Session.reply(edit self, line: Str) -> Text { flattened(@respond(line).text(false)) }
@@ -14,9 +14,6 @@ fn Session.plain_days(edit self, count: Int) -> Text {
 
   reply
 }
-
-// Joins a paragraph's lines, as `reply` does.
-fn says(screen: Str, words: Str) -> Bool { screen.contains(flattened(words)) }
 
 test "the first morning has an offer in the town's own voice, and look shows it again" {
   var session = Session(3)

@@ -1,11 +1,11 @@
 // Waves the red flag by typing, and reads the screens. The chosen years are --seed 3.
-import ./page { page_width, width_of }
-import ./player { between, flattened, play_year_as }
+import ./player { play_year_as }
+import ./screens { between, check_width, flattened }
 import ./session { Session }
 
 fn Session.reply(edit self, line: Str) -> Text {
   screen = @respond(line).text(false)
-  for row in screen.lines() { expect width_of(row) <= page_width }
+  check_width(screen)
   flattened(screen)
 }
 
@@ -242,7 +242,7 @@ test "all year, a flag works once a season, and changes neither train nor shoppe
     }
 
     if turn.typed != "flag" { return }
-    for row in turn.reply.lines() { expect width_of(row) <= page_width }
+    check_width(turn.reply)
 
     // This player's full markets are far too large to be saved.
     if seasons_used.has(season) or before.market.purse.cash < 100 {

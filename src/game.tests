@@ -1,5 +1,6 @@
 import ./market_view { show_morning }
-import ./page { Page, page_width, width_of }
+import ./page { Page }
+import ./screens { check_width }
 import ./stalls { Load }
 
 fn Game.arrange(edit self, moves: [MorningMove]) {
@@ -125,7 +126,7 @@ test "a morning with cheap goods, a thousand in store and a hundred fans fits th
   expect text.contains(
     "  durians    cheap ฿18    ฿42      1000           17%          37%  133 at ฿84\n"
   )
-  for line in text.lines() { expect width_of(line) <= page_width }
+  check_width(text)
 }
 
 // One day's orders. Generated moves are mostly refused, so the stalls are laid out on purpose.

@@ -1,7 +1,8 @@
 import ./game { MorningMove }
 import ./page { padded }
-import ./player { Turn, between, flattened, number_in, play_year, play_year_as }
+import ./player { Turn, play_year, play_year_as }
 import ./railway { Town }
+import ./screens { between, figures_for, flattened, number_in, row_in }
 import ./stalls { Part }
 
 fn dressed_game() -> Game {
@@ -197,7 +198,7 @@ test "all year, the morning's fans are the ones who come on the train" (seed: In
 
     if turn.ended_day() {
       for good in Good.all {
-        row = between(morning, "\n  {good.many} ", "\n") else panic("all goods have a price")
+        row = row_in(morning, good.many)
         visits = turn.session.game.visits[turn.before.visits.size..]
         fans = visits.filter(visit => visit.craze.good == good).sum(visit => visit.craze.fans)
         expect row.ends_with(if fans == 0 { " -" } else { " {fans} at ฿{2 * good.price}" })
@@ -234,11 +235,10 @@ fn check_morning(screen: Str, game: Game) {
   expect text.contains("an offering costs ฿60") == text.contains("a 15% chance")
 
   for good in Good.all {
-    row = between(screen, "\n  {good.many} ", "\n") else panic("all goods have a price")
     stored = game.market.account(good).stored
     in_store = if stored == 0 { "-" } else { "{stored}" }
     sells = if good == :awning { "-" } else { "฿{good.price}" }
-    expect flattened(row.cut_last('%').0).trim_prefix("cheap ")
+    expect figures_for(screen, good).cut_last('%').0
       == "฿{day.cost(good)} {sells} {in_store} {day.covered_rot(good)}% {day.bare_rot(good)}"
   }
 }

@@ -98,20 +98,6 @@ fn plan_horn(edit rng: random.Rng) -> List<Text> {
   lines + ["fold 1", "fold 2", "fold 3", "fold 4", "wait"]
 }
 
-// Joins a screen's words into one line, without the map's track.
-pub fn flattened(screen: Str) -> Text { screen.words().filter(word => word != "┃").join(" ") }
-
-// Returns the text between the first `start` and the next `end`.
-pub fn between(text: Str, start: Str, end: Str) -> Text? {
-  "{(try text.cut_text(start).1).cut_text(end).0}"
-}
-
-// Reads a number such as "12", "฿1,200" or "(9)".
-pub fn number_in(word: Str) -> Int {
-  word.replace("฿", "").replace(",", "").trim_chars(ascii_set("().#")).to_int()
-    else panic("{word} isn't a number")
-}
-
 test "the player sees years out, and gets evicted too" {
   endings = List.filled_by(12, seed => play_year(seed, _ => {}).phase)
   expect endings.count(phase => phase == :over(:year_done)) >= 6

@@ -2,24 +2,19 @@
 import ./calendar { Day }
 import ./goods { Good }
 import ./market { Market }
-import ./player { Turn, between, flattened, number_in, play_year, play_year_as }
+import ./player { Turn, play_year, play_year_as }
+import ./screens { between, figures_for, flattened, number_in }
 import ./session { Session }
 import ./trade
 
 fn Session.reply(edit self, line: Str) -> Text { @respond(line).text(false) }
 
-// Returns a row of the morning's table, from its cost on.
-fn row_for(screen: Str, goods: Str) -> Text {
-  row = between(screen, "\n  {goods} ", "\n") else panic("all goods are in the table")
-  flattened(row).trim_prefix("cheap ")
-}
-
 test "the table has no price for awnings but the fans'" {
   var session = Session(3)
   morning = session.welcome().text(false)
-  expect row_for(morning, "awnings") == "฿27 - - 0% 0% -"
-  expect row_for(morning, "umbrellas") == "฿15 ฿30 - 0% 0% -"
-  expect row_for(session.reply("awning 1 2 3; open; wait"), "awnings") == "฿23 - - 0% 0% 3 at ฿80"
+  expect figures_for(morning, :awning) == "฿27 - - 0% 0% -"
+  expect figures_for(morning, :umbrella) == "฿15 ฿30 - 0% 0% -"
+  expect figures_for(session.reply("awning 1 2 3; open; wait"), :awning) == "฿23 - - 0% 0% 3 at ฿80"
 
   report = flattened(session.reply("basket 1 awning 12; open; wait"))
   expect report.contains("You sell 3 for ฿240.") and report.contains("[Day 3, ฿583]")
@@ -52,8 +47,7 @@ test "all year, goods sell for what locals really pay, and have a dash if none w
     morning = turn.screen("look")
     for good in Good.all {
       paid = takings_for_one(good, turn.session.game.day)
-      expect between(row_for(morning, good.many), " ", " ")
-        == if paid > 0 { "฿{paid}" } else { "-" }
+      expect between(figures_for(morning, good), " ", " ") == if paid > 0 { "฿{paid}" } else { "-" }
     }
   })
 }
@@ -98,7 +92,7 @@ fn quoted_price(turn: Turn, morning: Str, horn: Str) -> Int? {
     else => Good.all.sum(good => {
       bought =
         turn.session.game.market.account(good).bought - turn.before.market.account(good).bought
-      bought * number_in(row_for(morning, good.many).cut(' ').0)
+      bought * number_in(figures_for(morning, good).cut(' ').0)
     })
   }
 }

@@ -1,4 +1,5 @@
-import ./player { Habit, Turn, between, flattened, number_in, play_year, play_year_as }
+import ./player { Habit, Turn, play_year, play_year_as }
+import ./screens { between, flattened, number_in, row_in }
 
 // Lets the train through with nothing folded, and returns the day's report in one line.
 fn reckless_day(edit game: Game) -> Text {
@@ -114,8 +115,7 @@ fn Diary.read(edit self, reply: Str) {
 }
 
 fn printed_row(books: Str, heading: Str) -> List<Int> {
-  row = between(books, "\n  {heading} ", "\n") else panic("the books have no {heading}")
-  row.words().map(word => number_in(word))
+  row_in(books, heading).words().map(word => number_in(word))
 }
 
 fn check_books(turn: Turn, diary: Diary) {

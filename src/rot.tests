@@ -2,7 +2,8 @@
 import ./game { Game }
 import ./goods { Good }
 import ./market { Market }
-import ./player { between, number_in, play_year }
+import ./player { play_year }
+import ./screens { figures_for, number_in }
 import ./session { Session }
 import ./trade
 
@@ -17,8 +18,9 @@ fn scorching_morning() -> Session {
 
 // Returns the percentages in one row of the morning's table, from left to right.
 fn rates_shown(morning: Str, good: Good) -> List<Int> {
-  row = between(morning, "\n  {good.many} ", "\n") else panic("all goods have a row")
-  row.words().filter_map(word => word.strip_suffix("%").map(digits => number_in(digits)))
+  figures_for(morning, good)
+    .words()
+    .filter_map(word => word.strip_suffix("%").map(digits => number_in(digits)))
 }
 
 test "the first morning gives both rates, even when they're equal" {

@@ -1,8 +1,8 @@
 import ./calendar { Day }
 import ./commands { Verb }
 import ./game { Ending }
-import ./page { page_width, width_of }
-import ./player { between, flattened, play_year }
+import ./player { play_year }
+import ./screens { between, check_width, flattened }
 
 fn Session.reply(edit self, line: Str) -> Text { @respond(line).text(false) }
 
@@ -96,9 +96,7 @@ test "only spills that happened can be traced" {
 
 test "every command fits the page, whenever it's typed" (seed: Int, verbs: List<Verb>) {
   var session = Session(seed)
-  for verb in verbs {
-    for line in session.reply(verb.usage).lines() { expect width_of(line) <= page_width }
-  }
+  for verb in verbs { check_width(session.reply(verb.usage)) }
 }
 
 test "a mistyped word is quoted back, and can't send codes to the terminal" {

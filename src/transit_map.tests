@@ -1,4 +1,5 @@
-import ./player { Turn, between, flattened, number_in, play_year, play_year_as }
+import ./player { Turn, play_year, play_year_as }
+import ./screens { between, flattened, number_in }
 
 fn idle_day(edit game: Game) {
   _ = game.play(:morning(:open))
