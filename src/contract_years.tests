@@ -6,8 +6,9 @@ import ./game { Game }
 import ./goods { Good }
 import ./page { baht, listed }
 import ./player { Turn, play_year_as }
+import ./playing { reply_to }
 import ./railway { Town, Train }
-import ./screens { between, check_width, flattened, number_in }
+import ./screens { between, flattened, number_in }
 
 data Deal {
   number: Int,
@@ -146,7 +147,6 @@ test "all year, contracts pay, fail and are shown as the model says" (seed: Int)
       screens = ["contracts", "look", "map"].map(command => turn.screen(command))
       check_list(screens[0], deals)
       check_current(flattened(screens[1]), flattened(screens[2]), deals)
-      for screen in screens + [turn.reply] { check_width(screen) }
     }
 
     if turn.session.game.phase is :over(_) { check_ending(turn, deals) }
@@ -185,7 +185,7 @@ test "all year, the morning warns of exactly the contracts that no train is due 
 fn check_forecasts(turn: Turn, said: Str, line: Str) {
   var session = turn.session
   before = turn.session.game
-  text = flattened("{said} {session.respond(line).text(false)}")
+  text = flattened("{said} {reply_to(edit session, line)}")
   if session.game.phase is :horn(_, _) { return }  // A fold was refused, so the train hasn't come.
   fresh = session.game.market.spills[before.market.spills.size..]
   for contract in before.running() {

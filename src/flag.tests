@@ -1,136 +1,123 @@
 // Waves the red flag by typing, and reads the screens. The chosen years are --seed 3.
 import ./player { play_year_as }
-import ./screens { between, check_width, flattened }
+import ./playing { cash_of, flat_reply_to, idle_days, plain_days, plain_morning, reply_to }
+import ./screens { between, flattened }
 import ./session { Session }
-
-fn Session.reply(edit self, line: Str) -> Text {
-  screen = @respond(line).text(false)
-  check_width(screen)
-  flattened(screen)
-}
-
-fn Session.cash(self) -> Int { @game.market.purse.cash }
 
 // Expects the line to be refused for this reason, and to change nothing.
 fn Session.expect_refusal(edit self, line: Str, reason: Str) {
   before = @game
-  expect @reply(line).starts_with(reason) and @game == before
-}
-
-const plain_morning = "pile 1 mango 26; pile 3 egg 24; pile 5 chili 20; open"
-
-fn Session.plain_days(edit self, count: Int) {
-  for _ in 0..count {
-    for line in [plain_morning, "fold 1 3 5", "wait"] { _ = @reply(line) }
-  }
-}
-
-fn Session.idle_days(edit self, count: Int) {
-  for _ in 0..count { _ = @reply("open; wait") }
+  expect flat_reply_to(edit self, line).starts_with(reason) and @game == before
 }
 
 test "a flag saves three piles from an express that's an hour early" {
   var session = Session(3)
-  session.plain_days(13)
-  horn = session.reply(plain_morning)
+  _ = plain_days(edit session, 13)
+  horn = flat_reply_to(edit session, plain_morning)
   expect horn.contains("HOOOOOOORN! 8 seconds") and horn.contains("express, 60 minutes early")
-  expect session.reply("fold 1").contains("hasn't time") and session.cash() == 2669
+  expect flat_reply_to(edit session, "fold 1").contains("hasn't time") and cash_of(session) == 2669
 
-  waved = session.reply("flag")
+  waved = flat_reply_to(edit session, "flag")
   expect waved.starts_with("You wave the red flag, and the driver brakes. \"On wet rails!")
   expect waved.contains("fines you ฿100, which leaves ฿2,569. The count is now 18 seconds.")
-  expect waved.contains("seconds left 18 18 18") and session.cash() == 2569
-  expect session.reply("look").starts_with("HOOOOOOORN! 18 seconds")
-  expect session.reply("fold 1 3 5").contains("[Noi 7s, Lek 5s, Chai 9s]")
-  expect session.reply("wait").contains("Nothing is lost")
+  expect waved.contains("seconds left 18 18 18") and cash_of(session) == 2569
+  expect flat_reply_to(edit session, "look").starts_with("HOOOOOOORN! 18 seconds")
+  expect flat_reply_to(edit session, "fold 1 3 5").contains("[Noi 7s, Lek 5s, Chai 9s]")
+  expect flat_reply_to(edit session, "wait").contains("Nothing is lost")
 }
 
 test "a flag keeps what's folded, and undo keeps the flag's seconds and its fine" {
   var session = Session(3)
-  _ = session.reply(plain_morning)
-  expect session.reply("fold 1 3 5").contains("[Noi 7s, Lek 7s, Chai 9s]")
+  _ = reply_to(edit session, plain_morning)
+  expect flat_reply_to(edit session, "fold 1 3 5").contains("[Noi 7s, Lek 7s, Chai 9s]")
   var unflagged = copy session
-  expect unflagged.reply("wait").contains("[Day 2, ฿1,252]")
+  expect flat_reply_to(edit unflagged, "wait").contains("[Day 2, ฿1,252]")
 
-  waved = session.reply("flag")
+  waved = flat_reply_to(edit session, "flag")
   expect waved.contains("[Noi 17s, Lek 17s, Chai 19s]") and waved.count(" folded") == 3
-  undone = session.reply("undo")
+  undone = flat_reply_to(edit session, "undo")
   expect undone.contains("[Noi 26s, Lek 26s, Chai 26s]") and undone.count(" folded") == 0
   session.expect_refusal("flag", "You've used this season's flag")
-  _ = session.reply("fold 1 3 5")
-  expect session.reply("wait").contains("[Day 2, ฿1,152]")
+  _ = reply_to(edit session, "fold 1 3 5")
+  expect flat_reply_to(edit session, "wait").contains("[Day 2, ฿1,152]")
 }
 
 test "a flag makes time for four piles and three awnings" {
   var session = Session(3)
-  _ = session.reply("pile 1 mango 26; pile 2 egg 24; basket 3 squid 6; pile 4 durian 6")
-  waved = session.reply("pile 5 chili 20; awning 1 3 5; open; flag")
-  expect waved.contains("The count is now 26 seconds.") and session.cash() == 865
-  folded = session.reply(
-    "fold noi 1; fold noi 1; fold lek 2; fold lek 3; fold chai 5; fold chai 5; fold chai 4"
+  _ = reply_to(edit session, "pile 1 mango 26; pile 2 egg 24; basket 3 squid 6; pile 4 durian 6")
+  waved = flat_reply_to(edit session, "pile 5 chili 20; awning 1 3 5; open; flag")
+  expect waved.contains("The count is now 26 seconds.") and cash_of(session) == 865
+  folded = flat_reply_to(
+    edit session,
+    "fold noi 1; fold noi 1; fold lek 2; fold lek 3; fold chai 5; fold chai 5; fold chai 4",
   )
   expect folded.count("folds away") == 7 and folded.contains("[Noi 11s, Lek 8s, Chai 3s]")
-  expect session.reply("wait").contains("Nothing is lost")
+  expect flat_reply_to(edit session, "wait").contains("Nothing is lost")
 }
 
 test "there's one flag a season, and each costs one fine" {
   var session = Session(3), unflagged = Session(3)
   for day in 1..=24 {
-    _ = session.reply(plain_morning)
-    if day is 8 | 9 | 17 { expect session.reply("flag").contains("the driver brakes") }
+    _ = reply_to(edit session, plain_morning)
+    if day is 8 | 9 | 17 {
+      expect flat_reply_to(edit session, "flag").contains("the driver brakes")
+    }
+
     if day == 16 {
       session.expect_refusal("flag", "You've used this season's flag")
     }
 
-    for line in ["fold 1 3 5", "wait"] { _ = session.reply(line) }
+    for line in ["fold 1 3 5", "wait"] { _ = reply_to(edit session, line) }
   }
 
-  expect session.game.phase == :over(:year_done) and session.cash() == 3379
-  expect session.reply("books").contains("Fines ฿300 ")
+  expect session.game.phase == :over(:year_done) and cash_of(session) == 3379
+  expect flat_reply_to(edit session, "books").contains("Fines ฿300 ")
   session.expect_refusal("flag", "The market is closed")
-  unflagged.plain_days(24)
-  expect unflagged.cash() == 3679 and unflagged.reply("books").contains("Fines ฿0 ")
+  _ = plain_days(edit unflagged, 24)
+  expect cash_of(unflagged) == 3679 and flat_reply_to(edit unflagged, "books").contains("Fines ฿0 ")
 }
 
 test "an unused flag doesn't carry over" {
   var session = Session(3)
-  session.plain_days(8)
-  expect session.reply("{plain_morning}; flag; fold 1 3 5; wait").contains("the driver brakes")
-  _ = session.reply(plain_morning)
+  _ = plain_days(edit session, 8)
+  expect flat_reply_to(edit session, "{plain_morning}; flag; fold 1 3 5; wait")
+    .contains("the driver brakes")
+  _ = reply_to(edit session, plain_morning)
   session.expect_refusal("flag", "You've used this season's flag")
 }
 
 test "the last ฿100 pays the fine, and then not the rent" {
   var session = Session(3)
-  session.idle_days(6)
-  expect session.cash() == 100
+  idle_days(edit session, 6)
+  expect cash_of(session) == 100
   session.expect_refusal("flag", "There's no train yet.")
-  waved = session.reply("open; flag")
+  waved = flat_reply_to(edit session, "open; flag")
   expect waved.contains("HOOOOOOORN! 13 seconds") and waved.contains("The count is now 23 seconds.")
-  expect session.cash() == 0 and session.reply("wait").contains("Evicted")
+  expect cash_of(session) == 0 and flat_reply_to(edit session, "wait").contains("Evicted")
 }
 
 test "a flag is refused if the fine can't be paid" {
   var session = Session(3)
-  session.idle_days(6)
-  _ = session.reply("buy 1 egg; open")
+  idle_days(edit session, 6)
+  _ = reply_to(edit session, "buy 1 egg; open")
   session.expect_refusal("flag", "You can't pay the ฿100 fine")
-  expect session.reply("look").starts_with("HOOOOOOORN! 13 seconds") and session.cash() == 96
+  expect flat_reply_to(edit session, "look").starts_with("HOOOOOOORN! 13 seconds")
+    and cash_of(session) == 96
 }
 
 test "after a flag, the horn says again what will land, and it does" {
   var session = Session(3)
-  _ = session.reply("sign")
-  session.idle_days(3)
+  _ = reply_to(edit session, "sign")
+  idle_days(edit session, 3)
   forecast = "If you wait now, 6 mangoes will land for contract 1"
-  horn = session.reply("pile 1 mango 36; open")
+  horn = flat_reply_to(edit session, "pile 1 mango 36; open")
   expect horn.contains("HOOOOOOORN! 12 seconds") and horn.contains(forecast)
 
   var hasty = copy session
-  expect hasty.reply("flag; wait").contains(forecast)
-  waved = session.reply("flag")
+  expect flat_reply_to(edit hasty, "flag; wait").contains(forecast)
+  waved = flat_reply_to(edit session, "flag")
   expect waved.contains("The count is now 22 seconds.") and waved.contains(forecast)
-  report = session.reply("wait")
+  report = flat_reply_to(edit session, "wait")
   expect report.contains("Contract 1 is filled!") and report.contains("[Day 5, ฿792]")
 }
 
@@ -140,33 +127,37 @@ const easy_market =
 
 test "a flag that would make time for a full market is refused, before or after orders" {
   var session = Session(3)
-  _ = session.reply("{easy_market}; open; {each("", "fold noi 1")}")
+  _ = reply_to(edit session, "{easy_market}; open; {each("", "fold noi 1")}")
   session.expect_refusal("flag", "The driver looks the other way.")
   expect session.game.has_flag()
 }
 
 test "a full market gets its flag if something must still be left" {
   var session = Session(3)
-  waved = session.reply("{easy_market}; pile 1 a 4; pile 2 a 4; place noi 1; open; flag")
+  waved =
+    flat_reply_to(edit session, "{easy_market}; pile 1 a 4; pile 2 a 4; place noi 1; open; flag")
   expect waved.contains("The count is now 26 seconds.")
 }
 
 test "a market that's one awning short of full can be saved whole" {
   var session = Session(3)
-  _ = session.reply("{easy_market}; furl 4; open; flag")
-  expect session.reply("fold lek 1 1 2 2; fold noi 3 3 4; fold chai 5 5").count("folds away") == 9
-  expect session.reply("wait").contains("Nothing is lost")
+  _ = reply_to(edit session, "{easy_market}; furl 4; open; flag")
+  expect flat_reply_to(edit session, "fold lek 1 1 2 2; fold noi 3 3 4; fold chai 5 5")
+      .count("folds away")
+    == 9
+  expect flat_reply_to(edit session, "wait").contains("Nothing is lost")
 }
 
 test "the horn says when you still have the flag, and what it costs" {
   var session = Session(3)
   reminder = "You still have this season's red flag: 10 more seconds, for a fine of ฿100."
-  expect session.reply(plain_morning).contains(reminder)
-    and session.reply("look").contains(reminder)
-  expect not session.reply("flag; look; fold 1 3 5; wait").contains(reminder)
-  session.plain_days(6)
-  expect not session.reply("{plain_morning}; fold 1 3 5; wait").contains(reminder)
-  expect session.game.day.number == 9 and session.reply(plain_morning).contains(reminder)
+  expect flat_reply_to(edit session, plain_morning).contains(reminder)
+    and flat_reply_to(edit session, "look").contains(reminder)
+  expect not flat_reply_to(edit session, "flag; look; fold 1 3 5; wait").contains(reminder)
+  _ = plain_days(edit session, 6)
+  expect not flat_reply_to(edit session, "{plain_morning}; fold 1 3 5; wait").contains(reminder)
+  expect session.game.day.number == 9
+    and flat_reply_to(edit session, plain_morning).contains(reminder)
 }
 
 const offer = "10 more seconds, for a fine of ฿100"
@@ -180,7 +171,7 @@ fn full_market(durians: Int) -> Text {
 test "the horn says that the driver won't brake for a full market that could be saved" {
   var session = Session(3)
   for line in ["{full_market(4)}; open", "look"] {
-    horn = session.reply(line)
+    horn = flat_reply_to(edit session, line)
     expect not horn.contains(offer) and horn.ends_with("] fold undo wait help")
     expect horn.contains(
       "You still have this season's red flag, but it won't work today: the driver won't brake for "
@@ -193,34 +184,35 @@ test "the horn says that the driver won't brake for a full market that could be 
 
 test "the horn offers the flag to a full market that couldn't be saved, until it's waved" {
   var session = Session(3)
-  horn = session.reply("{full_market(16)}; open")
+  horn = flat_reply_to(edit session, "{full_market(16)}; open")
   expect horn.contains(offer) and horn.ends_with("] fold undo flag wait help")
 
-  waved = session.reply("flag")
+  waved = flat_reply_to(edit session, "flag")
   expect waved.contains("which leaves ฿763. The count is now 26 seconds.")
-  expect waved.ends_with("] fold undo wait help") and not session.reply("look").contains("flag")
+  expect waved.ends_with("] fold undo wait help")
+    and not flat_reply_to(edit session, "look").contains("flag")
   session.expect_refusal("clear 1", "Not now, there's a train coming! You can fold, undo or wait.")
 }
 
 test "the horn offers the flag to a player with ฿100, and not to one with ฿96" {
   var enough = Session(3)
-  enough.idle_days(6)
+  idle_days(edit enough, 6)
   var short = copy enough
-  offered = enough.reply("open")
+  offered = flat_reply_to(edit enough, "open")
   expect offered.contains(offer) and offered.ends_with("] fold undo flag wait help")
-  expect enough.reply("clear 1").contains("You can fold, undo, flag or wait.")
+  expect flat_reply_to(edit enough, "clear 1").contains("You can fold, undo, flag or wait.")
 
-  withheld = short.reply("buy 1 egg; open")
+  withheld = flat_reply_to(edit short, "buy 1 egg; open")
   expect not withheld.contains(offer) and withheld.ends_with("] fold undo wait help")
   expect withheld.contains(
     "You still have this season's red flag, but it won't work today: you can't pay the ฿100 fine."
   )
-  expect short.reply("clear 1").contains("You can fold, undo or wait.")
+  expect flat_reply_to(edit short, "clear 1").contains("You can fold, undo or wait.")
 }
 
 test "help explains the flag" {
   var session = Session(3)
-  expect session.reply("help").contains(
+  expect flat_reply_to(edit session, "help").contains(
     each(
       "flag make the driver brake, for a fine (once a season)",
       "That adds 10 seconds for every helper, and the railway fines you ฿100 on the spot.",
@@ -242,7 +234,6 @@ test "all year, a flag works once a season, and changes neither train nor shoppe
     }
 
     if turn.typed != "flag" { return }
-    check_width(turn.reply)
 
     // This player's full markets are far too large to be saved.
     if seasons_used.has(season) or before.market.purse.cash < 100 {
@@ -265,9 +256,9 @@ test "all year, a flag works once a season, and changes neither train nor shoppe
 // `reply` is the answer to the last line, which was `typed`.
 fn check_offer(session: Session, typed: Str, reply: Str) {
   var trial = copy session
-  look = trial.reply("look")
-  advice = trial.reply("clear 1")
-  answer = trial.reply("flag")
+  look = flat_reply_to(edit trial, "look")
+  advice = flat_reply_to(edit trial, "clear 1")
+  answer = flat_reply_to(edit trial, "flag")
   works = trial.game != session.game
 
   expect between(advice, "You can ", ".")
@@ -288,15 +279,15 @@ fn check_offer(session: Session, typed: Str, reply: Str) {
 test "the horn offers the flag exactly when it works, for any mix of reasons to refuse it" {
   set_time_limit(120s)
   var session = Session(each(0..4))
-  _ = session.reply(each("open; wait", "open; flag; wait"))
-  _ = session.reply(easy_market)
-  _ = session.reply(each("", "furl 4", "pile 1 a 4; pile 2 a 4; place noi 1"))
+  _ = reply_to(edit session, each("open; wait", "open; flag; wait"))
+  _ = reply_to(edit session, easy_market)
+  _ = reply_to(edit session, each("", "furl 4", "pile 1 a 4; pile 2 a 4; place noi 1"))
 
   // This many eggs leave just enough for the fine.
-  eggs = (session.cash() - 100) / session.game.day.cost(:egg)
-  _ = session.reply("buy {each(eggs, eggs + 1)} eggs")
+  eggs = (cash_of(session) - 100) / session.game.day.cost(:egg)
+  _ = reply_to(edit session, "buy {each(eggs, eggs + 1)} eggs")
   for typed in ["open", "fold 3", "undo", "flag", "undo"] {
-    reply = session.reply(typed)
+    reply = flat_reply_to(edit session, typed)
     check_offer(session, typed, reply)
   }
 }

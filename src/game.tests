@@ -1,5 +1,6 @@
 import ./market_view { show_morning }
 import ./page { Page }
+import ./playing { open_and_wait }
 import ./screens { check_width }
 import ./stalls { Load }
 
@@ -9,11 +10,6 @@ fn Game.arrange(edit self, moves: [MorningMove]) {
 
 fn Game.order(edit self, moves: [HornMove]) {
   for move in moves { _ = @play(:horn(move)) }
-}
-
-fn Game.idle_day(edit self) {
-  @arrange([:open])
-  @order([:wait])
 }
 
 test "laying out uses the store first, and buys the rest" {
@@ -31,7 +27,7 @@ test "restocking replaces what was sold and what the train took" {
   var game = Game(1)
   game.arrange([:lay(0, :pile, :egg, 30), :lay(1, :basket, :chili, 10), :raise([1])])
   stalls = game.market.stalls
-  game.idle_day()
+  open_and_wait(edit game)
   expect game.market.stalls != stalls
   game.arrange([:restock])
   expect game.market.stalls == stalls
@@ -48,10 +44,10 @@ test "undo gives back the whole count, and no more" {
 test "durians that are left out bring fans the next market day" {
   var game = Game(1)
   game.arrange([:lay(0, :pile, :durian, 12)])
-  game.idle_day()
+  open_and_wait(edit game)
   expect game.visits == [] and game.crazes().size == game.market.spills.size > 0
   game.arrange([:lay(0, :basket, :durian, 12)])
-  game.idle_day()
+  open_and_wait(edit game)
   expect game.visits.sum(visit => visit.served) > 0
 }
 
@@ -74,7 +70,7 @@ test "overnight, the store rots at the day's rate, and unsold goods stay out" (s
   rate = game.day.covered_rot(:squid)
   game.arrange([:buy(:squid, 40), :lay(0, :basket, :awning, 3)])
   stalls = game.market.stalls
-  game.idle_day()
+  open_and_wait(edit game)
   expect 40 * rate / 100 <= game.market.account(:squid).spoiled <= (40 * rate).ceil_div(100)
   expect game.market.stalls == stalls
 }
@@ -88,7 +84,7 @@ test "moves wait for their time of day" {
 
 test "an idle trader is evicted when the rent can't be paid" {
   var game = Game(1)
-  for _ in 0..7 { game.idle_day() }
+  for _ in 0..7 { open_and_wait(edit game) }
   expect game.phase == :over(:evicted) and game.market.purse.cash == 100
   expect game.play(:morning(:open)) fails :year_is_over
 }
@@ -220,7 +216,7 @@ test "however it's played, each day's report is what happened" (seed: Int, days:
 test "the report is what happened on a day that fills a contract" {
   var game = Game(0)
   game.arrange([:sign])
-  for _ in 0..3 { game.idle_day() }
+  for _ in 0..3 { open_and_wait(edit game) }
   layout: [(Shape, Good, Load, Bool); stall_count] = [(:basket, :mango, 0, false); stall_count]
   game.check_day(Orders { layout, morning: [:lay(2, :pile, :mango, 31)], horn: [] })
   expect game.market.purse.fees == 600 and game.market.purse.cash == 887

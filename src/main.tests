@@ -1,5 +1,6 @@
 // These tests run the real main on a simulated machine.
 import server/scenarios { becomes_true, run_command, start_command }
+import ./playing { plain_day }
 
 fn with_game(scene: fn()) { scenarios.run(main, autostart: false, scene) }
 
@@ -66,9 +67,9 @@ test "with no input at all, the seed is given on the opening screen and at the e
 
 test "however a game stops, it gives the seed that replays it, first and last" with scenarios {
   set_time_limit(120s)
-  plain_day = "pile 1 mango 26; pile 3 egg 24; pile 5 chili 20; open\nfold 1 3 5\nwait\n"
+  plain_year = "{plain_day.join("\n")}\n".repeat(24)
   options = each("", "--seed 3")
-  played = each("", "open\n", "open; wait;", "open; wait\n".repeat(7), plain_day.repeat(24))
+  played = each("", "open\n", "open; wait;", "open; wait\n".repeat(7), plain_year)
   input = played + each("", "quit\n")
   with_game(() => {
     run = run_command(options, input: input)

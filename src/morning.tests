@@ -4,6 +4,7 @@ import ./calendar { Day }
 import ./game { Game }
 import ./goods { Good }
 import ./helpers { Helper, Posts }
+import ./playing { reply_to }
 import ./session { Session }
 import ./stalls { Shape, Stall, StallIndex }
 
@@ -118,7 +119,7 @@ fn Model.check(self, game: Game) {
 fn check_steps(seed: Int, steps: [Step]) {
   var session = Session(seed), model = Model { day: Day(seed, 1) }
   for step in steps {
-    _ = session.respond(typed(step))
+    _ = reply_to(edit session, typed(step))
     if session.game.phase is :over(_) { return }
     if step == :trade_for_a_day {
       model.wake(session.game)

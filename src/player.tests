@@ -5,6 +5,7 @@ import ./crazes { fans_of }
 import ./game { Game }
 import ./goods { Good }
 import ./helpers { Helper }
+import ./playing { reply_to }
 import ./session { Session }
 
 // One command and its reply. `before` is the game that it was typed into.
@@ -13,7 +14,7 @@ pub data Turn { before: Game, typed: Text, reply: Text, session: Session }
 // Returns what the player would see by typing this next.
 pub fn Turn.screen(self, command: Str) -> Text {
   var session = @session
-  session.respond(command).text(false)
+  reply_to(edit session, command)
 }
 
 pub fn Turn.ended_day(self) -> Bool { @before.phase is :horn(_, _) and @typed == "wait" }
@@ -37,7 +38,7 @@ pub fn play_year_as(seed: Int, habit: Habit, watch: fn(Turn)) -> Game {
     if habit.does_flag and rng.below(3) == 0 { orders.insert(rng.below(orders.size), "flag") }
     for typed in lines + orders {
       before = session.game
-      reply = session.respond(typed).text(false)
+      reply = reply_to(edit session, typed)
       watch(Turn { before, typed, reply, session })
     }
   }

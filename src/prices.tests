@@ -3,26 +3,26 @@ import ./calendar { Day }
 import ./goods { Good }
 import ./market { Market }
 import ./player { Turn, play_year, play_year_as }
+import ./playing { cash_of, flat_reply_to, plain_days, reply_to }
 import ./screens { between, figures_for, flattened, number_in }
 import ./session { Session }
 import ./trade
-
-fn Session.reply(edit self, line: Str) -> Text { @respond(line).text(false) }
 
 test "the table has no price for awnings but the fans'" {
   var session = Session(3)
   morning = session.welcome().text(false)
   expect figures_for(morning, :awning) == "฿27 - - 0% 0% -"
   expect figures_for(morning, :umbrella) == "฿15 ฿30 - 0% 0% -"
-  expect figures_for(session.reply("awning 1 2 3; open; wait"), :awning) == "฿23 - - 0% 0% 3 at ฿80"
+  expect figures_for(reply_to(edit session, "awning 1 2 3; open; wait"), :awning)
+    == "฿23 - - 0% 0% 3 at ฿80"
 
-  report = flattened(session.reply("basket 1 awning 12; open; wait"))
+  report = flat_reply_to(edit session, "basket 1 awning 12; open; wait")
   expect report.contains("You sell 3 for ฿240.") and report.contains("[Day 3, ฿583]")
 }
 
 test "help says who buys awnings, what an offering costs, and that spending is final" {
   var session = Session(3)
-  expect flattened(session.reply("help")).contains(
+  expect flat_reply_to(edit session, "help").contains(
     each(
       "Only fans buy awnings, at ฿80, from a pile or a basket.",
       "An offering costs ฿60,",
@@ -54,28 +54,25 @@ test "all year, goods sell for what locals really pay, and have a dash if none w
 
 test "the morning gives an offering's price beside the odds, until you've prayed" {
   var session = Session(3)
-  expect flattened(each(session.welcome().text(false), session.reply("look"))).contains(
+  expect flattened(each(session.welcome().text(false), reply_to(edit session, "look"))).contains(
     "There's a 15% chance of the express instead. If you pray, an offering costs ฿60 and makes "
       + "that 50%."
   )
-  expect session.reply("pray").contains("[Day 1, ฿940]")
-  expect flattened(session.reply("look"))
+  expect reply_to(edit session, "pray").contains("[Day 1, ฿940]")
+  expect flat_reply_to(edit session, "look")
     .contains("There's a 50% chance of the express instead. Contract 1")
 }
 
 test "there's no price for an offering when a festival special or the express is due" {
-  var session = Session(3), mornings: List<Text> = [session.welcome().text(false)]
-  for _ in 1..=24 {
-    _ = session.reply("pile 1 mango 26; pile 3 egg 24; pile 5 chili 20; open; fold 1 3 5")
-    mornings.push(session.reply("wait"))
-  }
+  var session = Session(3), mornings: List<Text> = [flattened(session.welcome().text(false))]
+  for _ in 1..=24 { mornings.push(plain_days(edit session, 1)) }
 
   for (day, train) in [(4, "festival special"), (8, "express")] {
-    morning = flattened(mornings[day - 1])
+    morning = mornings[day - 1]
     expect morning.contains("The {train} is due") and not morning.contains("offering")
   }
 
-  expect session.game.phase == :over(:year_done) and session.game.market.purse.cash == 3679
+  expect session.game.phase == :over(:year_done) and cash_of(session) == 3679
 }
 
 fn price_after(screen: Str, words: Str) -> Int? {

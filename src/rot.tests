@@ -3,16 +3,15 @@ import ./game { Game }
 import ./goods { Good }
 import ./market { Market }
 import ./player { play_year }
+import ./playing { reply_to }
 import ./screens { figures_for, number_in }
 import ./session { Session }
 import ./trade
 
-fn Session.reply(edit self, line: Str) -> Text { @respond(line).text(false) }
-
 // Day 2 of this year is scorching, between two days that are only hot.
 fn scorching_morning() -> Session {
   var session = Session(3)
-  _ = session.reply("open; wait")
+  _ = reply_to(edit session, "open; wait")
   session
 }
 
@@ -33,8 +32,8 @@ test "the first morning gives both rates, even when they're equal" {
 
 test "a scorching morning heads each rate with its place, and look shows the same" {
   var session = Session(3)
-  dawn = session.reply("open; wait")
-  morning = each(dawn, session.reply("look"))
+  dawn = reply_to(edit session, "open; wait")
+  morning = each(dawn, reply_to(edit session, "look"))
   expect morning.contains("""
                                                rot tonight  rot tonight
                                                in store or  on a stall,    fans on
@@ -52,8 +51,8 @@ test "a scorching morning heads each rate with its place, and look shows the sam
 
 test "the morning warns that chilies with no awning will lose a quarter" {
   var session = scorching_morning()
-  morning = session.reply("look")
-  expect session.reply("pile 5 chili 36; open; fold 5; wait")
+  morning = reply_to(edit session, "look")
+  expect reply_to(edit session, "pile 5 chili 36; open; fold 5; wait")
     .contains("Spoiled overnight: 7 chilies.")
   expect session.game.market.stalls[4].count == 24 - 7
   expect rates_shown(morning, :chili) == [6, 26]
@@ -100,12 +99,12 @@ test "a basket rots at the bare rate, unless its awning is saved from the train"
     ("basket 3 durian 12; awning 3; open; wait", 1, 4),
   )
   var session = scorching_morning()
-  expect session.reply(typed).contains("Spoiled overnight: {spoiled} durians.")
+  expect reply_to(edit session, typed).contains("Spoiled overnight: {spoiled} durians.")
   expect session.game.market.account(:durian).sold == sold
   expect session.game.market.in_stock(:durian) == 12 - sold - spoiled
 }
 
 test "the night goes by the weather of the day just played" {
   var session = scorching_morning()
-  expect session.reply("buy 25 squid; open; wait").contains("Spoiled overnight: 13 squid.")
+  expect reply_to(edit session, "buy 25 squid; open; wait").contains("Spoiled overnight: 13 squid.")
 }

@@ -2,15 +2,14 @@ import ./calendar { Day }
 import ./commands { Verb }
 import ./game { Ending }
 import ./player { play_year }
-import ./screens { between, check_width, flattened }
-
-fn Session.reply(edit self, line: Str) -> Text { @respond(line).text(false) }
+import ./playing { cash_of, flat_reply_to, reply_to }
+import ./screens { between, flattened }
 
 test "the first day that the welcome suggests can be played in any year" (seed: Int) {
   var session = Session(seed)
   welcome = session.welcome().text(false)
   for line in welcome.lines().filter(line => line.starts_with("  pile ")) {
-    _ = session.reply(line)
+    _ = reply_to(edit session, line)
   }
 
   expect session.game.phase is :horn(_, _)
@@ -18,7 +17,7 @@ test "the first day that the welcome suggests can be played in any year" (seed: 
 
 test "a refusal stops its line before the train is let through" {
   var session = Session(1)
-  reply = session.reply("pile 1 mango 30; open; fold 2; wait")
+  reply = reply_to(edit session, "pile 1 mango 30; open; fold 2; wait")
   expect reply.contains(
     "Nothing at stall 2 is in the train's way.\nThe rest of that line was skipped."
   )
@@ -27,25 +26,26 @@ test "a refusal stops its line before the train is let through" {
 
 test "a line with a typing mistake does nothing" {
   var session = Session(1)
-  expect session.reply("pile 1 mango 30; opne").starts_with("Nobody here knows how to \"opne\".")
+  expect reply_to(edit session, "pile 1 mango 30; opne")
+    .starts_with("Nobody here knows how to \"opne\".")
   expect session.game == Game(1)
 }
 
 test "a fold's jobs go in the order typed, and another order may save more" {
   var session = Session(3)
-  _ = session.reply("pile 1 mango 26; pile 2 egg 24; basket 3 squid 6; pile 4 durian 6")
-  _ = session.reply("pile 5 chili 20; awning 1 3; open")
-  hasty = session.reply("fold 1 2 4 5")
+  _ = reply_to(edit session, "pile 1 mango 26; pile 2 egg 24; basket 3 squid 6; pile 4 durian 6")
+  _ = reply_to(edit session, "pile 5 chili 20; awning 1 3; open")
+  hasty = reply_to(edit session, "fold 1 2 4 5")
   expect hasty.count("folds away") == 3 and hasty.contains("hasn't time for the pile at stall 5.")
   expect session.game.phase is :horn(_, kept) and kept.folded.map(job => job.at + 1) == [1, 2, 4]
 
-  expect session.reply("undo; fold 1 2 5 4").count("folds away") == 4
+  expect reply_to(edit session, "undo; fold 1 2 5 4").count("folds away") == 4
   expect session.game.phase is :horn(_, all) and all.folded.map(job => job.at + 1) == [1, 2, 5, 4]
 }
 
 test "help says that the order of jobs matters, and what rots faster" {
   var session = Session(1)
-  expect flattened(session.reply("help")).contains(
+  expect flat_reply_to(edit session, "help").contains(
     each(
       "Jobs go in the order typed, and another order may save more.",
       "goods rot faster on a stall with no awning, baskets included.",
@@ -58,19 +58,19 @@ test "help says that the order of jobs matters, and what rots faster" {
 test "the count that's printed is the time that there is" {
   for seed in 0..200 {
     var session = Session(seed)
-    reply = session.reply("awning all; place chai 1; open")
+    reply = reply_to(edit session, "awning all; place chai 1; open")
     after = reply.cut_text("HOOOOOOORN! ").1 else panic("the horn is announced")
     count = after.cut(' ').0.to_int() else panic("the horn gives a count")
-    _ = session.reply("fold chai 1 2 3 4 5")
-    _ = session.reply("wait")
+    _ = reply_to(edit session, "fold chai 1 2 3 4 5")
+    _ = reply_to(edit session, "wait")
     expect session.game.market.in_stock(:awning) == (count + 2) / 10
   }
 }
 
 test "quit gives the seed, in the morning and at the horn" (seed: Int) {
   var session = Session(seed)
-  _ = session.reply(each("look", "open"))
-  expect session.reply("quit")
+  _ = reply_to(edit session, each("look", "open"))
+  expect reply_to(edit session, "quit")
     == "You leave with ฿1,000. Mind the gap.\nTo play this year again, start with --seed {seed}"
 }
 
@@ -79,8 +79,7 @@ test "quit doesn't repeat the seed once the year has ended, either way" {
   for seed in 0..12 {
     _ = play_year(seed, turn => if turn.session.game.phase is :over(ending) {
       endings.add(ending)
-      expect turn.screen("quit")
-        == "You leave with {baht(turn.session.game.market.purse.cash)}. Mind the gap."
+      expect turn.screen("quit") == "You leave with {baht(cash_of(turn.session))}. Mind the gap."
     })
   }
 
@@ -89,14 +88,14 @@ test "quit doesn't repeat the seed once the year has ended, either way" {
 
 test "only spills that happened can be traced" {
   var session = Session(1)
-  _ = session.reply("awning 1; open; wait")
-  expect session.reply("trace 1").contains("you left awnings in the way")
-  expect session.reply("trace 2").starts_with("There's no spill #2.")
+  _ = reply_to(edit session, "awning 1; open; wait")
+  expect reply_to(edit session, "trace 1").contains("you left awnings in the way")
+  expect reply_to(edit session, "trace 2").starts_with("There's no spill #2.")
 }
 
 test "every command fits the page, whenever it's typed" (seed: Int, verbs: List<Verb>) {
   var session = Session(seed)
-  for verb in verbs { check_width(session.reply(verb.usage)) }
+  for verb in verbs { _ = reply_to(edit session, verb.usage) }  // This checks the width.
 }
 
 test "a mistyped word is quoted back, and can't send codes to the terminal" {
@@ -108,29 +107,31 @@ test "a mistyped word is quoted back, and can't send codes to the terminal" {
 
 test "the prompt counts down each helper's seconds" {
   var session = Session(1)
-  expect session.reply("awning 3; open")
+  expect reply_to(edit session, "awning 3; open")
     .ends_with("[Noi 14s, Lek 14s, Chai 14s] fold undo flag wait help")
-  expect session.reply("fold 3").ends_with("[Noi 14s, Lek 8s, Chai 14s] fold undo flag wait help")
+  expect reply_to(edit session, "fold 3")
+    .ends_with("[Noi 14s, Lek 8s, Chai 14s] fold undo flag wait help")
 }
 
 test "a line's purchases are reported together, even if it ends in a refusal" {
   var session = Session(1)
-  expect session.reply("awning all; pile 1 egg 10; pile 2 durian 36")
+  expect reply_to(edit session, "awning all; pile 1 egg 10; pile 2 durian 36")
     .starts_with("You buy 5 awnings and 10 eggs for ฿175.\nYou can't afford that")
 }
 
 test "awnings that can't all be afforded cost nothing" {
   var session = Session(1)
-  _ = session.reply("buy 300 eggs")
+  _ = reply_to(edit session, "buy 300 eggs")
   before = session.game
-  expect session.reply(each("awning all", "awning 1 2 3 4")).starts_with("You can't afford that")
+  expect reply_to(edit session, each("awning all", "awning 1 2 3 4"))
+    .starts_with("You can't afford that")
   expect session.game == before
-  expect session.reply("awning 1 2 3").starts_with("You buy 3 awnings for ฿87.")
+  expect reply_to(edit session, "awning 1 2 3").starts_with("You buy 3 awnings for ฿87.")
 }
 
 test "the timetable gives today's train and the next three" {
   var session = Session(3)
-  expect session.reply("timetable").contains("""
+  expect reply_to(edit session, "timetable").contains("""
       Day 1   coast local       Little Napping, Saltpan and Port Pardon
       Day 2   hill local        Tamarind Junction, Temple Steps and Upper Drizzle
       Day 3   coast local       Little Napping, Saltpan and Port Pardon

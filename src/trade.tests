@@ -4,7 +4,7 @@ import ./stalls { Shape }
 // The helpers are all at the last stall, out of the way.
 const idle: Posts = [4, 4, 4]
 
-fn plain_day(weather: Weather = :mild, number: DayNumber = 1, seconds_short: Int = 0) -> Day {
+fn average_day(weather: Weather = :mild, number: DayNumber = 1, seconds_short: Int = 0) -> Day {
   Day { ..Day(0, number), weather, seconds_short, footfall: [100; 8] }
 }
 
@@ -23,24 +23,24 @@ fn market_of(layout: [(Good, Shape, Size)]) -> Market {
 
 test "piles, awnings, helpers and festivals all draw shoppers" {
   var market = market_of([(:mango, :pile, 30), (:egg, :basket, 12)])
-  expect shoppers(plain_day(), market.stalls, idle, 0) == 21
-  expect shoppers(plain_day(), market.stalls, idle, 1) == 13
-  expect shoppers(plain_day(), market.stalls, idle, 2) == 0
-  expect shoppers(plain_day(), market.stalls, [0, 4, each(0, 4)], 0) == 32
-  expect shoppers(plain_day(number: 24), market.stalls, idle, 0) == 63
+  expect shoppers(average_day(), market.stalls, idle, 0) == 21
+  expect shoppers(average_day(), market.stalls, idle, 1) == 13
+  expect shoppers(average_day(), market.stalls, idle, 2) == 0
+  expect shoppers(average_day(), market.stalls, [0, 4, each(0, 4)], 0) == 32
+  expect shoppers(average_day(number: 24), market.stalls, idle, 0) == 63
 
   market.furl_awning(0)
-  expect shoppers(plain_day(:scorching), market.stalls, idle, 0) == 11
+  expect shoppers(average_day(:scorching), market.stalls, idle, 0) == 11
 }
 
 test "two stalls of the same goods share their shoppers" {
   market = market_of([(:mango, :pile, 30), (:mango, :pile, 30)])
-  expect shoppers(plain_day(), market.stalls, idle, each(0, 1)) == 14
+  expect shoppers(average_day(), market.stalls, idle, each(0, 1)) == 14
 }
 
 test "an early train moves trade to the afternoon" {
   (seconds_short, morning) = each((0, 10), (4, 4))
-  day = plain_day(seconds_short: seconds_short)
+  day = average_day(seconds_short: seconds_short)
   var market = market_of([(:mango, :pile, 30)])
   expect serve_locals(edit market, day, idle, :before_train).get(:mango) == morning
   expect serve_locals(edit market, day, idle, :after_train).get(:mango) == 21 - morning
@@ -61,7 +61,7 @@ test "squid rots faster in the open, and umbrellas keep" (seed: Int) {
   var rng = random.new(seed)
   market.furl_awning(1)
   market.furl_awning(2)
-  spoiled = rot_overnight(edit market, plain_day(:scorching), edit rng)
+  spoiled = rot_overnight(edit market, average_day(:scorching), edit rng)
   expect 14 <= market.stalls[0].count <= 15 and 8 <= market.stalls[1].count <= 9
   expect spoiled == Map.of_pairs([(Good.squid, Count(60 - market.in_stock(:squid)))])
 }
@@ -69,5 +69,5 @@ test "squid rots faster in the open, and umbrellas keep" (seed: Int) {
 test "no weather rots more than there is" {
   var market = market_of([(each(Good.all), :pile, 36)]), rng = random.new(1)
   market.furl_awning(0)
-  expect rot_overnight(edit market, plain_day(each(Weather.all)), edit rng) succeeds
+  expect rot_overnight(edit market, average_day(each(Weather.all)), edit rng) succeeds
 }

@@ -1,16 +1,12 @@
 import ./player { Turn, play_year, play_year_as }
+import ./playing { cash_of, open_and_wait, reply_to }
 import ./screens { between, flattened, number_in }
-
-fn idle_day(edit game: Game) {
-  _ = game.play(:morning(:open))
-  _ = game.play(:horn(:wait))
-}
 
 // The first day's freight takes a pile of durians.
 fn after_a_spill() -> Game {
   var game = Game(1)
   _ = game.play(:morning(:lay(0, :pile, :durian, 12)))
-  idle_day(edit game)
+  open_and_wait(edit game)
   game
 }
 
@@ -103,7 +99,7 @@ test "every craze is on the map, under its town, and stays there when it's over"
 
   // Without these sales, the rent would end the year before the crazes do.
   _ = game.play(:morning(:lay(0, :basket, :durian, 8)))
-  for _ in 0..4 { idle_day(edit game) }
+  for _ in 0..4 { open_and_wait(edit game) }
   expect game.day.number == 6
   show_crazes(edit after, game)
   expect game.crazes() == []
@@ -113,7 +109,7 @@ test "every craze is on the map, under its town, and stays there when it's over"
 test "after an eviction, the map promises no more fans" {
   var game = after_a_spill(), page = Page()
   _ = game.play(:morning(:buy(:egg, game.market.purse.cash / game.day.cost(:egg))))
-  idle_day(edit game)
+  open_and_wait(edit game)
   expect game.phase == :over(:evicted) and game.day.number == 2
   show_crazes(edit page, game)
   expect page.text(false).contains("#1 A craze for durians: it will outlive your market.")
@@ -122,7 +118,7 @@ test "after an eviction, the map promises no more fans" {
 test "a trace goes from the stall to the takings" {
   var game = after_a_spill(), page = Page()
   _ = game.play(:morning(:lay(0, :basket, :durian, 12)))
-  idle_day(edit game)
+  open_and_wait(edit game)
   show_trace(edit page, game, 1)
   text = page.text(false)
   expect text.contains("On day 1, in early March, you left durians in the way of the")
@@ -241,10 +237,10 @@ test "on whatever day the player is evicted, the map is still true" (seed: Int) 
   set_time_limit(120s)
   _ = play_year(seed, turn => if turn.ended_day() and turn.session.game.phase == :morning {
     var session = turn.session
-    _ = session.respond("buy {session.game.market.purse.cash / session.game.day.cost(:egg)} eggs")
-    _ = session.respond("clear all; open; wait")
+    _ = reply_to(edit session, "buy {cash_of(session) / session.game.day.cost(:egg)} eggs")
+    _ = reply_to(edit session, "clear all; open; wait")
     expect session.game.phase == :over(:evicted)
-    check_line(session.respond("map").text(false), session.game)
+    check_line(reply_to(edit session, "map"), session.game)
   })
 }
 
