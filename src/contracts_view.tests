@@ -234,6 +234,23 @@ test "the horn's last word is true, even if the train comes on the same line as 
   expect said.split_text("If you wait now, ").last()?.starts_with("0 mangoes will land") == true
 }
 
+test "a line that's cut short gives the forecast once, and it isn't repeated until it's stale" {
+  var session = fourth_morning()
+  _ = reply_to(edit session, "pile 1 mango 36; open")
+  reply = flat_reply_to(edit session, "fold 1 2; wait")
+  expect says(reply, """
+    mangoes at stall 1. Nothing at stall 2 is in the train's way. The rest of that line was skipped.
+    """)
+  expect reply.count("folds away") == 1 and session.game.phase is :horn(_, _)
+  expect reply.count("If you wait now") == 1
+  expect reply.contains("If you wait now, 0 mangoes will land for contract 1")
+
+  refused = flat_reply_to(edit session, "fold 1 awning")
+  expect refused.starts_with("There's no awning standing at stall 1.")
+  report = flat_reply_to(edit session, "wait")
+  expect not refused.contains("If you wait now") and not report.contains("If you wait now")
+}
+
 test "the horn speaks of each running contract, on the train's route or not" {
   var session = two_running()
   expect says(reply_to(edit session, "pile 1 durian 6; pile 2 squid 18; open"), """

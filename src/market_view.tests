@@ -1,8 +1,10 @@
 import ./game { MorningMove }
 import ./page { padded }
 import ./player { Turn, play_year, play_year_as }
+import ./playing { flat_reply_to, plain_days }
 import ./railway { Town }
 import ./screens { between, figures_for, flattened, number_in, row_in }
+import ./session { Session }
 import ./stalls { Part }
 
 fn dressed_game() -> Game {
@@ -68,6 +70,18 @@ test "the horn gives an early train's real count, and brackets what there's no t
       4  6 squid                      (16)    8     8
       seconds left                      7    14    14
     """)
+}
+
+test "the horn says when the express has replaced the train that was due" {
+  var replaced = Session(3), usual = Session(3)
+  _ = plain_days(edit replaced, 17)
+  horn = flat_reply_to(edit replaced, "open")
+  expect horn.contains("HOOOOOOORN! 8 seconds")
+    and horn.contains(
+      "That's not the coast local. It's the express, 60 minutes early, for Port Pardon and Grand "
+        + "Terminus."
+    )
+  expect not flat_reply_to(edit usual, "open").contains("That's not")
 }
 
 // A plain model of the horn. It gets the count from the screen, and keeps its own time, by its own

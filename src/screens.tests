@@ -23,6 +23,9 @@ pub fn number_in(word: Str) -> Int {
 // Says whether a screen has these words, wherever the lines of either are broken.
 pub fn says(screen: Str, words: Str) -> Bool { flattened(screen).contains(flattened(words)) }
 
+// Counts the drawings of the stalls, by the end of the track that they stand on.
+pub fn drawings_in(screen: Str) -> Int { screen.count("═\n") }
+
 // Returns what follows a heading in a table's first column, just as it's printed.
 pub fn row_in(screen: Str, heading: Str) -> Text {
   between(screen, "\n  {heading} ", "\n") else panic("there's no row for {heading}")

@@ -2,8 +2,8 @@ import ./calendar { Day }
 import ./commands { Verb }
 import ./game { Ending }
 import ./player { play_year }
-import ./playing { cash_of, flat_reply_to, reply_to }
-import ./screens { between, flattened }
+import ./playing { cash_of, flat_reply_to, plain_days, reply_to }
+import ./screens { between, drawings_in, flattened }
 
 test "the first day that the welcome suggests can be played in any year" (seed: Int) {
   var session = Session(seed)
@@ -153,4 +153,57 @@ test "at any time, the timetable gives what's due up to day 24, and never what w
 
     expect between(flattened(turn.screen("timetable")), "─ ", " The express may") == rows.join(" ")
   })
+}
+
+test "a layout that's refused says why, draws no stalls and costs nothing" {
+  (typed, refusal) = each(
+    ("basket 1 egg 13", "A basket holds 12 at most."),
+    ("pile 1 egg 37", "A pile holds 36 at most."),
+    ("pile 1 egg", "The store has no eggs. Add how many, and they'll be bought."),
+  )
+  var session = Session(3)
+  reply = reply_to(edit session, typed)
+  expect reply.starts_with(refusal) and drawings_in(reply) == 0 and cash_of(session) == 1000
+}
+
+test "praying twice takes one offering" {
+  var session = Session(3)
+  reply = reply_to(edit session, "pray; pray")
+  expect reply.count("You leave ฿60 at the shrine") == 1 and cash_of(session) == 940
+  expect reply.contains("The shrine heard you the first time.")
+}
+
+test "the shrine takes nothing when a festival special or the express is due" {
+  (day, refusal, cash) = each(
+    (4, "Not even the shrine can cancel the festival special.", 1549),
+    (8, "Save your money. The express is due anyway.", 2406),
+  )
+  var session = Session(3)
+  _ = plain_days(edit session, day - 1)
+  expect cash_of(session) == cash
+  expect reply_to(edit session, "pray").starts_with(refusal) and cash_of(session) == cash
+}
+
+test "purchases on each side of a page are reported in their turn, and the stalls once" {
+  var session = Session(3)
+  reply = reply_to(edit session, "pile 1 egg 10; timetable; pile 2 mango 10")
+  (first, some(rest)) = reply.cut_text("You buy 10 mangoes for ฿70.")
+    else panic("the mangoes are reported by themselves")
+  expect first.starts_with("You buy 10 eggs for ฿20.\n\nThe timetable")
+  expect drawings_in(first) == 0 and drawings_in(rest) == 1 and cash_of(session) == 910
+}
+
+test "after a look, the stalls are drawn again only if a move follows it" {
+  (typed, drawings) = each(("pile 1 egg 10; look", 1), ("look; pile 2 egg 10", 2))
+  var session = Session(3)
+  expect drawings_in(reply_to(edit session, typed)) == drawings
+}
+
+test "a line that quits reports its purchases, and draws no stalls" {
+  var session = Session(3)
+  expect reply_to(edit session, "pile 1 egg 10; quit") == """
+    You buy 10 eggs for ฿20.
+    You leave with ฿980. Mind the gap.
+    To play this year again, start with --seed 3
+    """
 }

@@ -1,6 +1,7 @@
 import ./player { Turn, play_year, play_year_as }
-import ./playing { cash_of, open_and_wait, reply_to }
+import ./playing { cash_of, flat_reply_to, open_and_wait, reply_to }
 import ./screens { between, flattened, number_in }
+import ./session { Session }
 
 // The first day's freight takes a pile of durians.
 fn after_a_spill() -> Game {
@@ -104,6 +105,16 @@ test "every craze is on the map, under its town, and stays there when it's over"
   show_crazes(edit after, game)
   expect game.crazes() == []
     and after.text(false).contains("Little Napping  ★\n  ┃       Got over #1")
+}
+
+test "the map says that nothing has been hit, until there's a spill to trace" {
+  var session = Session(3)
+  before = flat_reply_to(edit session, "map")
+  expect before.contains("You haven't hit anything yet.") and not before.contains("To follow one")
+
+  _ = reply_to(edit session, "awning 1 2 3; open; wait")
+  after = flat_reply_to(edit session, "map")
+  expect after.contains("To follow one: trace 3") and not after.contains("You haven't hit")
 }
 
 test "after an eviction, the map promises no more fans" {
