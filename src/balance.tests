@@ -9,11 +9,11 @@ import ./stalls { Part, Shape }
 type Style = timid | diligent | shameless
 
 // A player who's refused just goes without.
-fn attempt(edit game: Game, move: MorningMove) {
+fn try_move(edit game: Game, move: MorningMove) {
   _ = game.play(:morning(move)) catch _ {}
 }
 
-fn order(edit game: Game, move: HornMove) {
+fn try_order(edit game: Game, move: HornMove) {
   _ = game.play(:horn(move)) catch _ {}
 }
 
@@ -33,33 +33,35 @@ fn play_day(edit game: Game, style: Style) {
   for at, (good, count) in staples {
     fans = fans_of(game.crazes(), good)
     if style == :timid {
-      attempt(edit game, :lay(at, :basket, good, min(count / 2, 12)))
+      try_move(edit game, :lay(at, :basket, good, min(count / 2, 12)))
     } else if is_baiting and at == 4 {
-      attempt(edit game, :lay(at, :pile, bait, stake))
+      try_move(edit game, :lay(at, :pile, bait, stake))
     } else if style == :shameless and at == 0 and fans_of(game.crazes(), :durian) > 3 {
       // A fast train may not leave time to fold the fans' durians.
       shape: Shape = if is_baiting { :basket } else { :pile }
       wanted = fans_of(game.crazes(), :durian) + 4
-      attempt(edit game, :lay(at, shape, :durian, min(wanted, shape.capacity)))
+      try_move(edit game, :lay(at, shape, :durian, min(wanted, shape.capacity)))
     } else {
-      attempt(
+      try_move(
         edit game,
         :lay(at, if count + fans > 12 { :pile } else { :basket }, good, min(count + fans, 36)),
       )
     }
 
     needs_awning = style != :timid and game.day.weather != :mild and at >= 2
-    attempt(edit game, if needs_awning { :raise([at]) } else { :furl(at) })
+    try_move(edit game, if needs_awning { :raise([at]) } else { :furl(at) })
   }
 
-  attempt(edit game, :open)
+  try_move(edit game, :open)
   for part in Part.all {
     for at in [0, 4, 2, 3, 1] {
-      if not (is_baiting and at == 4 and part == :pile) { order(edit game, :fold(none, at, part)) }
+      if not (is_baiting and at == 4 and part == :pile) {
+        try_order(edit game, :fold(none, at, part))
+      }
     }
   }
 
-  order(edit game, :wait)
+  try_order(edit game, :wait)
 }
 
 fn final_cash(seed: Int, style: Style) -> Int {

@@ -163,14 +163,14 @@ test "the horn says when you still have the flag, and what it costs" {
 const offer = "10 more seconds, for a fine of ฿100"
 
 // With 4 durians the flag would save it whole, and with 16 it wouldn't.
-fn full_market(durians: Int) -> Text {
+fn full_layout(durians: Int) -> Text {
   "pile 1 mango 26; pile 2 egg 24; pile 3 squid 8; pile 4 durian {durians}; pile 5 chili 16; "
     + "awning all"
 }
 
 test "the horn says that the driver won't brake for a full market that could be saved" {
   var session = Session(3)
-  for line in ["{full_market(4)}; open", "look"] {
+  for line in ["{full_layout(4)}; open", "look"] {
     horn = flat_reply_to(edit session, line)
     expect not horn.contains(offer) and horn.ends_with("] fold undo wait help")
     expect horn.contains(
@@ -184,7 +184,7 @@ test "the horn says that the driver won't brake for a full market that could be 
 
 test "the horn offers the flag to a full market that couldn't be saved, until it's waved" {
   var session = Session(3)
-  horn = flat_reply_to(edit session, "{full_market(16)}; open")
+  horn = flat_reply_to(edit session, "{full_layout(16)}; open")
   expect horn.contains(offer) and horn.ends_with("] fold undo flag wait help")
 
   waved = flat_reply_to(edit session, "flag")
