@@ -23,13 +23,14 @@ pub table Season | title: Str        | rent: Size {
 }
 
 // These are percentages. `bare_trade` is the share of its shoppers that a stall keeps without an
-// awning. `rot` scales the night's spoilage, and `bare_rot` is what a bare stall loses on top.
-pub table Weather | title: Str   | bare_trade: Size | rot: Size | bare_rot: Size | umbrellas: Size {
-  mild            | "Mild"       | 90               | 100       | 0              | 40
-  hot             | "Hot"        | 70               | 130       | 10             | 100
-  scorching       | "Scorching"  | 50               | 170       | 20             | 200
-  showers         | "Showers"    | 65               | 100       | 10             | 400
-  downpour        | "A downpour" | 40               | 120       | 25             | 700
+// awning. `rot` scales the night's spoilage, and a bare stall loses `extra_bare_rot` on top.
+pub table Weather | title: Str | bare_trade: Size | rot: Size | extra_bare_rot: Size
+    | umbrellas: Size {
+  mild      | "Mild"       | 90 | 100 | 0  | 40
+  hot       | "Hot"        | 70 | 130 | 10 | 100
+  scorching | "Scorching"  | 50 | 170 | 20 | 200
+  showers   | "Showers"    | 65 | 100 | 10 | 400
+  downpour  | "A downpour" | 40 | 120 | 25 | 700
 }
 
 // Each festival brings a special train, a crowd, and a run on one kind of goods.
@@ -117,7 +118,7 @@ pub fn Day.covered_rot(self, good: Good) -> Int { good.rot * @weather.rot / 100 
 
 // Returns the percentage that spoils tonight on a stall with no awning. What keeps, keeps anywhere.
 pub fn Day.bare_rot(self, good: Good) -> Int {
-  if good.rot == 0 { 0 } else { @covered_rot(good) + @weather.bare_rot }
+  if good.rot == 0 { 0 } else { @covered_rot(good) + @weather.extra_bare_rot }
 }
 
 // Returns the percentage chance that today's train is the express. Nothing bumps a special.

@@ -129,7 +129,7 @@ test "a flag that would make time for a full market is refused, before or after 
   var session = Session(3)
   _ = reply_to(edit session, "{easy_market}; open; {each("", "fold noi 1")}")
   session.expect_refusal("flag", "The driver looks the other way.")
-  expect session.game.has_flag()
+  expect session.game.is_flag_unused()
 }
 
 test "a full market gets its flag if something must still be left" {

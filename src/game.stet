@@ -45,7 +45,7 @@ pub type Game {
   claim if @phase is :horn(train, scramble) {
     braking = if @flagged.has(@day.number) { 10 } else { 0 }
     train == @day.train(@has_prayed)
-      and scramble.warning == train.warning - @day.seconds_short + braking
+      and scramble.count == train.warning - @day.seconds_short + braking
   }
   // The takings are the sold column at its usual prices, and as much again for what fans bought.
   claim @market.purse.takings == @market.sold_worth() + trade.usual_worth(@visits)
@@ -160,8 +160,10 @@ pub fn Game.running(self) -> List<Contract> {
   @signed.filter(contract => @status(contract) == :running)
 }
 
-// Says whether this season's flag is still unused.
-pub fn Game.has_flag(self) -> Bool { not @flagged.any(day => season_of(day) == @day.season()) }
+// An unused flag may still be refused, which is for `flag_refusal` to say.
+pub fn Game.is_flag_unused(self) -> Bool {
+  not @flagged.any(day => season_of(day) == @day.season())
+}
 
 // Returns why a flag would be refused now, or none if it would work. It waves one in a copy of the
 // game, so that the screens can't have a different rule.
@@ -183,7 +185,7 @@ pub fn Game.play(edit self, move: Move) -> Outcome fails Refusal {
     braking = if succeeds and move == :horn(:flag) { 10 } else { 0 }
     @phase is :horn(same_train, now)
       and same_train == train
-      and now.warning == scramble.warning + braking
+      and now.count == scramble.count + braking
   }
 
   // Signing works exactly when there's a new offer and the cash for it. Nothing else signs or
@@ -476,12 +478,12 @@ fn Game.apply_at_horn(edit self, train: Train, take scramble: Scramble, move: Ho
 fn Game.wave_flag(edit self, train: Train, take scramble: Scramble) -> Outcome {
   proved require @phase == :horn(train, scramble)
 
-  if not @has_flag() { fail Refusal.flag_is_used }
+  if not @is_flag_unused() { fail Refusal.flag_is_used }
   if not scramble.brake() { fail Refusal.would_save_full_market }
   @market.pay(:fine, fine) catch _ { fail Refusal.cant_pay_fine }
   @flagged.push(@day.number)
   @phase = :horn(train, scramble)
-  :flagged(scramble.warning)
+  :flagged(scramble.count)
 }
 
 fn Game.finish_day(edit self, train: Train, scramble: Scramble) -> DayReport {

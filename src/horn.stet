@@ -17,7 +17,7 @@ pub data Worker { at: StallIndex, seconds_spent: Size = 0 }
 
 pub type Scramble {
   // The count that the horn gave, and any braking. This is the only record of when the train comes.
-  pub readonly warning: Count,
+  pub readonly count: Count,
   pub readonly stalls: [Stall; stall_count],
   pub readonly posts: Posts,
   pub readonly workers: [Worker; helper_count],
@@ -26,14 +26,14 @@ pub type Scramble {
   shares: [Share; helper_count] = [0, 0, 0],
 }
   // Nobody is still working when the train arrives.
-  claim every worker in @workers { worker.seconds_spent <= @warning }
+  claim every worker in @workers { worker.seconds_spent <= @count }
   claim @folded.size <= @workers.sum(worker => worker.seconds_spent / quickest_job)
   // A full market has ten things to fold. There's never time for them all, or for more than six
   // unless the driver brakes.
   claim not is_everything(@folded)
-  claim if @warning <= longest_warning { @folded.size <= 6 }
+  claim if @count <= longest_warning { @folded.size <= 6 }
   // That's because the count is too short for the best orders, and nobody does better than those.
-  claim not has_time_for_all(@stalls, @posts, @warning)
+  claim not has_time_for_all(@stalls, @posts, @count)
   claim is_shared_out(@folded, @shares)
   claim every helper: Helper {
     worker = @workers[Int(helper)]
@@ -66,7 +66,7 @@ spec fn Scramble.finish_time(self, helper: Helper, job: Job) -> Int {
 }
 
 pub spec fn Scramble.can_fold(self, helper: Helper, job: Job) -> Bool {
-  @stalls[job.at].has(job.part) and not @folded.has(job) and @finish_time(helper, job) <= @warning
+  @stalls[job.at].has(job.part) and not @folded.has(job) and @finish_time(helper, job) <= @count
 }
 
 // One more job is done. It took its helper to the stall, and nobody else moved or lost any time.
@@ -80,12 +80,12 @@ pub spec fn Scramble.follows(self, before: Scramble, helper: Helper, job: Job) -
 }
 
 pub fn Scramble.new(warning: Warning, stalls: [Stall; stall_count], posts: Posts) -> Scramble {
-  claim result.warning == warning and result.folded.is_empty()
+  claim result.count == warning and result.folded.is_empty()
   claim every helper: Helper { result.seconds_left(helper) == warning }
   claim result.is_fresh(posts) and result.stalls == stalls
 
   proof full_market.too_short_for_all(stalls, posts, warning)
-  Scramble { warning, stalls, posts, workers: workers_at(posts) }
+  Scramble { count: warning, stalls, posts, workers: workers_at(posts) }
 }
 
 fn workers_at(posts: Posts) -> [Worker; helper_count] {
@@ -95,24 +95,24 @@ fn workers_at(posts: Posts) -> [Worker; helper_count] {
 // Takes back every order, and leaves the count as it is.
 pub fn Scramble.undo(edit self) {
   claim @is_fresh(@posts)
-    and @warning == old @warning
+    and @count == old @count
     and @stalls == old @stalls
     and @posts == old @posts
 
-  self = Scramble { warning: @warning, stalls: @stalls, posts: @posts, workers: workers_at(@posts) }
+  self = Scramble { count: @count, stalls: @stalls, posts: @posts, workers: workers_at(@posts) }
 }
 
 // Lengthens the count, unless that would make time for a full market. It goes by the posts and not
 // by the orders so far, since those can be undone.
 pub fn Scramble.brake(edit self) -> Bool {
-  require @warning <= longest_warning
-  claim result == not has_time_for_all(old @stalls, old @posts, old @warning + 10)
-  claim identical(self, Scramble { ..old self, warning: @warning })
-  claim @warning == old @warning + if result { 10 } else { 0 }
+  require @count <= longest_warning
+  claim result == not has_time_for_all(old @stalls, old @posts, old @count + 10)
+  claim identical(self, Scramble { ..old self, count: @count })
+  claim @count == old @count + if result { 10 } else { 0 }
 
-  longer = @warning + braking_seconds
+  longer = @count + braking_seconds
   if full_market.can_be_saved(@stalls, @posts, longer) { return false }
-  @warning = longer
+  @count = longer
   true
 }
 
@@ -153,7 +153,7 @@ pub fn Scramble.first_standing(self, at: StallIndex) -> Job? {
 pub fn Scramble.places(self) -> Posts { [@workers[0].at, @workers[1].at, @workers[2].at] }
 
 pub fn Scramble.seconds_left(self, helper: Helper) -> Int {
-  @warning - @workers[Int(helper)].seconds_spent
+  @count - @workers[Int(helper)].seconds_spent
 }
 
 // This includes the walk.
@@ -191,7 +191,7 @@ pub fn Scramble.fold(edit self, helper: Helper, job: Job) {
     }
   }
 
-  claim @warning == old @warning and @stalls == old @stalls and @posts == old @posts
+  claim @count == old @count and @stalls == old @stalls and @posts == old @posts
 
   // The same again, without relying on the code's own sums.
   claim succeeds == (old self).can_fold(helper, job)
@@ -216,7 +216,7 @@ pub fn Scramble.fold(edit self, helper: Helper, job: Job) {
   proof full_market.something_is_left(
     @stalls,
     @posts,
-    @warning,
+    @count,
     @folded,
     @shares,
     [@workers[0].at, @workers[1].at, @workers[2].at],

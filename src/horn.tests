@@ -66,5 +66,5 @@ test "the driver won't make time for a full market, however much has been wasted
   scramble.fold(:noi, Job { at: 4, part: :awning })
   before = scramble
   expect not scramble.brake() and scramble == before
-  expect earlier.brake() and earlier.warning == 24
+  expect earlier.brake() and earlier.count == 24
 }

@@ -27,14 +27,14 @@ pub fn show_morning(edit page: Page, game: Game) {
       """)
   }
 
-  page.say(timetable(game))
+  page.say(describe_train_due(game))
   contracts_view.show_current(edit page, game)
   page.gap()
   show_prices(edit page, game)
   show_stalls(edit page, game)
 }
 
-pub fn timetable(game: Game) -> Text {
+fn describe_train_due(game: Game) -> Text {
   train = game.day.timetabled
   due = """
     The {Ink.bold.paint(train.title)} is due, for {stops_of(train)}. On time, it gives
@@ -149,7 +149,7 @@ fn draw_level(stall: Stall, level: Size) -> Text {
 }
 
 pub fn announce_horn(edit page: Page, game: Game, train: Train, scramble: Scramble) {
-  page.heading("HOOOOOOORN! {scramble.warning} seconds", :alarm)
+  page.heading("HOOOOOOORN! {scramble.count} seconds", :alarm)
   minutes = game.day.minutes_early()
   timing = if minutes > 0 { "{minutes} minutes early" } else { "on time" }
   swap = if train == game.day.timetabled {

@@ -37,7 +37,7 @@ fn takings_for_one(good: Good, day: Day) -> Int {
   for needed in [good, :awning] { market.buy(needed, 1, day.cost(needed)) }
   market.lay(0, good, :pile, 1)
   market.raise_awning(0)
-  for half in trade.Session.all { _ = trade.serve_locals(edit market, day, [0, 2, 4], half) }
+  for half in trade.HalfDay.all { _ = trade.serve_locals(edit market, day, [0, 2, 4], half) }
   market.purse.takings
 }
 

@@ -69,7 +69,7 @@ pub spec fn obeyed(
 pub spec fn can_flag(game: Game) -> Bool {
   game.phase is :horn(_, scramble)
     and game.market.purse.cash >= 100
-    and not has_time_for_all(game.market.stalls, game.posts, scramble.warning + 10)
+    and not has_time_for_all(game.market.stalls, game.posts, scramble.count + 10)
     and every day in game.flagged { (day - 1) / 8 != (game.day.number - 1) / 8 }
 }
 
@@ -78,8 +78,8 @@ pub spec fn can_flag(game: Game) -> Bool {
 pub spec fn braked(before: Game, after: Game, outcome: Outcome) -> Bool {
   before.phase is :horn(_, was)
     and after.phase is :horn(_, now)
-    and now.warning == was.warning + 10
-    and outcome == :flagged(now.warning)
+    and now.count == was.count + 10
+    and outcome == :flagged(now.count)
     and now.folded == was.folded
     and now.workers == was.workers
     and after.flagged == before.flagged + [before.day.number]

@@ -8,11 +8,11 @@ import ./market { Account, Market }
 import ./purse { fees_limit, starting_cash, takings_limit }
 import ./stalls { Stall, StallIndex, for_sale, stall_count }
 
-// Every item cost at least a baht.
-pub type Count = Int where 0 <= it <= starting_cash + takings_limit + fees_limit
+// A number of items. Each cost at least a baht, so there can't be more.
+pub type Quantity = Int where 0 <= it <= starting_cash + takings_limit + fees_limit
 
 // How many of each kind of goods, in the order in which they came up.
-pub type Tally = Map<Good, Count>
+pub type Tally = Map<Good, Quantity>
 
 pub spec fn tallied(tally: Tally, good: Good) -> Int { tally.get(good) else 0 }
 
@@ -20,7 +20,7 @@ pub data Visit { craze: Craze, served: Crowd }
 
 pub fn Visit.takings(self) -> Int { @served * fan_price(@craze.good) }
 
-pub type Session = before_train | after_train
+pub type HalfDay = before_train | after_train
 
 // Goods have only left the stalls, and none by train.
 spec fn only_dwindled(before: Market, after: Market) -> Bool {
@@ -90,7 +90,7 @@ spec fn only_sales_differ(before: Market, after: Market) -> Bool {
     }
 }
 
-pub fn serve_locals(edit market: Market, day: Day, posts: Posts, session: Session) -> Tally {
+pub fn serve_locals(edit market: Market, day: Day, posts: Posts, half: HalfDay) -> Tally {
   require market.prospects() <= takings_limit
   claim only_dwindled(old market, market)
 
@@ -106,7 +106,7 @@ pub fn serve_locals(edit market: Market, day: Day, posts: Posts, session: Sessio
 
     all_day = shoppers(day, stalls, posts, at, day.footfall[Int(stall.good)])
     morning = all_day * morning_share / 100
-    count = min(stall.count, if session == :before_train { morning } else { all_day - morning })
+    count = min(stall.count, if half == :before_train { morning } else { all_day - morning })
     market.sell(at, count, stall.good.price)
     if count > 0 { sold.get_or_insert(stall.good, 0) += count }
   }
@@ -249,7 +249,7 @@ pub fn rot_overnight(edit market: Market, day: Day, edit rng: random.Rng) -> Tal
 }
 
 // Returns how many of these goods spoil, in the store and on the stalls.
-fn rot(edit market: Market, day: Day, good: Good, edit rng: random.Rng) -> Count {
+fn rot(edit market: Market, day: Day, good: Good, edit rng: random.Rng) -> Quantity {
   claim spoiled_some(old market, market, good, result)
   claim rotted_at_rates(old market, market, day, good)
   claim every kind: Good { kind == good or is_untouched(old market, market, kind) }
@@ -285,7 +285,7 @@ spec fn spoiled_some(before: Market, after: Market, good: Good, count: Int) -> B
 }
 
 // Rounds by chance, so that a last durian neither keeps forever nor always dies.
-fn share_of(count: Count, percentage: Int, edit rng: random.Rng) -> Count {
+fn share_of(count: Quantity, percentage: Int, edit rng: random.Rng) -> Quantity {
   require 0 <= percentage <= 100
   claim result <= count and is_share(result, count, percentage)
 

@@ -63,7 +63,7 @@ test "squid rots faster in the open, and umbrellas keep" (seed: Int) {
   market.furl_awning(2)
   spoiled = rot_overnight(edit market, average_day(:scorching), edit rng)
   expect 14 <= market.stalls[0].count <= 15 and 8 <= market.stalls[1].count <= 9
-  expect spoiled == Map.of_pairs([(Good.squid, Count(60 - market.in_stock(:squid)))])
+  expect spoiled == Map.of_pairs([(Good.squid, Quantity(60 - market.in_stock(:squid)))])
 }
 
 test "no weather rots more than there is" {
