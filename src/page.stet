@@ -73,9 +73,9 @@ pub fn name_of(good: Good) -> Text { ink_of(good).paint(good.many) }
 pub fn baht(amount: Int) -> Text { "฿{amount.with_commas()}" }
 
 // Returns, for example, "a, b and c".
-pub fn listed(items: [Text]) -> Text {
+pub fn listed(items: [Text], conjunction: Str = "and") -> Text {
   if items.size < 2 { return items.join("") }
-  "{items[..items.size - 1].join(", ")} and {items[items.size - 1]}"
+  "{items[..items.size - 1].join(", ")} {conjunction} {items[items.size - 1]}"
 }
 
 pub type Page { lines: List<Text> = [] }

@@ -1,17 +1,16 @@
 // Turns a line from the player into a page for the player.
-import printf
-import ./commands { Command, Misread, parse }
+import ./commands { Command, parse }
 import ./contracts_view
-import ./game { Game, Outcome, Refusal, fine }
+import ./game { Game, Outcome }
 import ./goods { Good }
 import ./guide
-import ./helpers { Helper }
 import ./indignities
 import ./market_view { describe }
-import ./page { Ink, Page, baht, listed }
+import ./narration { explain_misread, explain_refusal }
+import ./page { Ink, Page, baht }
 import ./reports { itemized }
 import ./rules
-import ./stalls { stall_count }
+import ./scenes { show_prompt, show_scene, show_stalls }
 import ./trade { Tally, tallied }
 import ./transit_map
 
@@ -41,8 +40,8 @@ pub fn Session.welcome(self) -> Page {
   guide.show_welcome(edit page)
   page.gap()
   reports.show_seed(edit page, @game)
-  @show_scene(edit page)
-  @prompt(edit page)
+  show_scene(edit page, @game)
+  show_prompt(edit page, @game)
   page
 }
 
@@ -76,8 +75,8 @@ pub fn Session.respond(edit self, line: Str) -> Page {
   }
 
   pending.show_purchases(edit page)
-  if pending.needs_redraw { @show_stalls(edit page) }
-  @prompt(edit page)
+  if pending.needs_redraw { show_stalls(edit page, @game) }
+  show_prompt(edit page, @game)
   page
 }
 
@@ -99,7 +98,7 @@ fn Session.obey(edit self, command: Command, edit page: Page, edit pending: Pend
       pending.needs_redraw = outcome is not :day_ended(_)
     }
     :look => {
-      @show_scene(edit page)
+      show_scene(edit page, @game)
       pending.needs_redraw = false
     }
     :map => transit_map.show_crazes(edit page, @game)
@@ -175,94 +174,7 @@ fn Session.narrate(self, outcome: Outcome, spent: Int, edit page: Page, edit pen
     }
     :day_ended(report) => {
       reports.show_day(edit page, report, @game.market)
-      @show_scene(edit page)
+      show_scene(edit page, @game)
     }
-  }
-}
-
-fn Session.show_scene(self, edit page: Page) {
-  match @game.phase {
-    :morning => market_view.show_morning(edit page, @game)
-    :horn(train, scramble) => {
-      market_view.announce_horn(edit page, @game, train, scramble)
-      contracts_view.show_current(edit page, @game)
-      market_view.show_scramble(edit page, scramble)
-      contracts_view.show_forecast(edit page, @game)
-    }
-    :over(ending) => reports.show_ending(edit page, @game, ending)
-  }
-}
-
-fn Session.show_stalls(self, edit page: Page) {
-  if @game.phase is :horn(_, scramble) {
-    market_view.show_scramble(edit page, scramble)
-    contracts_view.show_forecast(edit page, @game)
-  } else {
-    market_view.show_stalls(edit page, @game)
-  }
-}
-
-fn Session.prompt(self, edit page: Page) {
-  (status, hints) = match @game.phase {
-    :morning => (
-      "Day {@game.day.number}, {baht(@game.market.purse.cash)}",
-      "pile basket awning restock place pray open map books help",
-    )
-    :horn(_, scramble) => (
-      Helper.all.map(helper => "{helper.title} {scramble.seconds_left(helper)}s").join(", "),
-      if @game.flag_refusal() is none { "fold undo flag wait help" } else { "fold undo wait help" },
-    )
-    :over(_) => ("Closed", "books contracts map trace quit")
-  }
-
-  page.gap()
-  page.line("{Ink.bold.paint("[{status}]")} {Ink.faint.paint(hints)}")
-}
-
-// Makes a word of the player's safe to print.
-fn quoted(word: Str) -> Text { "\"{printf.replace_control_chars(word)}\"" }
-
-fn explain_misread(misread: Misread) -> Text {
-  match misread {
-    :unknown_verb(word) => "Nobody here knows how to {quoted(word)}. Try help."
-    :unknown_good(word) => {
-      "Nobody deals in {quoted(word)}. There are {listed(Good.all.map(good => "{good.many}"))}."
-    }
-    :unknown_helper(word) => {
-      "{quoted(word)} doesn't work here. {listed(Helper.all.map(helper => "{helper.title}"))} do."
-    }
-    :unknown_stall(word) => "There's no stall {quoted(word)}. They go from 1 to {stall_count}."
-    :bad_number(word) => "{quoted(word)} isn't a number that you could count to."
-    :bad_form(verb) => "Say it like \"{verb.usage}\", to {verb.purpose}."
-  }
-}
-
-fn explain_refusal(refusal: Refusal, game: Game) -> Text {
-  match refusal {
-    :cant_afford => "You can't afford that, and nobody gives credit to a stall on a railway."
-    :too_many(shape) => "A {shape.name} holds {shape.capacity} at most."
-    :none_in_store(good) => "The store has no {good.many}. Add how many, and they'll be bought."
-    :already_prayed => "The shrine heard you the first time."
-    :prayer_is_useless(:express) => "Save your money. The express is due anyway."
-    :prayer_is_useless(train) => "Not even the shrine can cancel the {train.title}."
-    :no_offer => "There's no contract on offer today."
-    :already_signed(contract) => "You've signed contract {contract.number} already. Once is plenty."
-    :cant_fold(:not_standing(job)) => "There's no {job.part.name} standing at stall {job.at + 1}."
-    :cant_fold(:no_time(helper, job)) => {
-      "{helper.title} hasn't time for the {job.part.name} at stall {job.at + 1}."
-    }
-    :nothing_to_fold(at) => "Nothing at stall {at + 1} is in the train's way."
-    :flag_is_used => "You've used this season's flag, and there's only one a season."
-    :would_save_full_market => """
-      The driver looks the other way. Braking would give you time for all five piles and all five
-      awnings, and nobody saves a full market. You keep your flag, and there's no fine.
-      """
-    :cant_pay_fine => "You can't pay the {baht(fine)} fine, so the flag stays in your pocket."
-    :not_until_horn => "There's no train yet. When the stalls are ready, open."
-    :not_after_horn => {
-      moves = if game.flag_refusal() is none { "fold, undo, flag" } else { "fold, undo" }
-      "Not now, there's a train coming! You can {moves} or wait."
-    }
-    :year_is_over => "The market is closed for good. You can still see the books and the map."
   }
 }
