@@ -1,12 +1,56 @@
-// Puts into words why a move was refused, or a line misread.
+// Puts into words what a move did, or why it was refused or misread.
 import printf
 import ./commands { Misread }
-import ./game { Game, Refusal, fine }
+import ./game { Game, Outcome, Refusal, fine }
 import ./goods { Good }
 import ./helpers { Helper }
-import ./page { baht, listed }
-import ./scenes { horn_moves }
+import ./indignities
+import ./market_view { describe }
+import ./page { Ink, Page, baht, listed }
+import ./reports
+import ./scenes { horn_moves, show_scene }
 import ./stalls { stall_count }
+
+// `game` is the game after the move, and `spent` is the cash that the move took.
+pub fn show_outcome(edit page: Page, game: Game, outcome: Outcome, spent: Int) {
+  proved require if outcome is :opened(_) { game.phase is :horn(_, _) }
+  proved require if outcome is :day_ended(report) {
+    report.before.spills.size <= game.market.spills.size
+  }
+
+  match outcome {
+    :arranged(_) => {}  // A line's purchases are reported together, by purchases.stet.
+    :prayed => page.say("""
+      You leave {baht(spent)} at the shrine of the Spirit of the Points. The chance of the express
+      is now {game.day.express_chance(true)}%.
+      """)
+    :signed(contract) => page.say("""
+      You sign contract {contract.number}, and hand {contract.town.title} a deposit of {baht(spent)}.
+      """)
+    :opened(sold) => {
+      :horn(train, scramble) = game.phase else panic("opening ends at the horn")
+      reports.show_sales(edit page, "The morning's shoppers", sold)
+      market_view.announce_horn(edit page, game, train, scramble)
+    }
+    :folded(helper, job) => {
+      page.say(
+        "{helper.title} folds away {describe(job, game.market.stalls)} at stall {job.at + 1}."
+      )
+    }
+    :undone => page.say("Everyone goes back to where they were, muttering.")
+    :flagged(count) => {
+      page.say("""
+        You wave the red flag, and the driver brakes. "{indignities.drivers_view(game.day.season())}"
+        """)
+      page.say("The railway fines you {baht(spent)}, which leaves {baht(game.market.purse.cash)}.")
+      page.say("The count is now {Ink.alarm.paint("{count} seconds")}.")
+    }
+    :day_ended(report) => {
+      reports.show_day(edit page, report, game.market)
+      show_scene(edit page, game)
+    }
+  }
+}
 
 // Makes a word of the player's safe to print.
 fn quoted(word: Str) -> Text { "\"{printf.replace_control_chars(word)}\"" }

@@ -4,6 +4,7 @@ import ./game { Ending }
 import ./player { play_year }
 import ./playing { cash_of, flat_reply_to, plain_days, reply_to }
 import ./screens { between, drawings_in, flattened }
+import ./market_view
 
 test "the first day that the welcome suggests can be played in any year" (seed: Int) {
   var session = Session(seed)
