@@ -84,6 +84,8 @@ pub fn Page.new() -> Page { Page {} }
 
 pub fn Page.line(edit self, text: Str) { @lines.push(text.trim_end()) }
 
+pub fn Page.append(edit self, take more: Page) { @lines.append(more.lines) }
+
 // Leaves one blank line, however often it's called.
 pub fn Page.gap(edit self) {
   if @lines.last() is not some("") { @lines.push("") }

@@ -48,7 +48,7 @@ pub fn Session.welcome(self) -> Page {
   page
 }
 
-// Returns what to say if the input stops without a quit. A year that's over has given its seed.
+// Returns the last word, on a quit or when the input stops. A year that's over has given its seed.
 pub fn Session.farewell(self) -> Page? {
   if @game.phase is :over(_) { return none }
   var page = Page()
@@ -110,7 +110,7 @@ fn Session.obey(edit self, command: Command, edit page: Page, edit pending: Pend
     :quit => {
       @has_quit = true
       page.say("You leave with {baht(@game.market.purse.cash)}. Mind the gap.")
-      if @game.phase is not :over(_) { reports.show_seed(edit page, @game) }
+      if @farewell() is some(farewell) { page.append(farewell) }
     }
   }
 }
