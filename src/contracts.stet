@@ -12,7 +12,8 @@ pub type ContractNumber = Int where 1 <= it <= contracts_in_year
 
 pub data Contract { number: ContractNumber, town: Town }
 
-pub type Status = on_offer | lapsed | running | filled | failed
+pub type Status = on_offer | lapsed | running | filled | failed(Failure)
+pub type Failure = out_of_time | evicted
 
 // A contract's size goes by the season of its offer.
 table Terms | wanted: Size | fee: Size | deposit: Size {

@@ -66,11 +66,11 @@ pub fn show_all(edit page: Page, game: Game) {
 }
 
 table painted(status: Status) -> Text {
-  :on_offer => Ink.yellow.paint("on offer")
-  :lapsed   => Ink.faint.paint("lapsed")
-  :running  => Ink.yellow.paint("running")
-  :filled   => Ink.green.paint("filled")
-  :failed   => Ink.red.paint("failed")
+  :on_offer  => Ink.yellow.paint("on offer")
+  :lapsed    => Ink.faint.paint("lapsed")
+  :running   => Ink.yellow.paint("running")
+  :filled    => Ink.green.paint("filled")
+  :failed(_) => Ink.red.paint("failed")
 }
 
 // At the horn, says what the train would do for each contract if nothing more were folded.
@@ -85,8 +85,9 @@ pub fn show_forecast(edit page: Page, game: Game) {
   }
 }
 
-// Says what the day's train did for each contract. `spills` includes that train's.
-pub fn show_deliveries(edit page: Page, report: DayReport, spills: [Spill]) {
+// Says what the day's train did for each contract. `game` is the game after that day.
+pub fn show_deliveries(edit page: Page, report: DayReport, game: Game) {
+  spills = game.market.spills
   for contract in report.contracts {
     fresh = contract.counted(spills).filter(index => index >= report.before.spills.size)
     counted = if fresh.is_empty() {
@@ -97,21 +98,21 @@ pub fn show_deliveries(edit page: Page, report: DayReport, spills: [Spill]) {
 
     page.gap()
     page.say("{counted}: {progress_of(contract, spills)}.")
-    if contract.is_filled(spills) {
-      page.say("""
+    match game.status(contract) {
+      :filled => page.say("""
         {title_of(contract)} is filled! You get a fee of {baht(contract.fee())}, and your deposit of
         {baht(contract.deposit())} back.
         """)
-    } else if report.day.number == contract.last_day() {
-      show_failure(edit page, contract, "is out of time")
+      :failed(:out_of_time) => show_failure(edit page, contract, "is out of time")
+      else => {}  // The train left it running.
     }
   }
 }
 
 // An eviction fails the contracts that the day's train had left running.
-pub fn show_forfeits(edit page: Page, report: DayReport, spills: [Spill]) {
-  for contract in report.contracts {
-    if not contract.is_filled(spills) and report.day.number < contract.last_day() {
+pub fn show_forfeits(edit page: Page, game: Game) {
+  for contract in game.signed {
+    if game.status(contract) == :failed(:evicted) {
       show_failure(edit page, contract, "goes down with your market")
     }
   }

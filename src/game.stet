@@ -125,6 +125,11 @@ pub fn Game.new(seed: Int) -> Game { Game { seed, day: Day(seed, 1), market: Mar
 
 pub fn Game.crazes(self) -> List<Craze> { crazes_on(@market.spills, @day.number) }
 
+// Returns the first day whose train hasn't come. Once the year is over, it never will.
+pub fn Game.next_train_day(self) -> Int {
+  if @phase is :over(_) { @day.number + 1 } else { @day.number }
+}
+
 pub fn Game.has_signed(self, contract: Contract) -> Bool {
   @signed.any(other => other.number == contract.number)
 }
@@ -133,7 +138,7 @@ pub fn Game.has_signed(self, contract: Contract) -> Bool {
 pub fn Game.status(self, contract: Contract) -> Status {
   // It's filled exactly when it has been paid for, and the year's end leaves nothing running.
   claim (result == :filled) == (@has_signed(contract) and rules.is_earned(contract, @market.spills))
-  claim if @phase is :over(_) { result is :lapsed | :filled | :failed }
+  claim if @phase is :over(_) { result is :lapsed | :filled | :failed(_) }
 
   if not @has_signed(contract) {
     is_its_morning = @phase == :morning and @day.number == contract.first_day()
@@ -141,7 +146,10 @@ pub fn Game.status(self, contract: Contract) -> Status {
   }
 
   if contract.is_filled(@market.spills) { return :filled }
-  if @phase is :over(_) or @day.number > contract.last_day() { :failed } else { :running }
+  if @next_train_day() > contract.last_day() { return :failed(:out_of_time) }
+
+  // Every contract's last day is within the year, so only an eviction cuts one short.
+  if @phase is :over(_) { :failed(:evicted) } else { :running }
 }
 
 // Returns the contract that could be signed now.

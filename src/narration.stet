@@ -46,7 +46,7 @@ pub fn show_outcome(edit page: Page, game: Game, outcome: Outcome, spent: Int) {
       page.say("The count is now {Ink.alarm.paint("{count} seconds")}.")
     }
     :day_ended(report) => {
-      reports.show_day(edit page, report, game.market)
+      reports.show_day(edit page, report, game)
       show_scene(edit page, game)
     }
   }

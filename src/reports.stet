@@ -18,13 +18,13 @@ pub fn show_sales(edit page: Page, buyers: Str, sold: Tally) {
   page.say("{buyers} buy {itemized(sold)}, for {baht(takings)}.")
 }
 
-// `market` is the market after that day's rent.
-pub fn show_day(edit page: Page, report: DayReport, market: Market) {
-  require report.before.spills.size <= market.spills.size
+// `game` is the game after that day.
+pub fn show_day(edit page: Page, report: DayReport, game: Game) {
+  require report.before.spills.size <= game.market.spills.size
 
   page.heading("The {report.train.title} comes through")
-  show_train(edit page, report, market)
-  contracts_view.show_deliveries(edit page, report, market.spills)
+  show_train(edit page, report, game.market)
+  contracts_view.show_deliveries(edit page, report, game)
   page.heading("Afternoon and night")
   for good in Good.all {
     show_fans(edit page, good, report.visits.filter(visit => visit.craze.good == good))
@@ -32,11 +32,11 @@ pub fn show_day(edit page: Page, report: DayReport, market: Market) {
 
   show_sales(edit page, "Locals", report.sold)
   if not report.spoiled.is_empty() { page.say("Spoiled overnight: {itemized(report.spoiled)}.") }
-  rent = market.purse.rent - report.before.purse.rent
-  if rent > 0 {
-    page.say("You pay {baht(rent)} in rent, and have {baht(market.purse.cash)}.")
+  if game.phase == :over(:evicted) {
+    contracts_view.show_forfeits(edit page, game)
   } else {
-    contracts_view.show_forfeits(edit page, report, market.spills)
+    rent = report.day.season().rent
+    page.say("You pay {baht(rent)} in rent, and have {baht(game.market.purse.cash)}.")
   }
 }
 

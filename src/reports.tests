@@ -6,7 +6,7 @@ fn reckless_day(edit game: Game) -> Text {
   _ = game.play(:morning(:open))
   :day_ended(report) = game.play(:horn(:wait)) else panic("waiting ends the day")
   var page = Page()
-  show_day(edit page, report, game.market)
+  show_day(edit page, report, game)
   page.text(false).words().list().join(" ")
 }
 

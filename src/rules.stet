@@ -419,7 +419,7 @@ pub proof fn nothing_has_arrived(contract: Contract, spills: [Spill]) {
 
 // Every deposit is returned, lost or still held.
 pub proof fn deposits_add_up(game: Game) {
-  spec lost = game.signed.filter(contract => game.status(contract) == :failed)
+  spec lost = game.signed.filter(contract => game.status(contract) is :failed(_))
   claim game.market.purse.deposits
     == game.market.purse.deposits_returned + deposits_on(lost) + deposits_on(game.running())
 
@@ -430,7 +430,7 @@ proof fn deposits_split(game: Game, contracts: [Contract]) {
   require every contract in contracts { game.has_signed(contract) }
   claim deposits_on(contracts)
     == deposits_earned(contracts, game.market.spills)
-      + deposits_on(contracts.filter(contract => game.status(contract) == :failed))
+      + deposits_on(contracts.filter(contract => game.status(contract) is :failed(_)))
       + deposits_on(contracts.filter(contract => game.status(contract) == :running))
 
   if not contracts.is_empty() { deposits_split(game, contracts[..contracts.size - 1]) }

@@ -116,7 +116,7 @@ pub fn show_damage(edit page: Page, spills: [Spill], day: Int, train: Train, at_
 
 pub fn show_crazes(edit page: Page, game: Game) {
   spills = game.market.spills
-  today = next_train_day(game)
+  today = game.next_train_day()
   page.heading("The line")
   draw_map(edit page, none, Note {}, town => {
     live = spills_where(spills, spill => spill.town == town and today <= spill.day + craze_days)
@@ -143,10 +143,6 @@ pub fn show_crazes(edit page: Page, game: Game) {
   )
 }
 
-fn next_train_day(game: Game) -> Int {
-  if game.phase is :over(_) { game.day.number + 1 } else { game.day.number }
-}
-
 fn last_train_day(game: Game) -> Int {
   if game.phase is :over(_) { game.day.number } else { days_in_year }
 }
@@ -156,7 +152,7 @@ fn outlook(game: Game, index: Size) -> Text {
   require index < game.market.spills.size
 
   spills = game.market.spills
-  first = max(next_train_day(game), spills[index].day + 1)
+  first = max(game.next_train_day(), spills[index].day + 1)
   last = min(spills[index].day + craze_days, last_train_day(game))
   if first > last { return "it will outlive your market" }
   days = if first == last { "day {first}" } else { "days {first} to {last}" }
@@ -196,7 +192,7 @@ pub fn show_trace(edit page: Page, game: Game, index: Size) {
       """)
   }
 
-  if next_train_day(game) > spill.day + craze_days {
+  if game.next_train_day() > spill.day + craze_days {
     page.say("That craze is over.")
   } else if game.phase is not :over(_) {
     page.say("Still to come: {outlook(game, index)}.")
