@@ -35,7 +35,7 @@ pub type Command =
   | play(Move)
   | look
   | map
-  | trace(Size)
+  | trace(Size)  // This is a place in the list of spills, which may be past its end.
   | books
   | contracts
   | timetable
@@ -88,7 +88,7 @@ fn parse_sentence(verb: Verb, words: [Str]) -> List<Command> {
     (:wait, []) => [:play(:horn(:wait))]
     (:look, []) => [:look]
     (:map, []) => [:map]
-    (:trace, [number]) => [:trace(parse_number(number.trim_prefix("#")))]
+    (:trace, [number]) => [:trace(parse_number(number.trim_prefix("#")) - 1)]
     (:books, []) => [:books]
     (:contracts, []) => [:contracts]
     (:timetable, []) => [:timetable]

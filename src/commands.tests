@@ -19,7 +19,7 @@ expect parse("awning 2 4; place lek 1; open") == morning([:raise([1, 3]), :place
 expect parse("furl all") == parse("furl 1 2 3 4 5")
 expect parse("fold 1 3; wait") == horn([:fold(none, 0, none), :fold(none, 2, none), :wait])
 expect parse(each("fold lek 3 awning", "fold awnings 3 lek")) == horn([:fold(:lek, 2, :awning)])
-expect parse(each("trace 7", "trace #7")) == [:trace(7)]
+expect parse(each("trace 7", "trace #7")) == [:trace(6)]
 
 expect parse("open; dance") fails :unknown_verb("dance")
 expect parse("buy 3 pianos") fails :unknown_good("pianos")

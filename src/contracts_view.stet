@@ -2,7 +2,7 @@
 import ./contracts { Contract, Status }
 import ./game { DayReport, Game }
 import ./indignities { plea }
-import ./page { Ink, Page, baht, listed, some_of }
+import ./page { Ink, Page, baht, listed, some_of, spill_tag }
 import ./railway { Haul, Spill, Town, Train }
 
 // Shows the contracts that the player can still do something about.
@@ -124,7 +124,7 @@ fn show_failure(edit page: Page, contract: Contract, cause: Str) {
     """)
 }
 
-fn tags(indexes: [Size]) -> Text { listed(indexes.map(index => "#{index + 1}")) }
+fn tags(indexes: [Size]) -> Text { listed(indexes.map(index => spill_tag(index))) }
 
 fn title_of(contract: Contract) -> Text { Ink.bold.paint("Contract {contract.number}") }
 

@@ -72,6 +72,9 @@ pub fn some_of(good: Good, count: Int) -> Text { ink_of(good).paint(good.counted
 pub fn name_of(good: Good) -> Text { ink_of(good).paint(good.many) }
 pub fn baht(amount: Int) -> Text { "฿{amount.with_commas()}" }
 
+// The player knows a spill by its place in the market's list, counted from 1.
+pub fn spill_tag(index: Size) -> Text { "#{index + 1}" }
+
 // Returns, for example, "a, b and c".
 pub fn listed(items: [Text], conjunction: Str = "and") -> Text {
   if items.size < 2 { return items.join("") }

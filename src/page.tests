@@ -1,5 +1,6 @@
 expect Ink.red.paint("a b") == "\u{1b}[91ma\u{1b}[0m \u{1b}[91mb\u{1b}[0m"
 expect without_ink(some_of(:mango, 2) + " from Mum") == "2 mangoes from Mum"
+expect spill_tag(0) == "#1"
 expect listed([]) == "" and listed(["a"]) == "a" and listed(["a", "b", "c"]) == "a, b and c"
 expect listed(["a", "b", "c"], "or") == "a, b or c"
 

@@ -5,7 +5,7 @@ import ./game { DayReport, Ending, Game }
 import ./goods { Good }
 import ./indignities { fashion }
 import ./market { Market }
-import ./page { Ink, Page, baht, listed, name_of, some_of }
+import ./page { Ink, Page, baht, listed, name_of, some_of, spill_tag }
 import ./purse { starting_cash }
 import ./trade { Tally, Visit }
 import ./transit_map { show_damage }
@@ -82,7 +82,7 @@ fn show_fans(edit page: Page, good: Good, visits: [Visit]) {
   if visits.is_empty() { return }
   fans = visits.sum(visit => visit.craze.fans)
   served = visits.sum(visit => visit.served)
-  origins = listed(visits.map(visit => "{visit.craze.town.title} (#{visit.craze.spill + 1})"))
+  origins = listed(visits.map(visit => "{visit.craze.town.title} ({spill_tag(visit.craze.spill)})"))
   takings = Ink.bold.paint(baht(visits.sum(visit => visit.takings())))
   result = if served == 0 {
     "You have none out."
@@ -188,7 +188,7 @@ fn show_best_spill(edit page: Page, game: Game) {
   best = earnings.entry_list().max_by(entry => entry.value) else return
   spill = game.market.spills[best.key]
   page.say("""
-    Your best advertisement was #{best.key + 1}, {some_of(spill.good, spill.count)} on
+    Your best advertisement was {spill_tag(best.key)}, {some_of(spill.good, spill.count)} on
     {spill.town.title}, which brought in {baht(best.value)}.
     """)
 }

@@ -4,7 +4,7 @@ import ./contracts_view
 import ./game { Game, Move, Outcome }
 import ./guide
 import ./narration { explain_misread, explain_refusal, show_outcome }
-import ./page { Ink, Page, baht }
+import ./page { Ink, Page, baht, spill_tag }
 import ./purchases { Purchases }
 import ./reports
 import ./scenes { show_prompt, show_scene, show_stalls }
@@ -98,10 +98,11 @@ fn Session.obey(edit self, command: Command, edit page: Page, edit pending: Pend
       pending.stale = :nothing
     }
     :map => transit_map.show_crazes(edit page, @game)
-    :trace(number) if 1 <= number <= @game.market.spills.size => {
-      transit_map.show_trace(edit page, @game, number - 1)
+    :trace(index) if index < @game.market.spills.size => {
+      transit_map.show_trace(edit page, @game, index)
     }
-    :trace(number) => page.say("There's no spill #{number}. The map has all that there are.")
+    :trace(index) =>
+      page.say("There's no spill {spill_tag(index)}. The map has all that there are.")
     :books => reports.show_books(edit page, @game)
     :contracts => contracts_view.show_all(edit page, @game)
     :timetable => guide.show_timetable(edit page, @game.seed, @game.day.number)

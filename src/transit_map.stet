@@ -1,11 +1,10 @@
-// The map of the line, with notes beside its stops. The player sees a spill's number as its place
-// in the market's list, counted from 1.
+// The map of the line, with notes beside its stops.
 import ./calendar { date_of, days_in_year }
 import ./contracts_view
 import ./crazes { craze_days, fans }
 import ./game { Game }
 import ./indignities { fashion, landing }
-import ./page { Ink, Page, baht, glyphs, listed, name_of, padded, page_width, wrapped }
+import ./page { Ink, Page, baht, glyphs, listed, name_of, padded, page_width, spill_tag, wrapped }
 import ./railway { Branch, Spill, Town, Train }
 
 const track_width = 8
@@ -84,7 +83,7 @@ fn track_ink(train: Train?, town: Town) -> Ink {
   if is_on_route { line_ink(town.branch) } else { :faint }
 }
 
-fn tag(index: Size) -> Text { Ink.bold.paint("#{index + 1}") }
+fn bold_tag(index: Size) -> Text { Ink.bold.paint(spill_tag(index)) }
 
 // Returns the places in the list of the spills that pass a test.
 fn spills_where(spills: [Spill], wanted: fn(Spill) -> Bool) -> List<Size> {
@@ -103,7 +102,7 @@ fn damage_note(spills: [Spill], indexes: [Size]) -> Note {
 
   Note {
     badge: indexes.map(index => glyphs(spills[index].good, min(spills[index].count, 7))).join(" "),
-    lines: indexes.map(index => "{tag(index)} {landing(spills[index], index)}"),
+    lines: indexes.map(index => "{bold_tag(index)} {landing(spills[index], index)}"),
   }
 }
 
@@ -122,11 +121,11 @@ pub fn show_crazes(edit page: Page, game: Game) {
     live = spills_where(spills, spill => spill.town == town and today <= spill.day + craze_days)
     faded = spills_where(spills, spill => spill.town == town and today > spill.day + craze_days)
     var lines = live.map(index => {
-      "{tag(index)} A craze for {name_of(spills[index].good)}: {outlook(game, index)}."
+      "{bold_tag(index)} A craze for {name_of(spills[index].good)}: {outlook(game, index)}."
     })
 
     if not faded.is_empty() {
-      lines.push(Ink.faint.paint("Got over {faded.map(index => "#{index + 1}").join(" ")}"))
+      lines.push(Ink.faint.paint("Got over {faded.map(index => spill_tag(index)).join(" ")}"))
     }
 
     wants = contracts_view.notes_for(game, town)
@@ -169,7 +168,7 @@ pub fn show_trace(edit page: Page, game: Game, index: Size) {
 
   spills = game.market.spills
   spill = spills[index]
-  page.heading("Spill #{index + 1}")
+  page.heading("Spill {spill_tag(index)}")
   origin = "On day {spill.day}, in {date_of(spill.day)}, you left {name_of(spill.good)} in the "
     + "way of the {spill.train.title}."
   draw_map(edit page, spill.train, Note { lines: [origin] }, town => {
