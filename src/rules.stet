@@ -1,5 +1,9 @@
-// The terms in which `Game.play` claims what each move does. None of this is built or run, and it's
-// kept apart from the code so that one slip can't change both.
+// The terms in which `Game` and `Game.play` make their claims: first the books, which every move
+// keeps, then a day from its morning to its night, and then contracts. The proofs about them are in
+// lemmas.stet. None of this is built or run, and it's kept apart from the code so that one slip
+// can't change both.
+part lemmas
+
 import ./calendar { Day, DayNumber, days_in_year }
 import ./contracts { Contract, offered_on }
 import ./crazes { Craze, crazes_on }
@@ -12,6 +16,88 @@ import ./market { Account, Market, has_lost, is_dropped_by }
 import ./railway { Spill, Town, Train, landed_on }
 import ./stalls { Job, Part, Stall, StallIndex, after_train, exposed, largest_load, stall_count }
 import ./trade { Tally, Visit, queued_at, rotted_at_rates, sold_to, tallied }
+
+// --- The books, the purse and the calendar ---
+
+// What the player is told of a move is all that it did to the books, the purse and the calendar.
+pub spec fn accounts_for(before: Game, after: Game, outcome: Outcome) -> Bool {
+  opaque
+  entered_in_books(before.market, after.market, outcome)
+    and paid_for(before, after, outcome)
+    and time_passed(before, after, outcome)
+    and signed_for(before, after, outcome)
+}
+
+// What was bought, sold or spoiled went in that column, and nothing else did.
+spec fn entered_in_books(before: Market, after: Market, outcome: Outcome) -> Bool {
+  every good: Good {
+    (was, now) = (before.account(good), after.account(good))
+    bought = if outcome is :arranged(tally) { tallied(tally, good) } else { 0 }
+    sold = match outcome {
+      :opened(tally) => tallied(tally, good)
+      :day_ended(report) => tallied(report.sold, good) + sold_to(report.visits, good)
+      else => 0
+    }
+
+    spoiled = if outcome is :day_ended(report) { tallied(report.spoiled, good) } else { 0 }
+    now.bought == was.bought + bought
+      and now.sold == was.sold + sold
+      and now.spoiled == was.spoiled + spoiled
+      and if outcome is not :day_ended(_) { has_lost(was, now, 0) }
+  }
+}
+
+// Stock, the shrine, a flag and the rent each cost what they say. `Game` claims the deposits.
+spec fn paid_for(before: Game, after: Game, outcome: Outcome) -> Bool {
+  (was, now) = (before.market.purse, after.market.purse)
+  has_paid_rent = outcome is :day_ended(_) and after.phase != :over(:evicted)
+  now.stock == was.stock + (if outcome is :arranged(bought) { bill(before.day, bought) } else { 0 })
+    and now.offerings == was.offerings + (if outcome == :prayed { 60 } else { 0 })
+    and now.fines == was.fines + (if outcome is :flagged(_) { 100 } else { 0 })
+    and now.rent == was.rent + (if has_paid_rent { before.day.season().rent } else { 0 })
+    and if outcome is :arranged(_) | :signed(_) | :flagged(_) { now.takings == was.takings }
+}
+
+spec fn bill(day: Day, bought: Tally) -> Int {
+  opaque
+
+  claim if bought.is_empty() { result == 0 }
+
+  Good.all.sum(good => day.cost(good) * tallied(bought, good))
+}
+
+// Only the night moves the calendar on. A year ends early only if the rent can't be paid.
+spec fn time_passed(before: Game, after: Game, outcome: Outcome) -> Bool {
+  if outcome is not :day_ended(_) {
+    return after.day == before.day and after.phase is not :over(_)
+  }
+
+  match after.phase {
+    :morning => after.day.number == before.day.number + 1
+    :over(:year_done) => before.day.number == days_in_year
+    :over(:evicted) => after.market.purse.cash < before.day.season().rent
+    :horn(_, _) => false
+  }
+}
+
+pub const richest_sellout = stall_count * largest_load * highest_price
+
+// Counts the mornings and afternoons of trade so far.
+pub spec fn sellouts(day: Int, phase: Phase) -> Int {
+  match phase {
+    :morning => 2 * day - 2
+    :horn(_, _) => 2 * day - 1
+    :over(_) => 2 * day
+  }
+}
+
+// --- The morning ---
+
+pub spec fn laid_out(before: Game, after: Game, move: MorningMove) -> Bool {
+  every at: StallIndex {
+    is_as_asked(before.market.stalls[at], after.market.stalls[at], before.plan[at], at, move)
+  }
+}
 
 // A morning's move leaves a stall as it was asked to, and leaves the others alone.
 pub spec fn is_as_asked(
@@ -35,11 +121,34 @@ pub spec fn is_as_asked(
   }
 }
 
-pub spec fn laid_out(before: Game, after: Game, move: MorningMove) -> Bool {
-  every at: StallIndex {
-    is_as_asked(before.market.stalls[at], after.market.stalls[at], before.plan[at], at, move)
-  }
+// A step of a morning's arranging has only bought things, and has added them to its tally.
+pub spec fn stocked(before: Game, after: Game, earlier: Tally, bought: Tally) -> Bool {
+  (was, now) = (before.market.purse, after.market.purse)
+  after.day == before.day
+    and after.phase == before.phase
+    and after.posts == before.posts
+    and after.visits == before.visits
+    and after.signed == before.signed
+    and after.flagged == before.flagged
+    and now.has_same_contracts(was)
+    and after.market.spills == before.market.spills
+    and now.takings == was.takings
+    and now.rent == was.rent
+    and now.offerings == was.offerings
+    and now.fines == was.fines
+    and now.stock == was.stock + bill(before.day, bought) - bill(before.day, earlier)
+    and every good: Good {
+      (page, later) = (before.market.account(good), after.market.account(good))
+      later.bought == page.bought + tallied(bought, good) - tallied(earlier, good)
+        and later == Account { ..page, bought: later.bought, stored: later.stored }
+    }
 }
+
+pub spec fn is_in_books(bought: Tally, market: Market) -> Bool {
+  every good: Good { tallied(bought, good) <= market.account(good).bought }
+}
+
+// --- The horn and the flag ---
 
 // An order that names no part means the pile, or else the awning.
 pub spec fn job_meant(scramble: Scramble, at: StallIndex, part: Part?) -> Job {
@@ -98,6 +207,8 @@ pub spec fn flagged_in_turn(flagged: [DayNumber], today: Int) -> Bool {
   }
 }
 
+// --- The train, the fans and the night ---
+
 // Compares the game as the player stood back for the train with the game that night.
 pub spec fn day_ended(
   before: Game,
@@ -113,38 +224,6 @@ pub spec fn day_ended(
     and train_passed(before.market, after.market, train, before.day.number, folded)
     and fans_came(before, after, folded, report.visits)
     and any dusk: Market { night_passed(before, dusk, after.market) }
-}
-
-// Each running contract got just what was forecast for it, as the player stood back for the train.
-pub spec fn landed_as_forecast(before: Game, spills: [Spill]) -> Bool {
-  opaque
-  before.phase is :horn(train, scramble) and every contract in before.running() {
-    arrived(contract, spills)
-      == arrived(contract, before.market.spills) + contract.forecast(train, scramble)
-  }
-}
-
-// Nothing spoiled until dusk, when the train and the shoppers had gone. Then each place lost that
-// day's percentage for it, by the awnings that were left, and nothing else happened to the goods.
-pub spec fn night_passed(before: Game, dusk: Market, after: Market) -> Bool {
-  opaque
-  every at: StallIndex {
-    dusk.stalls[at] == Stall { ..after.stalls[at], count: dusk.stalls[at].count }
-      and dusk.stalls[at].count <= before.market.stalls[at].count
-  }
-    and every good: Good {
-      was = before.market.account(good)
-      dusk.account(good)
-          == Account { ..after.account(good), spoiled: was.spoiled, stored: was.stored }
-        and rotted_at_rates(dusk, after, before.day, good)
-    }
-}
-
-// The fans were those of the day's crazes, and they queued for what the train had spared.
-pub spec fn fans_came(before: Game, after: Game, folded: [Job], visits: [Visit]) -> Bool {
-  visits.map(visit => visit.craze) == crazes_on(before.market.spills, before.day.number)
-    and queued_at(visits, after_train(before.market.stalls, folded))
-    and after.visits == before.visits + visits
 }
 
 // The train took all that was in its way and nothing else, and spilled only at its own stops.
@@ -167,100 +246,11 @@ pub spec fn train_passed(
     and every spill in after.spills[before.spills.size..] { is_dropped_by(spill, train, day) }
 }
 
-// What the player is told of a move is all that it did to the books, the purse and the calendar.
-pub spec fn accounts_for(before: Game, after: Game, outcome: Outcome) -> Bool {
-  opaque
-  entered_in_books(before.market, after.market, outcome)
-    and paid_for(before, after, outcome)
-    and time_passed(before, after, outcome)
-    and signed_for(before, after, outcome)
-}
-
-// What was bought, sold or spoiled went in that column, and nothing else did.
-spec fn entered_in_books(before: Market, after: Market, outcome: Outcome) -> Bool {
-  every good: Good {
-    (was, now) = (before.account(good), after.account(good))
-    bought = if outcome is :arranged(tally) { tallied(tally, good) } else { 0 }
-    sold = match outcome {
-      :opened(tally) => tallied(tally, good)
-      :day_ended(report) => tallied(report.sold, good) + sold_to(report.visits, good)
-      else => 0
-    }
-
-    spoiled = if outcome is :day_ended(report) { tallied(report.spoiled, good) } else { 0 }
-    now.bought == was.bought + bought
-      and now.sold == was.sold + sold
-      and now.spoiled == was.spoiled + spoiled
-      and if outcome is not :day_ended(_) { has_lost(was, now, 0) }
-  }
-}
-
-spec fn bill(day: Day, bought: Tally) -> Int {
-  opaque
-
-  claim if bought.is_empty() { result == 0 }
-
-  Good.all.sum(good => day.cost(good) * tallied(bought, good))
-}
-
-pub proof fn bill_grows(day: Day, earlier: Tally, bought: Tally, good: Good, count: Int) {
-  require every kind: Good {
-    tallied(bought, kind) == tallied(earlier, kind) + if kind == good { count } else { 0 }
-  }
-
-  claim bill(day, bought) == bill(day, earlier) + count * day.cost(good) by { cases good }
-}
-
-// Stock, the shrine, a flag and the rent each cost what they say. `Game` claims the deposits.
-spec fn paid_for(before: Game, after: Game, outcome: Outcome) -> Bool {
-  (was, now) = (before.market.purse, after.market.purse)
-  has_paid_rent = outcome is :day_ended(_) and after.phase != :over(:evicted)
-  now.stock == was.stock + (if outcome is :arranged(bought) { bill(before.day, bought) } else { 0 })
-    and now.offerings == was.offerings + (if outcome == :prayed { 60 } else { 0 })
-    and now.fines == was.fines + (if outcome is :flagged(_) { 100 } else { 0 })
-    and now.rent == was.rent + (if has_paid_rent { before.day.season().rent } else { 0 })
-    and if outcome is :arranged(_) | :signed(_) | :flagged(_) { now.takings == was.takings }
-}
-
-// Only the night moves the calendar on. A year ends early only if the rent can't be paid.
-spec fn time_passed(before: Game, after: Game, outcome: Outcome) -> Bool {
-  if outcome is not :day_ended(_) {
-    return after.day == before.day and after.phase is not :over(_)
-  }
-
-  match after.phase {
-    :morning => after.day.number == before.day.number + 1
-    :over(:year_done) => before.day.number == days_in_year
-    :over(:evicted) => after.market.purse.cash < before.day.season().rent
-    :horn(_, _) => false
-  }
-}
-
-// A step of a morning's arranging has only bought things, and has added them to its tally.
-pub spec fn stocked(before: Game, after: Game, earlier: Tally, bought: Tally) -> Bool {
-  (was, now) = (before.market.purse, after.market.purse)
-  after.day == before.day
-    and after.phase == before.phase
-    and after.posts == before.posts
-    and after.visits == before.visits
-    and after.signed == before.signed
-    and after.flagged == before.flagged
-    and now.has_same_contracts(was)
-    and after.market.spills == before.market.spills
-    and now.takings == was.takings
-    and now.rent == was.rent
-    and now.offerings == was.offerings
-    and now.fines == was.fines
-    and now.stock == was.stock + bill(before.day, bought) - bill(before.day, earlier)
-    and every good: Good {
-      (page, later) = (before.market.account(good), after.market.account(good))
-      later.bought == page.bought + tallied(bought, good) - tallied(earlier, good)
-        and later == Account { ..page, bought: later.bought, stored: later.stored }
-    }
-}
-
-pub spec fn is_in_books(bought: Tally, market: Market) -> Bool {
-  every good: Good { tallied(bought, good) <= market.account(good).bought }
+// The fans were those of the day's crazes, and they queued for what the train had spared.
+pub spec fn fans_came(before: Game, after: Game, folded: [Job], visits: [Visit]) -> Bool {
+  visits.map(visit => visit.craze) == crazes_on(before.market.spills, before.day.number)
+    and queued_at(visits, after_train(before.market.stalls, folded))
+    and after.visits == before.visits + visits
 }
 
 pub spec fn comes_from(craze: Craze, spills: [Spill]) -> Bool {
@@ -269,16 +259,23 @@ pub spec fn comes_from(craze: Craze, spills: [Spill]) -> Bool {
     and spills[craze.spill].good == craze.good
 }
 
-pub const richest_sellout = stall_count * largest_load * highest_price
-
-// Counts the mornings and afternoons of trade so far.
-pub spec fn sellouts(day: Int, phase: Phase) -> Int {
-  match phase {
-    :morning => 2 * day - 2
-    :horn(_, _) => 2 * day - 1
-    :over(_) => 2 * day
+// Nothing spoiled until dusk, when the train and the shoppers had gone. Then each place lost that
+// day's percentage for it, by the awnings that were left, and nothing else happened to the goods.
+pub spec fn night_passed(before: Game, dusk: Market, after: Market) -> Bool {
+  opaque
+  every at: StallIndex {
+    dusk.stalls[at] == Stall { ..after.stalls[at], count: dusk.stalls[at].count }
+      and dusk.stalls[at].count <= before.market.stalls[at].count
   }
+    and every good: Good {
+      was = before.market.account(good)
+      dusk.account(good)
+          == Account { ..after.account(good), spoiled: was.spoiled, stored: was.stored }
+        and rotted_at_rates(dusk, after, before.day, good)
+    }
 }
+
+// --- Contracts ---
 
 pub spec fn can_sign(game: Game) -> Bool {
   game.phase == :morning
@@ -325,6 +322,15 @@ pub spec fn is_earned(contract: Contract, spills: [Spill]) -> Bool {
   arrived(contract, spills) >= contract.wanted()
 }
 
+// Each running contract got just what was forecast for it, as the player stood back for the train.
+pub spec fn landed_as_forecast(before: Game, spills: [Spill]) -> Bool {
+  opaque
+  before.phase is :horn(train, scramble) and every contract in before.running() {
+    arrived(contract, spills)
+      == arrived(contract, before.market.spills) + contract.forecast(train, scramble)
+  }
+}
+
 pub spec fn deposits_on(contracts: [Contract]) -> Int {
   opaque
   contracts.sum(contract => contract.deposit())
@@ -357,81 +363,4 @@ pub spec fn collected(before: Market, after: Market, contracts: [Contract]) -> B
     and now.deposits == was.deposits
     and now.deposits_returned == was.deposits_returned + deposits_earned(contracts, before.spills)
     and now.fees == was.fees + fees_earned(contracts, before.spills)
-}
-
-// A day's spills add to what has arrived for a contract only until its last day.
-pub proof fn arrivals_grow(contract: Contract, earlier: [Spill], later: [Spill], today: Int) {
-  require earlier.is_prefix_of(later), contract.first_day() <= today
-  require every spill in later[earlier.size..] { spill.day == today }
-  claim arrived(contract, later)
-    == arrived(contract, earlier)
-      + if today > contract.last_day() {
-        0
-      } else {
-        landed_on(later[earlier.size..], contract.town, contract.good())
-      }
-
-  claim arrived(contract, later) >= arrived(contract, earlier)
-}
-
-pub proof fn forecasts_kept(game: Game, train: Train, scramble: Scramble, later: [Spill]) {
-  require game.phase == :horn(train, scramble), game.market.spills.is_prefix_of(later)
-  require every spill in later[game.market.spills.size..] { spill.day == game.day.number }
-  require every town: Town, good: Good {
-    landed_on(later[game.market.spills.size..], town, good)
-      == train.lands(town, good, exposed(game.market.stalls, scramble.folded, good))
-  }
-
-  claim landed_as_forecast(game, later)
-
-  prove every contract in game.running() {
-    arrived(contract, later)
-      == arrived(contract, game.market.spills) + contract.forecast(train, scramble)
-  } by {
-    arrivals_grow(contract, game.market.spills, later, game.day.number)
-  }
-}
-
-// What a train earns is earned by the contracts that were running when it came.
-pub proof fn train_settles(game: Game, contracts: [Contract], later: [Spill]) {
-  require game.phase is :horn(_, _), game.market.spills.is_prefix_of(later)
-  require every spill in later[game.market.spills.size..] { spill.day == game.day.number }
-  require every contract in contracts {
-    game.has_signed(contract) and contract.first_day() <= game.day.number
-  }
-
-  spec running = contracts.filter(contract => game.status(contract) == :running)
-  claim fees_earned(contracts, later)
-    == fees_earned(contracts, game.market.spills) + fees_earned(running, later)
-  claim deposits_earned(contracts, later)
-    == deposits_earned(contracts, game.market.spills) + deposits_earned(running, later)
-
-  if contracts.last() is some(last) {
-    arrivals_grow(last, game.market.spills, later, game.day.number)
-    train_settles(game, contracts[..contracts.size - 1], later)
-  }
-}
-
-pub proof fn nothing_has_arrived(contract: Contract, spills: [Spill]) {
-  require every spill in spills { spill.day < contract.first_day() }
-  claim arrived(contract, spills) == 0
-}
-
-// Every deposit is returned, lost or still held.
-pub proof fn deposits_add_up(game: Game) {
-  spec lost = game.signed.filter(contract => game.status(contract) is :failed(_))
-  claim game.market.purse.deposits
-    == game.market.purse.deposits_returned + deposits_on(lost) + deposits_on(game.running())
-
-  deposits_split(game, game.signed)
-}
-
-proof fn deposits_split(game: Game, contracts: [Contract]) {
-  require every contract in contracts { game.has_signed(contract) }
-  claim deposits_on(contracts)
-    == deposits_earned(contracts, game.market.spills)
-      + deposits_on(contracts.filter(contract => game.status(contract) is :failed(_)))
-      + deposits_on(contracts.filter(contract => game.status(contract) == :running))
-
-  if not contracts.is_empty() { deposits_split(game, contracts[..contracts.size - 1]) }
 }
