@@ -43,7 +43,7 @@ pub type Game {
   // The horn is for the day's real train, and its count allows for how early that is, and for a
   // flag.
   claim if @phase is :horn(train, scramble) {
-    braking = if @flagged.has(@day.number) { 10 } else { 0 }
+    braking = if @flagged.has(@day.number) { rules.stated_braking_seconds } else { 0 }
     train == @day.train(@has_prayed)
       and scramble.count == train.warning - @day.seconds_short + braking
   }
@@ -63,7 +63,7 @@ pub type Game {
   claim @market.purse.fees == rules.fees_earned(@signed, @market.spills)
   // There's at most one flag a season, and each has cost one fine.
   claim rules.flagged_in_turn(@flagged, @day.number)
-  claim @market.purse.fines == 100 * @flagged.size
+  claim @market.purse.fines == rules.stated_fine * @flagged.size
   claim if @phase == :morning { not @flagged.has(@day.number) }
   // Today's train is still to come, so nothing counts toward a contract from before it was signed.
   claim @phase is :over(_) or every spill in @market.spills { spill.day < @day.number }
@@ -190,7 +190,7 @@ pub fn Game.play(edit self, move: Move) -> Outcome fails Refusal {
   // Once the horn has sounded, the train is fixed, and it waits for the player. Only a flag changes
   // its count.
   claim if old @phase is :horn(train, scramble) and move != :horn(:wait) {
-    braking = if succeeds and move == :horn(:flag) { 10 } else { 0 }
+    braking = if succeeds and move == :horn(:flag) { rules.stated_braking_seconds } else { 0 }
     @phase is :horn(same_train, now)
       and same_train == train
       and now.count == scramble.count + braking

@@ -3,6 +3,7 @@
 import ./full_market { Share, has_spent, has_time_for_all, is_everything, is_shared_out }
 import ./goods { Good }
 import ./helpers { Helper, Posts, helper_count, quickest_job }
+import ./rules { stated_braking_seconds }
 import ./stalls { Job, Part, Stall, StallIndex, after_train, exposed, stall_count }
 
 pub const longest_warning = 17
@@ -106,9 +107,9 @@ pub fn Scramble.undo(edit self) {
 // by the orders so far, since those can be undone.
 pub fn Scramble.brake(edit self) -> Bool {
   require @count <= longest_warning
-  claim result == not has_time_for_all(old @stalls, old @posts, old @count + 10)
+  claim result == not has_time_for_all(old @stalls, old @posts, old @count + stated_braking_seconds)
   claim identical(self, Scramble { ..old self, count: @count })
-  claim @count == old @count + if result { 10 } else { 0 }
+  claim @count == old @count + if result { stated_braking_seconds } else { 0 }
 
   longer = @count + braking_seconds
   if full_market.can_be_saved(@stalls, @posts, longer) { return false }

@@ -17,6 +17,16 @@ import ./railway { Spill, Town, Train, landed_on }
 import ./stalls { Job, Part, Stall, StallIndex, after_train, exposed, largest_load, stall_count }
 import ./trade { Tally, Visit, queued_at, rotted_at_rates, sold_to, tallied }
 
+// These repeat the code's figures on purpose, from what the player is told. Don't define one by the
+// code's constant, or a wrong figure there would still be proved right.
+const stated_offering = 60
+pub const stated_fine = 100
+pub const stated_braking_seconds = 10
+const stated_days_in_season = 8
+const stated_contracts_in_year = 11
+const stated_days_to_deliver = 3  // These follow the day of the offer.
+const stated_highest_fee = 2400   // Grand Terminus pays this in festival season.
+
 // --- The books, the purse and the calendar ---
 
 // What the player is told of a move is all that it did to the books, the purse and the calendar.
@@ -52,8 +62,8 @@ spec fn paid_for(before: Game, after: Game, outcome: Outcome) -> Bool {
   (was, now) = (before.market.purse, after.market.purse)
   has_paid_rent = outcome is :day_ended(_) and after.phase != :over(:evicted)
   now.stock == was.stock + (if outcome is :arranged(bought) { bill(before.day, bought) } else { 0 })
-    and now.offerings == was.offerings + (if outcome == :prayed { 60 } else { 0 })
-    and now.fines == was.fines + (if outcome is :flagged(_) { 100 } else { 0 })
+    and now.offerings == was.offerings + (if outcome == :prayed { stated_offering } else { 0 })
+    and now.fines == was.fines + (if outcome is :flagged(_) { stated_fine } else { 0 })
     and now.rent == was.rent + (if has_paid_rent { before.day.season().rent } else { 0 })
     and if outcome is :arranged(_) | :signed(_) | :flagged(_) { now.takings == was.takings }
 }
@@ -175,24 +185,30 @@ pub spec fn obeyed(
     and after.follows(before, helper, job)
 }
 
+spec fn season_number(day: Int) -> Int { (day - 1) / stated_days_in_season }
+
 pub spec fn can_flag(game: Game) -> Bool {
   game.phase is :horn(_, scramble)
-    and game.market.purse.cash >= 100
-    and not has_time_for_all(game.market.stalls, game.posts, scramble.count + 10)
-    and every day in game.flagged { (day - 1) / 8 != (game.day.number - 1) / 8 }
+    and game.market.purse.cash >= stated_fine
+    and not has_time_for_all(
+      game.market.stalls,
+      game.posts,
+      scramble.count + stated_braking_seconds,
+    )
+    and every day in game.flagged { season_number(day) != season_number(game.day.number) }
 }
 
-// The count grew by ten seconds, the player is told the new one, and the fine was paid. The
+// The count grew by the braking, the player is told the new one, and the fine was paid. The
 // helpers, their work and all else are as they were.
 pub spec fn braked(before: Game, after: Game, outcome: Outcome) -> Bool {
   before.phase is :horn(_, was)
     and after.phase is :horn(_, now)
-    and now.count == was.count + 10
+    and now.count == was.count + stated_braking_seconds
     and outcome == :flagged(now.count)
     and now.folded == was.folded
     and now.workers == was.workers
     and after.flagged == before.flagged + [before.day.number]
-    and after.market.purse.cash == before.market.purse.cash - 100
+    and after.market.purse.cash == before.market.purse.cash - stated_fine
     and after.market.stalls == before.market.stalls
     and after.market.accounts == before.market.accounts
     and after.plan == before.plan
@@ -203,7 +219,9 @@ pub spec fn braked(before: Game, after: Game, outcome: Outcome) -> Bool {
 // Each flag is from a later season than the one before, and none is from the future.
 pub spec fn flagged_in_turn(flagged: [DayNumber], today: Int) -> Bool {
   every day in flagged { day <= today } and every later in 0..flagged.size {
-    every earlier in 0..later { (flagged[earlier] - 1) / 8 < (flagged[later] - 1) / 8 }
+    every earlier in 0..later {
+      season_number(flagged[earlier]) < season_number(flagged[later])
+    }
   }
 }
 
@@ -291,12 +309,15 @@ spec fn signed_for(before: Game, after: Game, outcome: Outcome) -> Bool {
     and after.signed == before.signed + [contract]
 }
 
+// There's an offer on each odd day.
+spec fn offer_day(contract: Contract) -> Int { 2 * contract.number - 1 }
+
 pub spec fn signed_in_turn(signed: [Contract], today: Int) -> Bool {
   opaque
 
-  claim if result { signed.size <= 11 }
+  claim if result { signed.size <= stated_contracts_in_year }
 
-  every turn, contract in signed { turn < contract.number and 2 * contract.number - 1 <= today }
+  every turn, contract in signed { turn < contract.number and offer_day(contract) <= today }
     and every later in 0..signed.size {
       every earlier in 0..later { signed[earlier].number < signed[later].number }
     }
@@ -309,7 +330,7 @@ pub spec fn arrived(contract: Contract, spills: [Spill]) -> Int {
   claim result >= 0
 
   spills.sum(spill => {
-    is_in_time = 0 <= spill.day - (2 * contract.number - 1) <= 3
+    is_in_time = 0 <= spill.day - offer_day(contract) <= stated_days_to_deliver
     if is_in_time and spill.town == contract.town and spill.good == contract.good() {
       spill.count
     } else {
@@ -347,7 +368,7 @@ pub spec fn deposits_earned(contracts: [Contract], spills: [Spill]) -> Int {
 pub spec fn fees_earned(contracts: [Contract], spills: [Spill]) -> Int {
   opaque
 
-  claim 0 <= result <= 2400 * contracts.size
+  claim 0 <= result <= stated_highest_fee * contracts.size
 
   contracts.sum(contract => if is_earned(contract, spills) { contract.fee() } else { 0 })
 }
