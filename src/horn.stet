@@ -179,11 +179,16 @@ pub fn Scramble.readiest(self, job: Job) -> Helper {
 
 pub fn Scramble.fold(edit self, helper: Helper, job: Job) {
   // A job is done exactly when it fits in what's left of the count, and uses just that much of it.
+  claim succeeds == (old self).can_fold(helper, job)
+  claim if succeeds { @follows(old self, helper, job) }
+  claim if fails { self == old self }
+  claim @count == old @count and @stalls == old @stalls and @posts == old @posts
+
+  // The horn's table prints `seconds_needed` and `seconds_left`, which the claims above don't use.
+  // These say that a job goes by those figures too.
   claim succeeds
     == ((old self).is_standing(job)
       and (old self).seconds_needed(helper, job) <= (old self).seconds_left(helper))
-  claim if fails { self == old self }
-  claim if succeeds { @folded == old @folded + [job] }
   claim if succeeds {
     every other: Helper {
       @seconds_left(other)
@@ -191,12 +196,6 @@ pub fn Scramble.fold(edit self, helper: Helper, job: Job) {
           - if other == helper { (old self).seconds_needed(helper, job) } else { 0 }
     }
   }
-
-  claim @count == old @count and @stalls == old @stalls and @posts == old @posts
-
-  // The same again, without relying on the code's own sums.
-  claim succeeds == (old self).can_fold(helper, job)
-  claim if succeeds { @follows(old self, helper, job) }
 
   if not @is_standing(job) { fail CantFold.not_standing(job) }
   if not @has_time(helper, job) { fail CantFold.no_time(helper, job) }
