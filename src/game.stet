@@ -35,6 +35,17 @@ pub type Game {
   // The days on which the player has waved a red flag, oldest first.
   pub readonly flagged: List<DayNumber> = [],
 }
+  // --- The money ---
+  // The takings are the sold column at its usual prices, and as much again for what fans bought.
+  claim @market.purse.takings == @market.sold_worth() + trade.usual_worth(@visits)
+  // The stalls can only sell out twice a day, so the takings stay far from their limit.
+  claim @market.purse.takings <= rules.sellouts(@day.number, @phase) * rules.richest_sellout
+
+  // --- The morning ---
+  // A restock never overfills a stall.
+  claim every planned in @plan { planned.count <= planned.shape.capacity }
+
+  // --- The horn and the flag ---
   // The helpers are folding the stalls that the train will really meet, from where they were
   // placed.
   claim if @phase is :horn(_, scramble) {
@@ -47,13 +58,18 @@ pub type Game {
     train == @day.train(@has_prayed)
       and scramble.count == train.warning - @day.seconds_short + braking
   }
-  // The takings are the sold column at its usual prices, and as much again for what fans bought.
-  claim @market.purse.takings == @market.sold_worth() + trade.usual_worth(@visits)
-  // The stalls can only sell out twice a day, so the takings stay far from their limit.
-  claim @market.purse.takings <= rules.sellouts(@day.number, @phase) * rules.richest_sellout
-  claim every planned in @plan { planned.count <= planned.shape.capacity }
+  // There's at most one flag a season, and each has cost one fine.
+  claim rules.flagged_in_turn(@flagged, @day.number)
+  claim @market.purse.fines == rules.stated_fine * @flagged.size
+  claim if @phase == :morning { not @flagged.has(@day.number) }
+
+  // --- The train and the fans ---
+  // Today's train is still to come, so nothing counts toward a contract from before it was signed.
+  claim @phase is :over(_) or every spill in @market.spills { spill.day < @day.number }
   // Every fan who has come goes back to a spill on the map.
   claim every visit in @visits { rules.comes_from(visit.craze, @market.spills) }
+
+  // --- Contracts ---
   // No contract is signed twice, or before it's offered.
   claim rules.signed_in_turn(@signed, @day.number)
   // Each signed contract has cost one deposit. It has paid once if the spills on the map filled it
@@ -61,12 +77,6 @@ pub type Game {
   claim @market.purse.deposits == rules.deposits_on(@signed)
   claim @market.purse.deposits_returned == rules.deposits_earned(@signed, @market.spills)
   claim @market.purse.fees == rules.fees_earned(@signed, @market.spills)
-  // There's at most one flag a season, and each has cost one fine.
-  claim rules.flagged_in_turn(@flagged, @day.number)
-  claim @market.purse.fines == rules.stated_fine * @flagged.size
-  claim if @phase == :morning { not @flagged.has(@day.number) }
-  // Today's train is still to come, so nothing counts toward a contract from before it was signed.
-  claim @phase is :over(_) or every spill in @market.spills { spill.day < @day.number }
 
 pub type MorningMove =
   | buy(Good, Size)
@@ -184,31 +194,24 @@ pub fn Game.flag_refusal(self) -> Refusal? {
 }
 
 pub fn Game.play(edit self, move: Move) -> Outcome fails Refusal {
+  // --- Every move ---
   // A move that's refused costs nothing.
   claim if fails { identical(self, old self) }
 
-  // Once the horn has sounded, the train is fixed, and it waits for the player. Only a flag changes
-  // its count.
-  claim if old @phase is :horn(train, scramble) and move != :horn(:wait) {
-    braking = if succeeds and move == :horn(:flag) { rules.stated_braking_seconds } else { 0 }
-    @phase is :horn(same_train, now)
-      and same_train == train
-      and now.count == scramble.count + braking
+  // A move does to the books, the purse and the calendar just what the player is told.
+  claim if succeeds { rules.accounts_for(old self, self, result) }
+
+  // The screens rely on an outcome to say where the game has got to.
+  claim if succeeds and result is :opened(_) { @phase is :horn(_, _) }
+  claim if succeeds and result is :day_ended(report) {
+    move == :horn(:wait) and report.before.spills.size <= @market.spills.size
   }
 
-  // Signing works exactly when there's a new offer and the cash for it. Nothing else signs or
-  // cancels.
-  claim if move == :morning(:sign) {
-    succeeds == rules.can_sign(old self) and if succeeds { result is :signed(_) }
-  }
+  // --- The morning ---
+  // The stalls are laid out as the player asked, so a basket is never a pile.
+  claim if succeeds and move is :morning(choice) { rules.laid_out(old self, self, choice) }
 
-  claim if succeeds and result is :signed(_) { move == :morning(:sign) }
-
-  // Opening always sounds the horn, with the helpers where they were placed.
-  claim if old @phase == :morning and move == :morning(:open) {
-    succeeds and @phase is :horn(_, scramble) and scramble.is_fresh(@posts)
-  }
-
+  // A helper's post changes only when they're placed.
   claim every helper: Helper {
     @posts[Int(helper)]
       == if succeeds and move is :morning(:place(placed, at)) and placed == helper {
@@ -218,8 +221,20 @@ pub fn Game.play(edit self, move: Move) -> Outcome fails Refusal {
       }
   }
 
-  // The stalls are laid out as the player asked, so a basket is never a pile.
-  claim if succeeds and move is :morning(choice) { rules.laid_out(old self, self, choice) }
+  // Opening always sounds the horn, with the helpers where they were placed.
+  claim if old @phase == :morning and move == :morning(:open) {
+    succeeds and @phase is :horn(_, scramble) and scramble.is_fresh(@posts)
+  }
+
+  // --- The horn and the flag ---
+  // Once the horn has sounded, the train is fixed, and it waits for the player. Only a flag changes
+  // its count.
+  claim if old @phase is :horn(train, scramble) and move != :horn(:wait) {
+    braking = if succeeds and move == :horn(:flag) { rules.stated_braking_seconds } else { 0 }
+    @phase is :horn(same_train, now)
+      and same_train == train
+      and now.count == scramble.count + braking
+  }
 
   // An order is carried out exactly when a helper whom it allows has the time.
   claim if old @phase is :horn(_, before) and move is :horn(:fold(named, at, part)) {
@@ -235,6 +250,11 @@ pub fn Game.play(edit self, move: Move) -> Outcome fails Refusal {
     succeeds and result == :undone and @phase is :horn(_, scramble) and scramble.is_fresh(@posts)
   }
 
+  // An order or an undo changes only the helpers' work.
+  claim if old @phase is :horn(_, _) and move != :horn(:wait) and move != :horn(:flag) {
+    identical(self, Game { ..old self, phase: @phase })
+  }
+
   // A flag works exactly when it's the horn, this season's is unused, the fine can be paid, and a
   // full market still couldn't be saved. It changes nothing but the count and the cash.
   claim if move == :horn(:flag) {
@@ -243,11 +263,7 @@ pub fn Game.play(edit self, move: Move) -> Outcome fails Refusal {
 
   claim if move != :horn(:flag) { @flagged == old @flagged }
 
-  // An order or an undo changes only the helpers' work.
-  claim if old @phase is :horn(_, _) and move != :horn(:wait) and move != :horn(:flag) {
-    identical(self, Game { ..old self, phase: @phase })
-  }
-
+  // --- The train, the fans and the night ---
   // Waiting always ends the day, with the train that was announced and just what was folded.
   claim if old @phase is :horn(train, scramble) and move == :horn(:wait) {
     succeeds
@@ -255,23 +271,23 @@ pub fn Game.play(edit self, move: Move) -> Outcome fails Refusal {
       and rules.day_ended(old self, self, train, scramble.folded, report)
   }
 
-  // What the horn says would land for a contract is what lands.
-  claim if old @phase is :horn(_, _) and move == :horn(:wait) {
-    rules.landed_as_forecast(old self, @market.spills)
-  }
-
-  // The screens rely on an outcome to say where the game has got to.
-  claim if succeeds and result is :opened(_) { @phase is :horn(_, _) }
-  claim if succeeds and result is :day_ended(report) {
-    move == :horn(:wait) and report.before.spills.size <= @market.spills.size
-  }
-
-  // A move does to the books, the purse and the calendar just what the player is told.
-  claim if succeeds { rules.accounts_for(old self, self, result) }
-
   // Nothing but the train spills anything, starts a craze or brings a fan.
   claim if move != :horn(:wait) {
     @market.spills == old @market.spills and @visits == old @visits
+  }
+
+  // --- Contracts ---
+  // Signing works exactly when there's a new offer and the cash for it. Nothing else signs or
+  // cancels.
+  claim if move == :morning(:sign) {
+    succeeds == rules.can_sign(old self) and if succeeds { result is :signed(_) }
+  }
+
+  claim if succeeds and result is :signed(_) { move == :morning(:sign) }
+
+  // What the horn says would land for a contract is what lands.
+  claim if old @phase is :horn(_, _) and move == :horn(:wait) {
+    rules.landed_as_forecast(old self, @market.spills)
   }
 
   // A move can be refused halfway, as when the cash runs out at the third stall.
