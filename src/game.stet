@@ -1,4 +1,6 @@
 // A year at the market, as a value that moves change. Nothing here reads or prints.
+part morning, evening
+
 import random
 import ./calendar { Day, DayNumber, days_in_year, season_of }
 import ./contracts { Contract, Status, offered_on }
@@ -314,165 +316,6 @@ fn Game.apply(edit self, move: Move) -> Outcome {
   }
 }
 
-fn Game.apply_in_morning(edit self, move: MorningMove) -> Outcome {
-  proved require @phase == :morning
-  claim if succeeds { rules.accounts_for(old self, self, result) }
-  claim if succeeds { rules.laid_out(old self, self, move) }
-  claim if succeeds {
-    @market.spills == old @market.spills and @visits == old @visits
-  }
-
-  claim if succeeds {
-    result is :arranged(_) | :prayed | :signed(_) or (move == :open and result is :opened(_))
-  }
-
-  claim if succeeds { (move == :sign) == (result is :signed(_)) }
-  claim if succeeds { @flagged == old @flagged }
-  claim if move == :sign { succeeds == rules.can_sign(old self) }
-
-  claim if move == :open {
-    succeeds and @phase is :horn(_, scramble) and scramble.is_fresh(@posts)
-  }
-
-  claim if succeeds {
-    @posts[..]
-      == if move is :place(helper, at) {
-        (old @posts).with_item_at(Int(helper), at)
-      } else {
-        (old @posts)[..]
-      }
-  }
-
-  var bought = Tally()
-  match move {
-    :buy(good, count) => @buy(good, count, edit bought)
-    :lay(at, shape, good, asked) => {
-      @market.clear(at)
-      stored = @market.account(good).stored
-      if asked is none and stored == 0 { fail Refusal.none_in_store(good) }
-      count = asked else min(stored, shape.capacity)
-      if count > shape.capacity { fail Refusal.too_many(shape) }
-      @plan[at] = Stall { ..@plan[at], good, shape, count }
-      @fill(at, edit bought)
-    }
-    :clear(at) => {
-      @plan[at].count = 0
-      @market.clear(at)
-    }
-    :raise(places) => for turn, at in places {
-      invariant rules.laid_out(old self, self, :raise(copy places[..turn]))
-
-      @plan[at].has_awning = true
-      @shelter(at, edit bought)
-    }
-    :furl(at) => {
-      @plan[at].has_awning = false
-      if @market.stalls[at].has_awning { @market.furl_awning(at) }
-    }
-    :restock => for at in 0..stall_count {
-      invariant rules.stocked(old self, self, Tally(), bought)
-      invariant every other: StallIndex {
-        (was, now) = ((old @market.stalls)[other], @market.stalls[other])
-        if other < at {
-          rules.is_as_asked(was, now, @plan[other], other, :restock)
-        } else {
-          now == was
-        }
-      }
-
-      @fill(at, edit bought)
-      if @plan[at].has_awning { @shelter(at, edit bought) }
-    }
-    :place(helper, at) => @posts[Int(helper)] = at
-    :pray => return @pray()
-    :sign => return @sign()
-    :open => return @open()
-  }
-
-  :arranged(bought)
-}
-
-fn Game.buy(edit self, good: Good, count: Size, edit bought: Tally) {
-  proved require @phase == :morning and rules.is_in_books(bought, @market)
-  claim if succeeds { rules.stocked(old self, self, old bought, bought) }
-  claim @market.stalls == old @market.stalls
-  claim if succeeds {
-    @market.account(good).stored == (old @market).account(good).stored + count
-  }
-
-  @market.buy(good, count, @day.cost(good))
-  bought.get_or_insert(good, 0) += count
-  proof rules.bill_grows(@day, old bought, bought, good, count)
-}
-
-fn Game.buy_up_to(edit self, good: Good, needed: Size, edit bought: Tally) {
-  proved require @phase == :morning and rules.is_in_books(bought, @market)
-
-  shortfall = needed - @market.account(good).stored
-  if shortfall > 0 { @buy(good, shortfall, edit bought) }
-}
-
-fn Game.fill(edit self, at: StallIndex, edit bought: Tally) {
-  proved require @phase == :morning and rules.is_in_books(bought, @market)
-  claim if succeeds { rules.stocked(old self, self, old bought, bought) }
-  claim if succeeds {
-    filled = Stall { ..@plan[at], has_awning: (old @market.stalls)[at].has_awning }
-    @market.stalls[..] == (old @market.stalls).with_item_at(at, filled)
-  }
-
-  planned = @plan[at]
-  @market.clear(at)
-  @buy_up_to(planned.good, planned.count, edit bought)
-  @market.lay(at, planned.good, planned.shape, planned.count)
-}
-
-fn Game.shelter(edit self, at: StallIndex, edit bought: Tally) {
-  proved require @phase == :morning and rules.is_in_books(bought, @market)
-  claim if succeeds { rules.stocked(old self, self, old bought, bought) }
-  claim if succeeds {
-    sheltered = Stall { ..(old @market.stalls)[at], has_awning: true }
-    @market.stalls[..] == (old @market.stalls).with_item_at(at, sheltered)
-  }
-
-  if @market.stalls[at].has_awning { return }
-  @buy_up_to(:awning, 1, edit bought)
-  @market.raise_awning(at)
-}
-
-fn Game.pray(edit self) -> Outcome {
-  proved require @phase == :morning
-
-  if @has_prayed { fail Refusal.already_prayed }
-  if @day.express_chance(true) == @day.express_chance(false) {
-    fail Refusal.prayer_is_useless(@day.timetabled)
-  }
-
-  @market.pay(:offering, offering)
-  @has_prayed = true
-  :prayed
-}
-
-fn Game.sign(edit self) -> Outcome {
-  proved require @phase == :morning
-
-  contract = offered_on(@seed, @day.number) else fail Refusal.no_offer
-  if @has_signed(contract) { fail Refusal.already_signed(contract) }
-  @market.pay(:deposit, contract.deposit())
-  proof rules.nothing_has_arrived(contract, @market.spills)
-  @signed.push(contract)
-  :signed(contract)
-}
-
-fn Game.open(edit self) -> Outcome {
-  proved require @phase == :morning
-
-  prove @market.purse.takings <= 2 * days_in_year * rules.richest_sellout
-  sold = trade.serve_locals(edit @market, @day, @posts, :before_train)
-  train = @day.train(@has_prayed)
-  @phase = :horn(train, Scramble(@day.warning(train), @market.stalls, @posts))
-  :opened(sold)
-}
-
 fn Game.apply_at_horn(edit self, train: Train, take scramble: Scramble, move: HornMove) -> Outcome {
   proved require @phase == :horn(train, scramble)
 
@@ -508,74 +351,4 @@ fn Game.wave_flag(edit self, train: Train, take scramble: Scramble) -> Outcome {
   @flagged.push(@day.number)
   @phase = :horn(train, scramble)
   :flagged(scramble.count)
-}
-
-fn Game.finish_day(edit self, train: Train, scramble: Scramble) -> DayReport {
-  proved require @phase == :horn(train, scramble)
-  claim rules.day_ended(old self, self, train, scramble.folded, result)
-  claim rules.accounts_for(old self, self, :day_ended(result))
-  claim rules.landed_as_forecast(old self, @market.spills)
-  claim @posts == old @posts and @flagged == old @flagged
-
-  day = @day
-  before = @market
-  crazes = @crazes()
-  running = @running()
-  @market.pass_train(train, day.number, scramble.folded)
-  proof rules.forecasts_kept(old self, train, scramble, @market.spills)
-  proof rules.train_settles(old self, old @signed, @market.spills)
-
-  // The next proof is slow without this.
-  prove rules.fees_earned(@signed, @market.spills) <= fees_limit
-  collect_fees(edit @market, running)
-  spec settled = @market.purse
-  prove settled.deposits == before.purse.deposits and settled.fines == before.purse.fines
-  prove @market.sold_worth() == before.sold_worth()
-  visits = trade.serve_fans(edit @market, crazes)
-  @visits.extend(visits)
-  sold = trade.serve_locals(edit @market, day, @posts, :after_train)
-
-  // The calendar uses the streams up to `days_in_year`.
-  var rng = random.stream(@seed, days_in_year + day.number)
-  spec at_dusk = @market
-  spoiled = trade.rot_overnight(edit @market, day, edit rng)
-  prove @market.purse.has_same_contracts(settled)
-  prove @market.purse.fines == before.purse.fines
-  prove @market.sold_worth() == at_dusk.sold_worth()
-  if pay_rent(edit @market, day) is some(ending) {
-    @phase = :over(ending)
-  } else {
-    @phase = :morning
-    @day = Day(@seed, day.number + 1)
-    @has_prayed = false
-  }
-
-  // Taking the parts of `day_ended` one at a time keeps its proof short.
-  prove rules.train_passed(before, @market, train, day.number, scramble.folded)
-  prove rules.fans_came(old self, self, scramble.folded, visits)
-  prove rules.night_passed(old self, at_dusk, @market)
-  DayReport { day, train, before, contracts: running, visits, sold, spoiled }
-}
-
-// `running` is from before the train, so none of these has been paid yet.
-fn collect_fees(edit market: Market, running: [Contract]) {
-  proved require market.purse.fees + rules.fees_earned(running, market.spills) <= fees_limit
-  proved require market.purse.deposits_returned + rules.deposits_earned(running, market.spills)
-    <= market.purse.deposits
-  claim rules.collected(old market, market, running)
-
-  for turn, contract in running {
-    invariant rules.collected(old market, market, running[..turn])
-
-    if contract.is_filled(market.spills) { market.collect(contract.fee(), contract.deposit()) }
-  }
-}
-
-// Returns how the year ends, if it ends tonight.
-fn pay_rent(edit market: Market, day: Day) -> Ending? {
-  claim market.purse.has_same_contracts(old market.purse)
-  claim market.purse.fines == old market.purse.fines
-
-  market.pay(:rent, day.season().rent) catch _ { return :evicted }
-  if day.number == days_in_year { :year_done } else { none }
 }
