@@ -33,43 +33,11 @@ fn Game.apply_in_morning(edit self, move: MorningMove) -> Outcome {
   var bought = Tally()
   match move {
     :buy(good, count) => @buy(good, count, edit bought)
-    :lay(at, shape, good, asked) => {
-      @market.clear(at)
-      stored = @market.account(good).stored
-      if asked is none and stored == 0 { fail Refusal.none_in_store(good) }
-      count = asked else min(stored, shape.capacity)
-      if count > shape.capacity { fail Refusal.too_many(shape) }
-      @plan[at] = Stall { ..@plan[at], good, shape, count }
-      @fill(at, edit bought)
-    }
-    :clear(at) => {
-      @plan[at].count = 0
-      @market.clear(at)
-    }
-    :raise(places) => for turn, at in places {
-      invariant rules.laid_out(old self, self, :raise(copy places[..turn]))
-
-      @plan[at].has_awning = true
-      @shelter(at, edit bought)
-    }
-    :furl(at) => {
-      @plan[at].has_awning = false
-      if @market.stalls[at].has_awning { @market.furl_awning(at) }
-    }
-    :restock => for at in 0..stall_count {
-      invariant rules.stocked(old self, self, Tally(), bought)
-      invariant every other: StallIndex {
-        (was, now) = ((old @market.stalls)[other], @market.stalls[other])
-        if other < at {
-          rules.is_as_asked(was, now, @plan[other], other, :restock)
-        } else {
-          now == was
-        }
-      }
-
-      @fill(at, edit bought)
-      if @plan[at].has_awning { @shelter(at, edit bought) }
-    }
+    :lay(at, shape, good, asked) => @lay(at, shape, good, asked, edit bought)
+    :clear(at) => @clear(at)
+    :raise(places) => @raise(places, edit bought)
+    :furl(at) => @furl(at)
+    :restock => @restock(edit bought)
     :place(helper, at) => @posts[Int(helper)] = at
     :pray => return @pray()
     :sign => return @sign()
@@ -77,6 +45,68 @@ fn Game.apply_in_morning(edit self, move: MorningMove) -> Outcome {
   }
 
   :arranged(bought)
+}
+
+fn Game.lay(edit self, at: StallIndex, shape: Shape, good: Good, asked: Size?, edit bought: Tally) {
+  proved require @phase == :morning and rules.is_in_books(bought, @market)
+  claim if succeeds { rules.stocked(old self, self, old bought, bought) }
+  claim if succeeds { rules.laid_out(old self, self, :lay(at, shape, good, asked)) }
+
+  @market.clear(at)
+  stored = @market.account(good).stored
+  if asked is none and stored == 0 { fail Refusal.none_in_store(good) }
+  count = asked else min(stored, shape.capacity)
+  if count > shape.capacity { fail Refusal.too_many(shape) }
+  @plan[at] = Stall { ..@plan[at], good, shape, count }
+  @fill(at, edit bought)
+}
+
+fn Game.clear(edit self, at: StallIndex) {
+  proved require @phase == :morning
+
+  @plan[at].count = 0
+  @market.clear(at)
+}
+
+fn Game.raise(edit self, places: [StallIndex], edit bought: Tally) {
+  proved require @phase == :morning and rules.is_in_books(bought, @market)
+  claim if succeeds { rules.stocked(old self, self, old bought, bought) }
+  claim if succeeds { rules.laid_out(old self, self, :raise(copy places)) }
+
+  for turn, at in places {
+    invariant rules.laid_out(old self, self, :raise(copy places[..turn]))
+
+    @plan[at].has_awning = true
+    @shelter(at, edit bought)
+  }
+}
+
+fn Game.furl(edit self, at: StallIndex) {
+  proved require @phase == :morning
+
+  @plan[at].has_awning = false
+  if @market.stalls[at].has_awning { @market.furl_awning(at) }
+}
+
+fn Game.restock(edit self, edit bought: Tally) {
+  proved require @phase == :morning and rules.is_in_books(bought, @market)
+  claim if succeeds { rules.stocked(old self, self, old bought, bought) }
+  claim if succeeds { rules.laid_out(old self, self, :restock) }
+
+  for at in 0..stall_count {
+    invariant rules.stocked(old self, self, old bought, bought)
+    invariant every other: StallIndex {
+      (was, now) = ((old @market.stalls)[other], @market.stalls[other])
+      if other < at {
+        rules.is_as_asked(was, now, @plan[other], other, :restock)
+      } else {
+        now == was
+      }
+    }
+
+    @fill(at, edit bought)
+    if @plan[at].has_awning { @shelter(at, edit bought) }
+  }
 }
 
 fn Game.buy(edit self, good: Good, count: Size, edit bought: Tally) {
