@@ -108,6 +108,12 @@ pub fn Day.new(seed: Int, number: DayNumber) -> Day {
   Day { number, weather, timetabled, express_roll, seconds_short, costs, footfall }
 }
 
+// Returns the luck of a night's rot. The days use the streams up to `days_in_year`, and the nights
+// those after.
+pub fn night_rng(seed: Int, number: DayNumber) -> random.Rng {
+  random.stream(seed, days_in_year + number)
+}
+
 pub fn Day.season(self) -> Season { season_of(@number) }
 pub fn Day.festival(self) -> Festival? { festival_on(@number) }
 pub fn Day.cost(self, good: Good) -> Cost { @costs[Int(good)] }

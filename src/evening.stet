@@ -26,8 +26,7 @@ fn Game.finish_day(edit self, train: Train, scramble: Scramble) -> DayReport {
   @visits.extend(visits)
   sold = trade.serve_locals(edit @market, day, @posts, :after_train)
 
-  // The calendar uses the streams up to `days_in_year`.
-  var rng = random.stream(@seed, days_in_year + day.number)
+  var rng = night_rng(@seed, day.number)
   spec at_dusk = @market
   spoiled = trade.rot_overnight(edit @market, day, edit rng)
   prove @market.purse.has_same_contracts(settled)

@@ -1,8 +1,7 @@
 // A year at the market, as a value that moves change. Nothing here reads or prints.
 part morning, evening
 
-import random
-import ./calendar { Day, DayNumber, days_in_year, season_of }
+import ./calendar { Day, DayNumber, days_in_year, night_rng, season_of }
 import ./contracts { Contract, Status, offered_on }
 import ./crazes { Craze, crazes_on }
 import ./goods { Good }
