@@ -8,37 +8,30 @@ fn Game.finish_day(edit self, train: Train, scramble: Scramble) -> DayReport {
   claim rules.landed_as_forecast(old self, @market.spills)
   claim @posts == old @posts and @flagged == old @flagged
 
-  day = @day
-  before = @market
-  crazes = @crazes()
+  var rng = night_rng(@seed, @day.number)
   running = @running()
-  @market.pass_train(train, day.number, scramble.folded)
-  proof rules.forecasts_kept(old self, train, scramble, @market.spills)
-  proof rules.train_settles(old self, old @signed, @market.spills)
 
-  // The next proof is slow without this.
-  prove rules.fees_earned(@signed, @market.spills) <= fees_limit
-  collect_fees(edit @market, running)
-  spec settled = @market.purse
-  prove settled.deposits == before.purse.deposits and settled.fines == before.purse.fines
-  prove @market.sold_worth() == before.sold_worth()
-  visits = trade.serve_fans(edit @market, crazes)
+  // The evening is played out on a copy of the market, which then takes its place.
+  var market = @market_after(train, scramble)
+  collect_fees(edit market, running)
+  visits = trade.serve_fans(edit market, @crazes())
+  sold = trade.serve_locals(edit market, @day, @posts, :after_train)
+  spec at_dusk = market
+  spoiled = trade.rot_overnight(edit market, @day, edit rng)
+  ending = pay_rent(edit market, @day)
+
+  day = @day
+  before = replace(edit @market, market)
   @visits.extend(visits)
-  sold = trade.serve_locals(edit @market, day, @posts, :after_train)
-
-  var rng = night_rng(@seed, day.number)
-  spec at_dusk = @market
-  spoiled = trade.rot_overnight(edit @market, day, edit rng)
-  prove @market.purse.has_same_contracts(settled)
-  prove @market.purse.fines == before.purse.fines
-  prove @market.sold_worth() == at_dusk.sold_worth()
-  if pay_rent(edit @market, day) is some(ending) {
-    @phase = :over(ending)
+  if ending is some(how) {
+    @phase = :over(how)
   } else {
     @phase = :morning
     @day = Day(@seed, day.number + 1)
     @has_prayed = false
   }
+
+  prove at_dusk.purse.has_same_outgoings(before.purse)
 
   // Taking the parts of `day_ended` one at a time keeps its proof short.
   prove rules.train_passed(before, @market, train, day.number, scramble.folded)
@@ -47,12 +40,30 @@ fn Game.finish_day(edit self, train: Train, scramble: Scramble) -> DayReport {
   DayReport { day, train, before, contracts: running, visits, sold, spoiled }
 }
 
+// Returns the market as the train leaves it. What it has newly earned is for the running contracts.
+fn Game.market_after(self, train: Train, scramble: Scramble) -> Market {
+  proved require @phase == :horn(train, scramble)
+  claim rules.landed_as_forecast(self, result.spills)
+  claim rules.fees_earned(@signed, result.spills)
+    == @market.purse.fees + rules.fees_earned(@running(), result.spills)
+    <= fees_limit
+  claim rules.deposits_earned(@signed, result.spills)
+    == @market.purse.deposits_returned + rules.deposits_earned(@running(), result.spills)
+
+  var market = @market
+  market.pass_train(train, @day.number, scramble.folded)
+  proof rules.forecasts_kept(self, train, scramble, market.spills)
+  proof rules.train_settles(self, @signed, market.spills)
+  market
+}
+
 // `running` is from before the train, so none of these has been paid yet.
 fn collect_fees(edit market: Market, running: [Contract]) {
   proved require market.purse.fees + rules.fees_earned(running, market.spills) <= fees_limit
   proved require market.purse.deposits_returned + rules.deposits_earned(running, market.spills)
     <= market.purse.deposits
   claim rules.collected(old market, market, running)
+  claim market.sold_worth() == (old market).sold_worth()
 
   for turn, contract in running {
     invariant rules.collected(old market, market, running[..turn])
@@ -63,8 +74,8 @@ fn collect_fees(edit market: Market, running: [Contract]) {
 
 // Returns how the year ends, if it ends tonight.
 fn pay_rent(edit market: Market, day: Day) -> Ending? {
-  claim market.purse.has_same_contracts(old market.purse)
-  claim market.purse.fines == old market.purse.fines
+  claim market.purse.has_only_paid(:rent, old market.purse)
+  claim market.sold_worth() == (old market).sold_worth()
 
   market.pay(:rent, day.season().rent) catch _ { return :evicted }
   if day.number == days_in_year { :year_done } else { none }

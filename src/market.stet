@@ -174,7 +174,7 @@ pub fn Market.pass_train(edit self, train: Train, day: DayNumber, folded: [Job])
   }
 
   // The train doesn't reach the store or the cash, and what it takes is squashed or delivered.
-  claim @purse == old @purse
+  claim @purse == old @purse and @sold_worth() == (old self).sold_worth()
   claim every good: Good {
     only_train_losses_differ((old self).account(good), @account(good))
   }

@@ -53,6 +53,26 @@ pub spec fn Purse.has_same_contracts(self, other: Purse) -> Bool {
     and @fees == other.fees
 }
 
+spec fn Purse.spent_on(self, expense: Expense) -> Int {
+  match expense {
+    :stock => @stock
+    :rent => @rent
+    :offering => @offerings
+    :deposit => @deposits
+    :fine => @fines
+  }
+}
+
+// Nothing has come in since `before`, and nothing has gone out but under this heading.
+pub spec fn Purse.has_only_paid(self, expense: Expense, before: Purse) -> Bool {
+  @takings == before.takings
+    and @fees == before.fees
+    and @deposits_returned == before.deposits_returned
+    and every other: Expense {
+      other == expense or @spent_on(other) == before.spent_on(other)
+    }
+}
+
 pub fn Purse.earn(edit self, amount: Size) {
   require @takings + amount <= takings_limit
   claim @cash == old @cash + amount

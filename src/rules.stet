@@ -140,12 +140,8 @@ pub spec fn stocked(before: Game, after: Game, earlier: Tally, bought: Tally) ->
     and after.visits == before.visits
     and after.signed == before.signed
     and after.flagged == before.flagged
-    and now.has_same_contracts(was)
     and after.market.spills == before.market.spills
-    and now.takings == was.takings
-    and now.rent == was.rent
-    and now.offerings == was.offerings
-    and now.fines == was.fines
+    and now.has_only_paid(:stock, was)
     and now.stock == was.stock + bill(before.day, bought) - bill(before.day, earlier)
     and every good: Good {
       (page, later) = (before.market.account(good), after.market.account(good))
