@@ -261,6 +261,8 @@ pub proof fn too_short_for_all(stalls: [Stall; stall_count], posts: Posts, secon
       // Each helper takes at least six seconds a job, and every job is somebody's.
       no_job_is_quicker(:noi, posts[0], nois, stalls)
       no_job_is_quicker(:lek, posts[1], leks, stalls)
+
+      // Chai has whatever the others leave.
       no_job_is_quicker(:chai, posts[2], left_over(nois, leks), stalls)
       none_is_missed(nois, leks)
     }

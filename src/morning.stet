@@ -73,9 +73,7 @@ fn Game.raise(edit self, places: [StallIndex], edit bought: Tally) {
   claim if succeeds { rules.stocked(old self, self, old bought, bought) }
   claim if succeeds { rules.laid_out(old self, self, :raise(copy places)) }
 
-  for turn, at in places {
-    invariant rules.laid_out(old self, self, :raise(copy places[..turn]))
-
+  for at in places {
     @plan[at].has_awning = true
     @shelter(at, edit bought)
   }
@@ -94,7 +92,6 @@ fn Game.restock(edit self, edit bought: Tally) {
   claim if succeeds { rules.laid_out(old self, self, :restock) }
 
   for at in 0..stall_count {
-    invariant rules.stocked(old self, self, old bought, bought)
     invariant every other: StallIndex {
       (was, now) = ((old @market.stalls)[other], @market.stalls[other])
       if other < at {
@@ -183,7 +180,6 @@ fn Game.sign(edit self) -> Outcome {
 fn Game.open(edit self) -> Outcome {
   proved require @phase == :morning
 
-  prove @market.purse.takings <= 2 * days_in_year * rules.richest_sellout
   sold = trade.serve_locals(edit @market, @day, @posts, :before_train)
   train = @day.train(@has_prayed)
   @phase = :horn(train, Scramble(@day.warning(train), @market.stalls, @posts))

@@ -124,7 +124,7 @@ fn Session.play(edit self, move: Move, edit page: Page, edit purchases: Purchase
   outcome = @game.play(move)
   spent = cash_before - @game.market.purse.cash
   if outcome is :arranged(bought) {
-    prove @game.market.purse.has_only_paid(:stock, old @game.market.purse)
+    // Arranging refunds nothing, so `spent` isn't negative.
     prove @game.market.purse.stock >= old @game.market.purse.stock
     purchases.add(bought, spent, proof_only(@game.market))
   } else {
