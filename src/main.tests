@@ -39,6 +39,34 @@ test "a seed gives the same year again" with scenarios {
   })
 }
 
+test "the first day in README.md prints what it shows" with scenarios {
+  with_game(() => {
+    input = "pile 1 mango 26; pile 4 durian 6; open\nfold 1\nwait\n"
+    printed = run_command("--seed 3", input: input).stdout
+    expect printed.contains("4 at ฿84") and printed.contains("""
+      The coast local comes through ────────────────────────────────────────────────
+        ◆     Your market
+        ┃       It takes 5 durians.
+        ┃       Squashed on the spot: 1 durian.
+        ●     Little Napping  d
+        ┃       #1 1 durian knocked down the NO DURIANS sign, and then the
+        ┃         sleeping stationmaster.
+        ○     Tamarind Junction
+        ┣━━┓
+        ┃  ○  Temple Steps
+        ┃  ○  Upper Drizzle
+        ┃  ○  Royal Spa
+        ┃
+        ●     Saltpan  d
+        ┃       #2 1 durian took the seat that a bridegroom was about to sit on.
+        ●     Port Pardon  dd
+        ┃       #3 2 durians lodged somewhere in the sailors' reading room. The
+        ┃         search continues.
+        ○     Grand Terminus
+      """)
+  })
+}
+
 test "nothing is read after quit" with scenarios {
   with_game(() => {
     expect run_command("--seed 3", input: "quit; open\nopen\n").stdout.ends_with(
