@@ -92,7 +92,7 @@ pub fn explain_refusal(refusal: Refusal, game: Game) -> Text {
       """
     :cant_pay_fine => "You can't pay the {baht(fine)} fine, so the flag stays in your pocket."
     :not_until_horn => "There's no train yet. When the stalls are ready, open."
-    :not_after_horn => "Not now, there's a train coming! You can {listed(horn_moves(game), "or")}."
+    :not_after_horn => "Not now, there's a train coming! You can {horn_moves(game).choices}."
     :year_is_over => "The market is closed for good. You can still see the books and the map."
   }
 }

@@ -3,7 +3,7 @@ import ./contracts_view
 import ./game { Game }
 import ./helpers { Helper }
 import ./market_view
-import ./page { Ink, Page, baht }
+import ./page { Ink, Page, baht, listed }
 import ./reports
 
 pub fn show_scene(edit page: Page, game: Game) {
@@ -36,7 +36,7 @@ pub fn show_prompt(edit page: Page, game: Game) {
     )
     :horn(_, scramble) => (
       Helper.all.map(helper => "{helper.title} {scramble.seconds_left(helper)}s").join(", "),
-      "{horn_moves(game).join(" ")} help",
+      horn_moves(game).hints[..],
     )
     :over(_) => ("Closed", "books contracts map trace quit")
   }
@@ -45,11 +45,17 @@ pub fn show_prompt(edit page: Page, game: Game) {
   page.line("{Ink.bold.paint("[{status}]")} {Ink.faint.paint(hints)}")
 }
 
-// Returns the moves to offer at the horn. The flag is among them only if it would work.
-pub fn horn_moves(game: Game) -> List<Text> {
-  if game.flag_refusal() is none {
-    ["fold", "undo", "flag", "wait"]
-  } else {
-    ["fold", "undo", "wait"]
-  }
+// The moves to offer at the horn, worded for the prompt and for a sentence.
+pub data HornMoves { hints: Text, choices: Text }
+
+fn HornMoves.new(moves: [Text]) -> HornMoves {
+  HornMoves { hints: "{moves.join(" ")} help", choices: listed(moves, "or") }
+}
+
+const with_flag = HornMoves(["fold", "undo", "flag", "wait"])
+const without_flag = HornMoves(["fold", "undo", "wait"])
+
+// The flag is offered only if it would work.
+pub fn horn_moves(game: Game) -> read HornMoves {
+  if game.flag_refusal() is none { with_flag } else { without_flag }
 }
